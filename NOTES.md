@@ -1,0 +1,14 @@
+# Notes
+
+## Open questions
+- **What if the driver itself isn't called for a whole lap of the buffer?** The card then plays old audio again, and no driver could supply silence in time. We recover as from any underrun, and count those frames exactly, apart from the silence.
+- **Does the position include inserted silence?** We say no. It numbers the application's own frames, and stands still during an underrun.
+
+## Rules that must always hold
+1. The position never moves backward.
+2. The position never passes what the card has fetched.
+3. Audio that the card may already hold is never offered for rewriting, and never written over.
+4. What I queue and don't take back is played in order, with nothing lost. What I take back is never heard.
+5. When I run dry I hear silence, and I'm told exactly how much.
+6. If I wake up when the driver tells me to, there's no underrun.
+7. If the driver can't know what the card did, it says so and doesn't guess.
