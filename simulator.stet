@@ -1,0 +1,168 @@
+// A card in software, on a clock of its own. It takes every liberty that card.stet allows, and
+// tells a test or a demo the truth that a driver can only estimate.
+
+pub module
+
+import random
+import ./card { Card, Delay, Frame, Interrupt, Length, Offset, Reading, Specs, silent }
+
+// What's in the buffer at power-on.
+const noise = Frame { left: -12_345, right: -12_345 }
+
+pub type Percent = Int where 0 <= it <= 100
+
+// How one card behaves. A driver isn't told any of this.
+pub data Quirks {
+  seed: Int = 0,
+  // How fast the crystal really is. Beyond the specs' `drift_ppm`, the card is faulty.
+  drift_ppm: Int = 0,
+  steps_per_interrupt: Length = 4,
+  merged_percent: Percent = 25,
+  // How long each write takes to land, while the card plays on.
+  write_time: Delay = 0s,
+} where -1_000_000 <= drift_ppm <= 1_000_000
+
+// The test bench that the card sits on. Time passes only in a sleep or a write.
+pub port Bench {
+  sleep(time: Delay)
+  sleep_until(time: MonotonicTime)
+
+  // Holds up the next write, as if the driver were preempted just before it.
+  stall_next_write(time: Delay)
+
+  // How many frames the card has finished playing since its reset, and how many it has fetched.
+  played() readonly -> Int
+  fetched() readonly -> Int
+
+  // Begins to keep every frame that the card fetches.
+  record()
+
+  // Returns the frames that were recorded since the last call.
+  take_recording() -> List<Frame>
+}
+
+pub type SimulatedCard {
+  model: Specs,
+  quirks: Quirks,
+  rng: random.Rng,
+  memory: List<Frame>,
+  clock: MonotonicTime,
+  is_running: Bool = false,
+  running_time: Duration = 0s,
+  fetch_count: Int = 0,
+  // How many frames the next burst will be kept waiting.
+  bus_delay: Int = 0,
+  pending: Interrupt? = none,
+  stall: Duration = 0s,
+  is_recording: Bool = false,
+  recording: List<Frame> = [],
+}
+
+pub fn SimulatedCard.new(specs: Specs = Specs {}, quirks: Quirks = Quirks {}) -> SimulatedCard {
+  SimulatedCard {
+    model: specs,
+    quirks,
+    rng: random.new(quirks.seed),
+    memory: List.filled(specs.buffer, noise),
+    clock: MonotonicTime.distant_past() + 24h,
+  }
+}
+
+pub SimulatedCard is Card {
+  fn specs(self) -> Specs { @model }
+  fn now(self) -> MonotonicTime { @clock }
+
+  fn reset(edit self) {
+    @is_running = false
+    @running_time = 0s
+    @fetch_count = 0
+    @pending = none
+  }
+
+  fn start(edit self) -> MonotonicTime {
+    @is_running = true
+    @run_for(0s)
+    @clock
+  }
+
+  fn stop(edit self) -> Reading {
+    @is_running = false
+    @latch()
+  }
+
+  fn read(edit self) -> Reading { @latch() }
+
+  fn write(edit self, offset: Offset, frames: [Frame]) {
+    @delay_write()
+    @memory[offset..offset + frames.size].copy_from(frames)
+  }
+
+  fn write_silence(edit self, offset: Offset, count: Size) {
+    @delay_write()
+    @memory[offset..offset + count].fill(silent)
+  }
+}
+
+pub SimulatedCard is Bench {
+  fn sleep(edit self, time: Delay) { @run_for(time) }
+  fn sleep_until(edit self, time: MonotonicTime) { @run_for(max(time - @clock, 0s)) }
+  fn stall_next_write(edit self, time: Delay) { @stall = time }
+  fn played(self) -> Int { @play_count() }
+  fn fetched(self) -> Int { @fetch_count }
+  fn record(edit self) { @is_recording = true }
+  fn take_recording(edit self) -> List<Frame> { replace(edit @recording, []) }
+}
+
+const trillion = 1_000_000_000_000
+
+// The frames that are played in a trillion microseconds, which is a whole number.
+fn SimulatedCard.speed(self) -> i128 { i128(@model.rate) * (1_000_000 + @quirks.drift_ppm) }
+
+fn SimulatedCard.play_count(self) -> Int { Int(@speed() * @running_time.micros() / trillion) }
+
+fn SimulatedCard.latch(edit self) -> Reading {
+  Reading {
+    counter: @fetch_count / @model.counter_step * @model.counter_step % @model.buffer,
+    at: @clock,
+    // An interrupt that's still on its way arrives with the reading.
+    interrupt: @pending.take().map(raised => Interrupt { ..raised, at: min(raised.at, @clock) }),
+  }
+}
+
+fn SimulatedCard.delay_write(edit self) {
+  time = @quirks.write_time + replace(edit @stall, 0s)
+  if time > 0s { @run_for(time) }
+}
+
+fn SimulatedCard.run_for(edit self, time: Duration) {
+  @clock += time
+  if not @is_running { return }
+  @running_time += time
+  played = @play_count()
+
+  while @next_fetch_due() <= played {
+    due = @next_fetch_due()
+    offset = @fetch_count % @model.buffer
+    if @is_recording { @recording.extend(@memory[offset..offset + @model.burst]) }
+    @fetch_count += @model.burst
+    @bus_delay = @rng.below(@model.fetch_delay + 1)
+
+    period = @quirks.steps_per_interrupt * @model.counter_step
+    if due > 0 and @fetch_count % period == 0 { @raise_interrupt(due) }
+  }
+}
+
+// How many frames will have been played when the next burst is fetched.
+fn SimulatedCard.next_fetch_due(self) -> Int {
+  @fetch_count + @model.burst - @model.fifo + @bus_delay
+}
+
+// Raises the interrupt for a fetch that was made as the play count reached `played`.
+fn SimulatedCard.raise_interrupt(edit self, played: Int) {
+  if @rng.below(100) < @quirks.merged_percent { return }
+
+  fetched_after = Int((i128(played) * trillion + @speed() - 1) / @speed()) * 1us
+  latency = @rng.below(@model.interrupt_latency.micros() + 1) * 1us
+  at = @clock - (@running_time - fetched_after) + latency
+  @pending = Interrupt { counter: @fetch_count % @model.buffer, at }
+}
