@@ -1,0 +1,121 @@
+// Works out where the card is, from its counter and its timestamps.
+//
+// It keeps a range that holds the true playing position. As time passes, the range's ends move at
+// the slowest and the fastest speed that the specs allow, and each reading cuts it down to what
+// fits that reading. Whatever has to be safe uses an end of the range, and never the estimate.
+//
+// Positions here count all the frames since the card's reset, and don't wrap.
+
+import ../card { Reading, Specs }
+
+// A position in units of 2^-32 frames, so that frequent readings lose nothing to rounding.
+type Phase = i128
+
+const one_frame: Phase = 1 << 32
+const trillion: i128 = 1_000_000_000_000
+
+pub type Motion = unstarted | running | stopped
+
+// Why a reading was refused: no card that keeps to its specs could give it, or it fits several
+// laps.
+pub type Doubt = impossible | ambiguous
+
+pub type Tracker {
+  specs: Specs,
+  // How far the card may play in a microsecond.
+  slowest: Phase,
+  fastest: Phase,
+  pub readonly motion: Motion = :unstarted,
+  // At this time, the card was between `low` and `high`, inclusive.
+  pub readonly at: MonotonicTime,
+  low: Phase = 0,
+  high: Phase = 0,
+  // The last counter that was read, with its laps added back.
+  counter: Int = 0,
+}
+
+// Begins to track a card that has just been reset.
+pub fn Tracker.new(specs: Specs, at: MonotonicTime) -> Tracker {
+  nominal = one_frame * specs.rate
+  slowest = nominal * (1_000_000 - specs.drift_ppm) / trillion
+  fastest = nominal * (1_000_000 + specs.drift_ppm) / trillion + 1
+  Tracker { specs, slowest, fastest, at }
+}
+
+pub fn Tracker.start(edit self, at: MonotonicTime) {
+  require @motion != :running
+
+  @motion = :running
+  @at = at
+}
+
+// Notes that the card stopped at the last reading.
+pub fn Tracker.stop(edit self) {
+  require @motion == :running
+
+  @motion = :stopped
+}
+
+pub fn Tracker.observe(edit self, reading: Reading) fails Doubt {
+  if reading.at < @at { fail :impossible }
+  @advance(reading.at)
+  if @motion == :unstarted { return }
+
+  @counter = @unwrap(reading.counter)
+  @narrow(phase_of(@counter - @specs.fifo), phase_of(@counter + @counter_lag() + 1) - 1)
+}
+
+fn Tracker.advance(edit self, to: MonotonicTime) {
+  micros = @running_micros(to)
+  @low += @slowest * micros
+  @high += @fastest * micros
+  @at = to
+}
+
+fn Tracker.running_micros(self, until: MonotonicTime) -> Int {
+  if @motion == :running { (until - @at).micros() } else { 0 }
+}
+
+// The most that the counter can trail the playing position by. It's negative if the FIFO is so
+// deep that the counter always leads.
+fn Tracker.counter_lag(self) -> Int { @specs.counter_step - @specs.burst - @specs.least_held() }
+
+// Adds the laps back to a counter. They come from the time that has passed, since interrupts may be
+// merged and can't be counted.
+fn Tracker.unwrap(self, counter: Int) -> Int fails Doubt {
+  least = max(@counter, @least_played() - @counter_lag())
+  most = @most_played() + @specs.fifo
+  first = least + (counter - least).floor_mod(@specs.buffer)
+  is_possible = counter < @specs.buffer and counter % @specs.counter_step == 0
+  if not is_possible or first > most { fail :impossible }
+  if first + @specs.buffer <= most { fail :ambiguous }
+  first
+}
+
+fn Tracker.narrow(edit self, low: Phase, high: Phase) fails Doubt {
+  if max(@low, low) > min(@high, high) { fail :impossible }
+  @low = max(@low, low)
+  @high = min(@high, high)
+}
+
+pub fn Tracker.least_played(self) -> Int { whole_frames(@low) }
+pub fn Tracker.most_played(self) -> Int { whole_frames(@high) }
+
+// The best guess at how many frames have been played. A new reading may lower it.
+pub fn Tracker.estimate(self) -> Int { min(whole_frames((@low + @high) / 2), @least_fetched()) }
+
+// The card has certainly fetched every frame before this one.
+pub fn Tracker.least_fetched(self) -> Int {
+  if @motion == :unstarted { return 0 }
+  max(@counter, (@least_played() + @specs.least_held()).round_up(@specs.burst))
+}
+
+// The card certainly won't have fetched this frame by the given time, unless it's started first.
+pub fn Tracker.most_fetched(self, time: MonotonicTime) -> Int {
+  if @motion == :unstarted { return 0 }
+  played = whole_frames(@high + @fastest * @running_micros(time))
+  (played + @specs.fifo) / @specs.burst * @specs.burst
+}
+
+fn phase_of(frames: Int) -> Phase { one_frame * frames }
+fn whole_frames(phase: Phase) -> Int { Int(phase / one_frame) }

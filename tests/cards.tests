@@ -1,0 +1,45 @@
+// Cards of many shapes, for the tests to share.
+
+import random { Rng }
+import ../card { Specs }
+import ../simulator { Quirks }
+
+pub fn pick(edit rng: Rng, choices: [Int]) -> Int { choices[rng.below(choices.size)] }
+
+// A small card. Its counter may be finer or much coarser than its FIFO is deep.
+pub fn any_specs(edit rng: Rng) -> Specs {
+  burst = pick(edit rng, [1, 3, 4, 16])
+  fetch_delay = pick(edit rng, [0, 1, 7])
+  fifo = burst + fetch_delay + pick(edit rng, [0, 5, 40])
+  counter_step = burst * pick(edit rng, [1, 2, 5])
+  steps = (4 * (counter_step + fetch_delay) + fifo + 32).ceil_div(counter_step) + rng.below(8)
+  Specs {
+    rate: pick(edit rng, [1000, 44_100, 48_000, 768_000]),
+    drift_ppm: pick(edit rng, [0, 100, 10_000]),
+    buffer: steps * counter_step,
+    fifo,
+    burst,
+    fetch_delay,
+    counter_step,
+    interrupt_latency: pick(edit rng, [0, 20, 3000]) * 1us,
+  }
+}
+
+// Behavior that the specs allow, often at their very edge.
+pub fn any_quirks(edit rng: Rng, specs: Specs) -> Quirks {
+  Quirks {
+    seed: rng.below(1 << 30),
+    drift_ppm: specs.drift_ppm * pick(edit rng, [-3, -1, 0, 3]) / 3,
+    steps_per_interrupt: pick(edit rng, [1, 3, 50]),
+    merged_percent: pick(edit rng, [0, 50, 95, 100]),
+  }
+}
+
+// About how long the card takes to play this many frames.
+pub fn time_of(specs: Specs, frames: Int) -> Duration { 1s * frames / specs.rate }
+
+// A time that's less than a frame, or some frames, or some laps.
+pub fn any_wait(edit rng: Rng, specs: Specs) -> Duration {
+  longest = time_of(specs, pick(edit rng, [1, 20, specs.buffer / 2, specs.buffer * 4]))
+  rng.below(longest.micros() + 1) * 1us
+}
