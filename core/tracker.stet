@@ -6,7 +6,7 @@
 //
 // Positions here count all the frames since the card's reset, and don't wrap.
 
-import ../card { Reading, Specs }
+import ../card { Interrupt, Reading, Specs }
 
 // A position in units of 2^-32 frames, so that frequent readings lose nothing to rounding.
 type Phase = i128
@@ -63,6 +63,24 @@ pub fn Tracker.observe(edit self, reading: Reading) fails Doubt {
 
   @counter = @unwrap(reading.counter)
   @narrow(phase_of(@counter - @specs.fifo), phase_of(@counter + @counter_lag() + 1) - 1)
+  if reading.interrupt is some(interrupt) { @observe_interrupt(interrupt) }
+}
+
+// An interrupt marks the very moment of a step, so it says far more than the counter does.
+fn Tracker.observe_interrupt(edit self, interrupt: Interrupt) fails Doubt {
+  if interrupt.at > @at { fail :impossible }
+
+  // The fetch fell between two ticks of the clock, which adds up to a microsecond.
+  least_age = (@at - interrupt.at).micros()
+  most_age = least_age + @specs.interrupt_latency.micros() + 1
+  most_since = phase_of(@specs.fetch_delay) + @fastest * most_age
+
+  // The ones after it may have been merged away for a whole lap, and then its own lap is unknown.
+  if most_since >= phase_of(@specs.buffer) { return }
+
+  fetched = @counter - (@counter - interrupt.counter).floor_mod(@specs.buffer)
+  due = phase_of(fetched - @specs.fifo)
+  @narrow(due + @slowest * least_age, due + most_since)
 }
 
 fn Tracker.advance(edit self, to: MonotonicTime) {

@@ -59,3 +59,23 @@ test "a reading that no card could give is refused" with Card, Bench = Simulated
   (counter, wait) = each((4096, 1ms), (100, 0s), (16_384, 0s), (0, -1us))
   expect tracker.observe(Reading { counter, at: Card.now() + wait }) fails :impossible
 }
+
+test "an interrupt gives a close estimate after a long sleep" (seed: Int) {
+  with Card, Bench = SimulatedCard(quirks: Quirks { seed, drift_ppm: -70, merged_percent: 0 }) {
+    var tracker = started()
+    Bench.sleep(1m)
+    tracker.observe(Card.read())
+    expect tracker.most_played() - tracker.least_played() <= 14
+    expect (tracker.estimate() - Bench.played()).abs() <= 7
+  }
+}
+
+test "an interrupt from an earlier lap is ignored" with Card, Bench = SimulatedCard() {
+  var tracker = started()
+  Bench.sleep(300ms)
+  interrupt = Card.read().interrupt
+  expect interrupt is not none
+  Bench.sleep(400ms)
+  tracker.observe(Reading { ..Card.read(), interrupt })
+  expect tracker.least_played() <= Bench.played() <= tracker.most_played()
+}
