@@ -1,0 +1,93 @@
+// Lines the application's frames up with the card's.
+//
+// A "slot" counts everything that the card plays, and a "frame" only the application's audio. The
+// two move apart at each underrun, which fills some slots with something else.
+//
+//     slots:   | audio | gap | audio        | audio that can be taken back |
+//                                         locked                          end
+
+// What the card played in place of audio that came too late.
+pub data Underrun {
+  // The application's frame that it came before.
+  frame: Int,
+  silence: Int = 0,
+  // Old frames that came round again, because the driver wasn't called in time to erase them.
+  repeated: Int = 0,
+}
+
+type Gap { start: Int, end: Int, next_frame: Int }
+
+pub type Timeline {
+  // The application's next frame, and the slot that it would get.
+  pub readonly queued: Int,
+  pub readonly end: Int = 0,
+  // What the card plays in each slot before this one is final.
+  pub readonly locked: Int = 0,
+  // The totals of all the underruns, and the one that's still going on.
+  pub readonly silence: Int = 0,
+  pub readonly repeated: Int = 0,
+  pub readonly underrun: Underrun? = none,
+  // The gaps that may not have been played to their end, oldest first.
+  gaps: Deque<Gap> = Deque(),
+} where 0 <= locked <= end
+
+pub fn Timeline.new(first_frame: Int) -> Timeline { Timeline { queued: first_frame } }
+
+// Adds frames at the end, and returns the underrun that they put an end to.
+pub fn Timeline.append(edit self, count: Size) -> Underrun? {
+  @end += count
+  @queued += count
+  if count > 0 { @underrun.take() } else { none }
+}
+
+pub fn Timeline.take_back(edit self, count: Size) {
+  require count <= @end - @locked
+
+  @end -= count
+  @queued -= count
+}
+
+// Gives up the slots before `slot` to the card. Those that have no audio become a gap, of which
+// `repeated` hold old sound.
+//
+// This is why the count of silence is exact, though the card's position isn't. We don't measure
+// where a gap ends, but choose it, far enough ahead that the card can't have got there.
+pub fn Timeline.lock(edit self, slot: Int, repeated: Int) {
+  require 0 <= repeated <= max(slot - @end, 0)
+
+  if slot > @end {
+    silence = slot - @end - repeated
+    var underrun = @underrun else Underrun { frame: @queued }
+    underrun.silence += silence
+    underrun.repeated += repeated
+    @underrun = underrun
+    @silence += silence
+    @repeated += repeated
+
+    if edit @gaps.last() is some(gap) and gap.end == @end {
+      gap.end = slot
+    } else {
+      @gaps.push_back(Gap { start: @end, end: slot, next_frame: @queued })
+    }
+
+    @end = slot
+  }
+
+  @locked = max(@locked, slot)
+}
+
+// The frame that's played in a slot, or for a slot in a gap, the frame that follows the gap.
+pub fn Timeline.frame_at(self, slot: Int) -> Int {
+  require slot <= @end
+
+  for gap in @gaps {
+    if slot < gap.end { return gap.next_frame - max(gap.start - slot, 0) }
+  }
+
+  @queued - (@end - slot)
+}
+
+// Promises that `frame_at` won't be asked about an earlier slot again.
+pub fn Timeline.forget_before(edit self, slot: Int) {
+  while @gaps.first() is some(gap) and gap.end <= slot { @gaps.pop_front() }
+}
