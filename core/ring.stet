@@ -6,7 +6,7 @@
 import ../card { Card, Frame, Length, Specs }
 
 pub type Ring {
-  size: Length,
+  pub readonly size: Length,
   burst: Length,
   // For each burst, how many frames of sound it begins with. The rest of it is silent. That's all
   // there is to know, since sound only ever resumes at the start of a burst.

@@ -36,10 +36,7 @@ pub type Tracker {
 
 // Begins to track a card that has just been reset.
 pub fn Tracker.new(specs: Specs, at: MonotonicTime) -> Tracker {
-  nominal = one_frame * specs.rate
-  slowest = nominal * (1_000_000 - specs.drift_ppm) / trillion
-  fastest = nominal * (1_000_000 + specs.drift_ppm) / trillion + 1
-  Tracker { specs, slowest, fastest, at }
+  Tracker { specs, slowest: slowest_speed(specs), fastest: fastest_speed(specs), at }
 }
 
 pub fn Tracker.start(edit self, at: MonotonicTime) {
@@ -133,6 +130,19 @@ pub fn Tracker.most_fetched(self, time: MonotonicTime) -> Int {
   if @motion == :unstarted { return 0 }
   played = whole_frames(@high + @fastest * @running_micros(time))
   (played + @specs.fifo) / @specs.burst * @specs.burst
+}
+
+// The most frames that a card can finish in this time.
+pub fn most_frames_in(specs: Specs, time: Duration) -> Int {
+  whole_frames(fastest_speed(specs) * time.micros()) + 1
+}
+
+fn slowest_speed(specs: Specs) -> Phase {
+  one_frame * specs.rate * (1_000_000 - specs.drift_ppm) / trillion
+}
+
+fn fastest_speed(specs: Specs) -> Phase {
+  one_frame * specs.rate * (1_000_000 + specs.drift_ppm) / trillion + 1
 }
 
 fn phase_of(frames: Int) -> Phase { one_frame * frames }

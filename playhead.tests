@@ -1,0 +1,85 @@
+import ./simulator { Bench, Quirks, SimulatedCard }
+import ./tests/listener { Listener }
+
+with Card, Bench = SimulatedCard()
+
+fn playing(frames: Size) -> (Driver, Listener) {
+  var driver = Driver.open(), app = Listener.new()
+  _ = app.queue(edit driver, frames)
+  driver.play()
+  (driver, app)
+}
+
+test "the buffer takes what fits, and makes room as the card fetches" {
+  var driver = Driver.open(), app = Listener.new()
+  expect app.queue(edit driver, 20_000) == Queued { count: 16_384, underrun: none }
+  expect app.queue(edit driver, 1).count == 0
+  driver.play()
+  Bench.sleep(100ms)
+
+  status = app.poll(edit driver)
+  expect (status.position - 4800).abs() <= 1 and status.uncertainty <= 1
+  expect status.room == 4992 and app.queue(edit driver, 20_000).count == 4992
+}
+
+test "a pause holds the position, and inserts no silence" {
+  var (driver, app) = playing(10_000)
+  Bench.sleep(100ms)
+  driver.pause()
+  paused_at = driver.position
+  Bench.sleep(24h)
+  expect app.poll(edit driver).position == paused_at
+
+  driver.play()
+  Bench.sleep(100ms)
+  status = app.poll(edit driver)
+  expect (status.position - 9600).abs() <= 1 and status.silence == 0
+}
+
+test "an underrun holds the position, and its silence is counted exactly" {
+  var (driver, app) = playing(1000)
+  Bench.sleep(100ms)
+  expect app.poll(edit driver).position == 1000
+
+  // By 101 ms the card has played 4848 frames, and fetched whole bursts up to 5056.
+  expect app.queue(edit driver, 1000).underrun == Underrun { frame: 1000, silence: 4056 }
+  Bench.sleep(100ms)
+  expect app.poll(edit driver).position == 2000
+}
+
+test "audio that came round again while the driver wasn't called is counted too" {
+  var (driver, app) = playing(1000)
+  Bench.sleep(1s)
+  underrun = app.queue(edit driver, 1000).underrun
+  expect underrun == Underrun { frame: 1000, silence: 45_256, repeated: 2000 }
+  Bench.sleep(100ms)
+  expect app.poll(edit driver).position == 2000
+}
+
+test "a card that runs too fast is stopped, and every later call fails" {
+  with Card, Bench = SimulatedCard(quirks: Quirks { drift_ppm: 200_000 }) {
+    var (driver, _) = playing(16_000)
+    Bench.sleep(200ms)
+    expect driver.poll() fails :card_out_of_spec
+    expect driver.play() fails :card_out_of_spec
+    expect driver.pause() fails :card_out_of_spec
+    expect driver.queue([]) fails :card_out_of_spec
+    expect is_stopped()
+  }
+}
+
+test "dropping the driver stops the card" {
+  _ = playing(1000)
+  expect is_stopped()
+}
+
+fn is_stopped() -> Bool {
+  played = Bench.played()
+  Bench.sleep(1s)
+  Bench.played() == played
+}
+
+test "a Timing that the buffer can't cover is refused" {
+  call_time = each(340ms, Duration.from_ms(Int.max_value()))
+  expect Driver.open(Timing { call_time }) fails BufferTooSmall { .. }
+}

@@ -1,0 +1,77 @@
+// An application that gives every frame a serial number, and then looks at what the card really
+// fetched. It knows nothing of how the driver works.
+
+import ../card { Frame, silent }
+import ../playhead { Driver, Queued, Status }
+import ../simulator { Bench }
+
+pub type Listener {
+  last_serial: Int = 0,
+  // What should be played, in order.
+  pub readonly stream: List<Frame> = [],
+  // The position while each fetched slot plays, and how much of the stream has been fetched.
+  positions: List<Int> = [],
+  pub readonly fetched: Int = 0,
+  seen: Set<Frame> = Set(),
+  // What the card fetched just before each frame of the stream, and what the driver said it did.
+  silence: Map<Int, Int> = Map(),
+  repeated: Map<Int, Int> = Map(),
+  told_silence: Map<Int, Int> = Map(),
+  told_repeated: Map<Int, Int> = Map(),
+  last_position: Int = 0,
+}
+
+pub fn Listener.new() -> Listener {
+  Bench.record()
+  Listener {}
+}
+
+pub fn Listener.queue(edit self, edit driver: Driver, count: Size) -> Queued {
+  frames = List.filled_by(count, i => numbered(@last_serial + 1 + i))
+  @last_serial += count
+  queued = driver.queue(frames)
+  if queued.underrun is some(underrun) {
+    expect underrun.frame == @stream.size and underrun.silence + underrun.repeated > 0
+    @told_silence.get_or_insert(underrun.frame, 0) += underrun.silence
+    @told_repeated.get_or_insert(underrun.frame, 0) += underrun.repeated
+  }
+
+  @stream.extend(frames[..queued.count])
+  queued
+}
+
+fn numbered(serial: Int) -> Frame { Frame { left: i16.wrap(serial), right: i16(serial >> 16) } }
+
+// Polls the driver, and holds what it says against the truth.
+pub fn Listener.poll(edit self, edit driver: Driver) -> Status {
+  played = Bench.played()
+  @listen()
+  status = driver.poll()
+  expect @last_position <= status.position <= @fetched
+  @last_position = status.position
+
+  truth = if played < @positions.size { @positions[played] } else { @fetched }
+  expect (status.position - truth).abs() <= status.uncertainty
+  expect status.queued == @stream.size
+  expect status.silence == @told_silence.values().sum() + (status.underrun?.silence else 0)
+  expect status.repeated == @told_repeated.values().sum() + (status.underrun?.repeated else 0)
+  expect status.silence >= @silence.values().sum() and status.repeated >= @repeated.values().sum()
+  status
+}
+
+fn Listener.listen(edit self) {
+  for frame in Bench.take_recording() {
+    @positions.push(@fetched)
+    if frame == silent {
+      @silence.increment(@fetched)
+    } else if @seen.has(frame) {
+      @repeated.increment(@fetched)
+    } else {
+      expect @stream.get(@fetched) == frame
+      expect (@silence.get(@fetched) else 0) == (@told_silence.get(@fetched) else 0)
+      expect (@repeated.get(@fetched) else 0) == (@told_repeated.get(@fetched) else 0)
+      @seen.add(frame)
+      @fetched += 1
+    }
+  }
+}

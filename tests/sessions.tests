@@ -1,0 +1,38 @@
+// Random sessions on random cards. The Listener checks the rules at each step.
+
+import random { Rng }
+import ../card { Card, Specs }
+import ../playhead { Driver, Timing }
+import ../simulator { Bench, Quirks, SimulatedCard }
+import ./cards { any_quirks, any_specs, any_wait, pick, time_of }
+import ./listener { Listener }
+
+// A call makes at most four writes, and on this card they use up all of its time.
+fn any_setup(edit rng: Rng) -> (Specs, Quirks, Timing) {
+  specs = any_specs(edit rng)
+  write_time = time_of(specs, pick(edit rng, [0, 1, 3]))
+  timing = Timing { call_time: write_time * 4 }
+  (specs, Quirks { ..any_quirks(edit rng, specs), write_time }, timing)
+}
+
+test "whatever an application does, what it's told is what the card plays" (seed: Int) {
+  var rng = random.new(seed)
+  (specs, quirks, timing) = any_setup(edit rng)
+  with Card, Bench = SimulatedCard(specs, quirks) {
+    var driver = Driver.open(timing), listener = Listener.new()
+    for _ in 0..150 {
+      match rng.below(12) {
+        0 | 1 => driver.play()
+        2 => driver.pause()
+        3 | 4 => _ = listener.queue(edit driver, rng.below(5))
+        5 => _ = listener.queue(edit driver, rng.below(specs.buffer * 2))
+        6 | 7 | 8 => _ = listener.poll(edit driver)
+        else => Bench.sleep(any_wait(edit rng, specs))
+      }
+    }
+
+    driver.play()
+    Bench.sleep(time_of(specs, specs.buffer * 3))
+    expect listener.poll(edit driver).position == listener.stream.size
+  }
+}
