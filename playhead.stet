@@ -16,7 +16,12 @@ pub type Underrun = timeline.Underrun
 pub data Timing {
   // The longest that one call of the driver takes. The driver writes this far ahead of the card.
   call_time: Delay = 1ms,
+  // The longest that it takes to wake up, make audio and call `queue`.
+  refill_time: Delay = 10ms,
 }
+
+// How long before the card needs audio the application has to hear of it.
+fn Timing.notice(self) -> Duration { @refill_time + @call_time }
 
 pub data Status {
   // When the card was read.
@@ -29,6 +34,8 @@ pub data Status {
   queued: Int,
   // How many more frames would fit.
   room: Int,
+  // How many of the newest frames could be taken back.
+  rewritable: Size,
   // The underrun that's still going on, as long as it has become so far.
   underrun: Underrun?,
   // The totals of all underruns, including what the card is about to play.
@@ -94,7 +101,7 @@ pub fn Driver.open(timing: Timing = Timing {}) -> Driver fails BufferTooSmall us
 
 // A lap has to outlast the first fetch, the doubt that a reading leaves, and the caller's delays.
 fn buffer_needed(specs: Specs, timing: Timing) -> Int {
-  delays = tracker.most_frames_in(specs, timing.call_time)
+  delays = tracker.most_frames_in(specs, timing.notice())
   specs.fifo + specs.counter_step + specs.fetch_delay + delays
 }
 
@@ -122,6 +129,22 @@ pub fn Driver.queue(edit self, frames: [Frame]) -> Queued fails Fault uses card.
   Queued { count, underrun: @timeline.append(count) }
 }
 
+// Takes back up to `most` of the newest frames, and returns how many. They'll never be heard, and
+// the next frames to be queued get their numbers. While the card plays, enough is left to cover
+// `refill_time`, so that a replacement can follow without a gap.
+pub fn Driver.take_back(edit self, most: Size) -> Size fails Fault uses card.Card {
+  @refresh()
+  count = min(most, @rewritable())
+  @timeline.take_back(count)
+  @ring.erase(@timeline.end, @timeline.end + count)
+  count
+}
+
+fn Driver.rewritable(self) -> Size {
+  reach = @tracker.most_fetched(@tracker.at + @timing.notice())
+  max(@timeline.end - max(reach, @timeline.locked), 0)
+}
+
 pub fn Driver.poll(edit self) -> Status fails Fault uses card.Card {
   @refresh()
   earliest = @timeline.frame_at(@tracker.least_played())
@@ -132,6 +155,7 @@ pub fn Driver.poll(edit self) -> Status fails Fault uses card.Card {
     uncertainty: max(@position - earliest, latest - @position),
     queued: @timeline.queued,
     room: @ready - @timeline.end,
+    rewritable: @rewritable(),
     underrun: @timeline.underrun,
     silence: @timeline.silence,
     repeated: @timeline.repeated,

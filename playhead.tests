@@ -56,6 +56,32 @@ test "audio that came round again while the driver wasn't called is counted too"
   expect app.poll(edit driver).position == 2000
 }
 
+test "audio can be taken back and replaced without a gap" {
+  var (driver, app) = playing(16_000)
+  Bench.sleep(100ms)
+
+  // By 111 ms the card has played 5328 frames, and fetched whole bursts up to 5568.
+  expect app.poll(edit driver).rewritable == 16_000 - 5568
+  expect app.take_back(edit driver, 1000) == 1000
+  expect app.take_back(edit driver, 16_000) == 15_000 - 5568
+  expect app.take_back(edit driver, 1) == 0
+
+  Bench.sleep(10ms)
+  expect app.queue(edit driver, 9000).underrun is none
+  Bench.sleep(100ms)
+  expect app.poll(edit driver).silence == 0
+}
+
+test "all can be taken back before the start, but a paused card keeps its FIFO" {
+  var driver = Driver.open(), app = Listener.new()
+  _ = app.queue(edit driver, 1000)
+  expect app.take_back(edit driver, 5000) == 1000
+  _ = app.queue(edit driver, 1000)
+  driver.play()
+  driver.pause()
+  expect app.take_back(edit driver, 5000) == 1000 - 256
+}
+
 test "a card that runs too fast is stopped, and every later call fails" {
   with Card, Bench = SimulatedCard(quirks: Quirks { drift_ppm: 200_000 }) {
     var (driver, _) = playing(16_000)
@@ -64,6 +90,7 @@ test "a card that runs too fast is stopped, and every later call fails" {
     expect driver.play() fails :card_out_of_spec
     expect driver.pause() fails :card_out_of_spec
     expect driver.queue([]) fails :card_out_of_spec
+    expect driver.take_back(1) fails :card_out_of_spec
     expect is_stopped()
   }
 }

@@ -40,6 +40,14 @@ pub fn Listener.queue(edit self, edit driver: Driver, count: Size) -> Queued {
   queued
 }
 
+pub fn Listener.take_back(edit self, edit driver: Driver, most: Size) -> Size {
+  count = driver.take_back(most)
+  @listen()
+  expect count <= most and count <= @stream.size - @fetched
+  @stream.truncate(@stream.size - count)
+  count
+}
+
 fn numbered(serial: Int) -> Frame { Frame { left: i16.wrap(serial), right: i16(serial >> 16) } }
 
 // Polls the driver, and holds what it says against the truth.
@@ -52,7 +60,7 @@ pub fn Listener.poll(edit self, edit driver: Driver) -> Status {
 
   truth = if played < @positions.size { @positions[played] } else { @fetched }
   expect (status.position - truth).abs() <= status.uncertainty
-  expect status.queued == @stream.size
+  expect status.queued == @stream.size and status.rewritable <= @stream.size - @fetched
   expect status.silence == @told_silence.values().sum() + (status.underrun?.silence else 0)
   expect status.repeated == @told_repeated.values().sum() + (status.underrun?.repeated else 0)
   expect status.silence >= @silence.values().sum() and status.repeated >= @repeated.values().sum()

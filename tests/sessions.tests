@@ -11,7 +11,7 @@ import ./listener { Listener }
 fn any_setup(edit rng: Rng) -> (Specs, Quirks, Timing) {
   specs = any_specs(edit rng)
   write_time = time_of(specs, pick(edit rng, [0, 1, 3]))
-  timing = Timing { call_time: write_time * 4 }
+  timing = Timing { call_time: write_time * 4, refill_time: time_of(specs, rng.below(19)) }
   (specs, Quirks { ..any_quirks(edit rng, specs), write_time }, timing)
 }
 
@@ -21,12 +21,13 @@ test "whatever an application does, what it's told is what the card plays" (seed
   with Card, Bench = SimulatedCard(specs, quirks) {
     var driver = Driver.open(timing), listener = Listener.new()
     for _ in 0..150 {
-      match rng.below(12) {
+      match rng.below(14) {
         0 | 1 => driver.play()
         2 => driver.pause()
         3 | 4 => _ = listener.queue(edit driver, rng.below(5))
         5 => _ = listener.queue(edit driver, rng.below(specs.buffer * 2))
         6 | 7 | 8 => _ = listener.poll(edit driver)
+        9 | 10 => _ = listener.take_back(edit driver, pick(edit rng, [1, 7, specs.buffer]))
         else => Bench.sleep(any_wait(edit rng, specs))
       }
     }
