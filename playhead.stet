@@ -41,6 +41,17 @@ pub data Status {
   // The totals of all underruns, including what the card is about to play.
   silence: Int,
   repeated: Int,
+  // How long the application may sleep. It's none while the card is paused, since there's no limit.
+  wake: Wake?,
+}
+
+// Both times allow for the Timing. Poll again after `play`, `queue` or `take_back`, which move
+// them.
+pub data Wake {
+  // Wake by then and queue more, and there's no underrun. In an underrun, it has already come.
+  to_refill: MonotonicTime,
+  // With nothing to queue, wake by then and poll. No old audio is repeated, and no lap is lost.
+  to_poll: MonotonicTime,
 }
 
 pub data Queued {
@@ -159,6 +170,22 @@ pub fn Driver.poll(edit self) -> Status fails Fault uses card.Card {
     underrun: @timeline.underrun,
     silence: @timeline.silence,
     repeated: @timeline.repeated,
+    wake: @wake(),
+  }
+}
+
+fn Driver.wake(self) -> Wake? {
+  if @tracker.motion != :running { return none }
+
+  var must_poll = @tracker.laps_known_until()
+  if @ring.first_sound(@ready - @ring.size, @timeline.end) is some(oldest) {
+    must_poll = min(must_poll, @tracker.unfetched_until(oldest + @ring.size))
+  }
+
+  must_refill = min(must_poll, @tracker.unfetched_until(@timeline.end))
+  Wake {
+    to_refill: max(must_refill - @timing.notice(), @tracker.at),
+    to_poll: max(must_poll - @timing.notice(), @tracker.at),
   }
 }
 

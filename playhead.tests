@@ -82,6 +82,30 @@ test "all can be taken back before the start, but a paused card keeps its FIFO" 
   expect app.take_back(edit driver, 5000) == 1000 - 256
 }
 
+test "the time to refill is the last microsecond that's safe" {
+  var (driver, app) = playing(10_000)
+  lateness = each(0us, 1us)
+  Bench.sleep_until(wake_of(edit driver).to_refill + 10ms + lateness)
+  expect (app.queue(edit driver, 1).underrun is none) == (lateness == 0us)
+}
+
+test "the time to poll is the last microsecond that's safe" {
+  var (driver, app) = playing(10_000)
+  lateness = each(0us, 1us)
+  Bench.sleep_until(wake_of(edit driver).to_poll + 10ms + lateness)
+  expect (app.poll(edit driver).repeated == 0) == (lateness == 0us)
+}
+
+test "a silent buffer can be left for 25 minutes, and a paused one forever" {
+  var (driver, _) = playing(1000)
+  Bench.sleep(100ms)
+  expect wake_of(edit driver).to_poll - Card.now() > 25m
+  driver.pause()
+  expect driver.poll().wake is none
+}
+
+fn wake_of(edit driver: Driver) -> Wake { driver.poll().wake else panic("the card is playing") }
+
 test "a card that runs too fast is stopped, and every later call fails" {
   with Card, Bench = SimulatedCard(quirks: Quirks { drift_ppm: 200_000 }) {
     var (driver, _) = playing(16_000)

@@ -132,6 +132,20 @@ pub fn Tracker.most_fetched(self, time: MonotonicTime) -> Int {
   (played + @specs.fifo) / @specs.burst * @specs.burst
 }
 
+// The last time at which a running card certainly hasn't fetched this frame, or the time of the
+// last reading if that has passed.
+pub fn Tracker.unfetched_until(self, frame: Int) -> MonotonicTime {
+  burst_end = frame / @specs.burst * @specs.burst + @specs.burst
+  distance = phase_of(burst_end - @specs.fifo) - 1 - @high
+  @at + Int(max(distance, 0) / @fastest) * 1us
+}
+
+// Until this time, the range stays narrow enough for a running card's counter to fit just one lap.
+pub fn Tracker.laps_known_until(self) -> MonotonicTime {
+  widest = phase_of(@specs.buffer - @specs.fifo - @counter_lag() - 1)
+  @at + Int((widest - (@high - @low)) / (@fastest - @slowest)) * 1us
+}
+
 // The most frames that a card can finish in this time.
 pub fn most_frames_in(specs: Specs, time: Duration) -> Int {
   whole_frames(fastest_speed(specs) * time.micros()) + 1

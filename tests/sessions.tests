@@ -37,3 +37,38 @@ test "whatever an application does, what it's told is what the card plays" (seed
     expect listener.poll(edit driver).position == listener.stream.size
   }
 }
+
+test "an application that refills at the last moment never runs dry" (seed: Int) {
+  var rng = random.new(seed)
+  (specs, quirks, timing) = any_setup(edit rng)
+  with Card, Bench = SimulatedCard(specs, quirks) {
+    var driver = Driver.open(timing), listener = Listener.new()
+    _ = listener.queue(edit driver, specs.buffer)
+    driver.play()
+    for _ in 0..30 {
+      status = listener.poll(edit driver)
+      wake = status.wake else panic("the card is playing")
+      expect status.silence == 0 and status.repeated == 0 and wake.to_refill > status.at
+      Bench.sleep_until(wake.to_refill + timing.refill_time)
+      _ = listener.queue(edit driver, specs.buffer)
+    }
+  }
+}
+
+test "an application that has run dry and polls at the last moment hears no repeats" (seed: Int) {
+  var rng = random.new(seed)
+  (specs, quirks, timing) = any_setup(edit rng)
+
+  // With less drift, a sleep over a silent buffer would take too long to simulate.
+  with Card, Bench = SimulatedCard(Specs { ..specs, drift_ppm: 10_000 }, quirks) {
+    var driver = Driver.open(timing), listener = Listener.new()
+    driver.play()
+    for _ in 0..12 {
+      if rng.chance(0.6) { _ = listener.queue(edit driver, rng.below(specs.buffer)) }
+      status = listener.poll(edit driver)
+      wake = status.wake else panic("the card is playing")
+      expect status.repeated == 0 and wake.to_poll > status.at
+      Bench.sleep_until(wake.to_poll + timing.refill_time)
+    }
+  }
+}
