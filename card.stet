@@ -63,8 +63,8 @@ pub port Card {
   // Stops the card, empties its FIFO and goes back to offset 0. The buffer keeps its contents.
   reset()
 
-  // Starts or resumes playing, and returns when it did. An empty FIFO is filled at once, which
-  // raises no interrupt.
+  // Starts or resumes playing, and returns when it did. An empty FIFO at once gets at least
+  // `least_held` frames, and that raises no interrupt.
   start() -> MonotonicTime
 
   // Stops playing and fetching, and returns a reading of that moment. The FIFO keeps its frames.

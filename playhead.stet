@@ -68,14 +68,15 @@ BufferTooSmall is Shown {
   fn text(self) -> Text { "this Timing needs a buffer of at least {@needed} frames" }
 }
 
-// The driver can't tell what the card has played, and has stopped it.
-pub type Fault = lost_track | card_out_of_spec
+// The driver can't tell what the card has played, and has stopped it. Calls fail until `restart`.
+pub type Fault = lost_track | card_out_of_spec | too_slow
 
 Fault is Shown {
   fn text(self) -> Text {
     match self {
       :lost_track => "the card ran unwatched for too long to count its laps"
       :card_out_of_spec => "the card's counter and timestamps don't fit its specs"
+      :too_slow => "a call outlasted call_time, and the card may have overtaken its write"
     }
   }
 }
@@ -137,6 +138,7 @@ pub fn Driver.queue(edit self, frames: [Frame]) -> Queued fails Fault uses card.
   from = @timeline.end
   count = min(frames.size, @ready - from)
   @ring.write(from, frames[..count])
+  if count > 0 { @confirm_write(from) }
   Queued { count, underrun: @timeline.append(count) }
 }
 
@@ -148,6 +150,7 @@ pub fn Driver.take_back(edit self, most: Size) -> Size fails Fault uses card.Car
   count = min(most, @rewritable())
   @timeline.take_back(count)
   @ring.erase(@timeline.end, @timeline.end + count)
+  if count > 0 { @confirm_write(@timeline.end) }
   count
 }
 
@@ -189,6 +192,18 @@ fn Driver.wake(self) -> Wake? {
   }
 }
 
+// Resets the card, as `open` does, and clears any fault. What was queued is dropped, and the next
+// frame to be queued gets the number `position`. The totals of underruns start again from 0.
+pub fn Driver.restart(edit self) uses card.Card {
+  specs = @tracker.specs
+  Card.reset()
+  @tracker = Tracker(specs, Card.now())
+  @timeline = Timeline(@position)
+  @ring = Ring(specs)
+  @ready = specs.buffer
+  @fault = none
+}
+
 fn Driver.refresh(edit self) fails Fault {
   if @fault is some(fault) { fail fault }
   @observe(Card.read())
@@ -205,7 +220,7 @@ fn Driver.observe(edit self, reading: Reading) fails Fault {
 }
 
 // Accounts for all that the card has done, or may do before this call ends.
-fn Driver.catch_up(edit self) {
+fn Driver.catch_up(edit self) fails Fault {
   reach = @tracker.most_fetched(@tracker.at + @timing.call_time)
   repeated = if reach > @ready { @ring.sound_between(@ready, reach) } else { 0 }
   @timeline.lock(reach, repeated)
@@ -216,9 +231,16 @@ fn Driver.catch_up(edit self) {
   from = max(@ready, reach)
   @ready = @tracker.least_fetched() + @ring.size
   @ring.erase(from, @ready)
+  if from < @ready { @confirm_write(from) }
 
   @timeline.forget_before(@tracker.least_played())
   @position = max(@position, @timeline.frame_at(@tracker.estimate()))
+}
+
+// The caller may have been preempted in spite of its Timing. If the card could have reached the
+// write by now, there's no knowing which of the old and the new frames it got.
+fn Driver.confirm_write(edit self, from: Int) fails Fault {
+  if @tracker.most_fetched(Card.now()) > from { fail @halt(:too_slow) }
 }
 
 fn Driver.halt(edit self, fault: Fault) -> Fault {

@@ -119,6 +119,60 @@ test "a card that runs too fast is stopped, and every later call fails" {
   }
 }
 
+type Call = queue | take_back | poll
+
+test "a call whose write the card may have overtaken fails, and stops the card" {
+  var (driver, _) = playing(1000)
+  match each(Call.all) {
+    :queue => {
+      _ = driver.poll()
+      Bench.stall_next_write(20ms)
+      expect driver.queue([Frame { left: 1, right: 1 }]) fails :too_slow
+    }
+    :take_back => {
+      Bench.stall_next_write(20ms)
+      expect driver.take_back(1000) fails :too_slow
+    }
+    :poll => {
+      Bench.stall_next_write(400ms)
+      expect driver.poll() fails :too_slow
+    }
+  }
+
+  expect is_stopped()
+}
+
+test "a slow call does no harm if it writes far ahead of the card" {
+  var (driver, app) = playing(10_000)
+  Bench.stall_next_write(100ms)
+  expect app.queue(edit driver, 5000).count == 5000
+  Bench.sleep(150ms)
+  expect app.poll(edit driver).silence == 0
+}
+
+test "after losing track, a restart goes on from the last position" {
+  with Card, Bench = SimulatedCard(Specs { drift_ppm: 10_000 }) {
+    var (driver, _) = playing(16_000)
+    Bench.sleep(100ms)
+    position = driver.poll().position
+    Bench.sleep(1m)
+    expect driver.poll() fails :lost_track
+
+    driver.restart()
+    status = driver.poll()
+    expect (status.position, status.queued, status.room) == (position, position, 16_384)
+
+    _ = Bench.take_recording()
+    beep = Frame { left: 1, right: 1 }
+    _ = driver.queue([beep; 10])
+    driver.play()
+    Bench.sleep(10ms)
+    silence = List.filled(Bench.fetched() - 10, card.silent)
+    expect Bench.take_recording() == List.filled(10, beep) + silence
+    expect driver.poll().position == position + 10
+  }
+}
+
 test "dropping the driver stops the card" {
   _ = playing(1000)
   expect is_stopped()

@@ -21,7 +21,7 @@ pub type Motion = unstarted | running | stopped
 pub type Doubt = impossible | ambiguous
 
 pub type Tracker {
-  specs: Specs,
+  pub readonly specs: Specs,
   // How far the card may play in a microsecond.
   slowest: Phase,
   fastest: Phase,
