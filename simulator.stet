@@ -50,8 +50,8 @@ pub type SimulatedCard {
   is_running: Bool = false,
   running_time: Duration = 0s,
   fetch_count: Int = 0,
-  // How many frames the next burst will be kept waiting.
-  bus_delay: Int = 0,
+  // How many frames will have been played when the next burst is fetched.
+  next_due: Int = 0,
   pending: Interrupt? = none,
   stall: Duration = 0s,
   is_recording: Bool = false,
@@ -76,6 +76,7 @@ pub SimulatedCard is Card {
     @is_running = false
     @running_time = 0s
     @fetch_count = 0
+    @next_due = 0
     @pending = none
   }
 
@@ -140,21 +141,17 @@ fn SimulatedCard.run_for(edit self, time: Duration) {
   @running_time += time
   played = @play_count()
 
-  while @next_fetch_due() <= played {
-    due = @next_fetch_due()
+  while @next_due <= played {
+    due = @next_due
     offset = @fetch_count % @model.buffer
     if @is_recording { @recording.extend(@memory[offset..offset + @model.burst]) }
     @fetch_count += @model.burst
-    @bus_delay = @rng.below(@model.fetch_delay + 1)
+    has_room_at = @fetch_count + @model.burst - @model.fifo
+    @next_due = max(due, has_room_at + @rng.below(@model.fetch_delay + 1))
 
     period = @quirks.steps_per_interrupt * @model.counter_step
     if due > 0 and @fetch_count % period == 0 { @raise_interrupt(due) }
   }
-}
-
-// How many frames will have been played when the next burst is fetched.
-fn SimulatedCard.next_fetch_due(self) -> Int {
-  @fetch_count + @model.burst - @model.fifo + @bus_delay
 }
 
 // Raises the interrupt for a fetch that was made as the play count reached `played`.

@@ -70,3 +70,14 @@ test "its crystal drifts, and its FIFO stays within the specs" (seed: Int) {
     expect Bench.played() == 47_995
   }
 }
+
+test "an interrupt isn't stamped before its fetch, even behind a delayed burst" (seed: Int) {
+  specs = Specs { ..small, burst: 1, fetch_delay: 7, counter_step: 1 }
+  with Card, Bench = SimulatedCard(specs, Quirks { seed }) {
+    _ = Card.start()
+    for _ in 0..100 {
+      Bench.sleep(1ms)
+      if Card.read().interrupt is some(interrupt) { expect interrupt.at == Card.now() }
+    }
+  }
+}
