@@ -94,6 +94,8 @@ pub unique type Driver {
   // The position as of the last call.
   pub readonly position: Int = 0,
 } cleanup Card.reset()
+  // The position never moves backward.
+  claim every method { @position >= old @position }
 
 // Resets and silences the card. It stays paused until `play`, so that audio can be queued first.
 pub fn Driver.open(timing: Timing = Timing {}) -> Driver fails BufferTooSmall uses card.Card {

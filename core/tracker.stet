@@ -6,7 +6,9 @@
 //
 // Positions here count all the frames since the card's reset, and don't wrap.
 
-import ../card { Interrupt, Reading, Specs }
+part truth
+
+import ../card { Interrupt, Offset, Reading, Specs }
 
 // A position in units of 2^-32 frames, so that frequent readings lose nothing to rounding.
 type Phase = i128
@@ -33,14 +35,26 @@ pub type Tracker {
   // The last counter that was read, with its laps added back.
   counter: Int = 0,
 }
+  claim 0 <= @slowest < @fastest and 0 <= @low <= @high and @counter >= 0
+  claim if @motion == :unstarted { @high == 0 and @counter == 0 }
 
 // Begins to track a card that has just been reset.
 pub fn Tracker.new(specs: Specs, at: MonotonicTime) -> Tracker {
+  // The speeds are rounded outward.
+  claim result.slowest * trillion <= one_frame * specs.rate * (1_000_000 - specs.drift_ppm)
+  claim result.fastest * trillion >= one_frame * specs.rate * (1_000_000 + specs.drift_ppm)
+
   Tracker { specs, slowest: slowest_speed(specs), fastest: fastest_speed(specs), at }
 }
 
 pub fn Tracker.start(edit self, at: MonotonicTime) {
   require @motion != :running
+
+  // A card starts from 0, or from wherever it stopped.
+  claim every truth: Truth {
+    is_fresh = old @motion == :unstarted and truth.phase == 0 and keeps_fifo_rule(@specs, truth)
+    if is_fresh or (old self).allows(truth, old @at) { @allows(truth, at) }
+  }
 
   @motion = :running
   @at = at
@@ -49,11 +63,29 @@ pub fn Tracker.start(edit self, at: MonotonicTime) {
 // Notes that the card stopped at the last reading.
 pub fn Tracker.stop(edit self) {
   require @motion == :running
+  claim @motion == :stopped
+  claim every truth: Truth { @allows(truth, @at) == (old self).allows(truth, @at) }
 
   @motion = :stopped
 }
 
 pub fn Tracker.observe(edit self, reading: Reading) fails Doubt {
+  // An honest card is never blamed, and never slips out of the range.
+  claim every truth: Truth {
+    if (old self).allows(truth, reading.at) and @is_honest(reading, truth) {
+      fails :ambiguous or (succeeds and @at == reading.at and @allows(truth, @at))
+    }
+  }
+
+  prove every truth: Truth {
+    if truth.fetched >= 0 and truth.fetched % @specs.burst == 0 {
+      0 <= truth.fetched - count_of(@specs, truth) <= @specs.counter_step - @specs.burst
+        and count_of(@specs, truth) % @specs.buffer % @specs.counter_step == 0
+    }
+  } by {
+    counter_trails(@specs, truth)
+  }
+
   if reading.at < @at { fail :impossible }
   @advance(reading.at)
   if @motion == :unstarted { return }
@@ -65,6 +97,14 @@ pub fn Tracker.observe(edit self, reading: Reading) fails Doubt {
 
 // An interrupt marks the very moment of a step, so it says far more than the counter does.
 fn Tracker.observe_interrupt(edit self, interrupt: Interrupt) fails Doubt {
+  claim every truth: Truth {
+    if (old self).allows(truth, @at)
+        and @counter == count_of(@specs, truth)
+        and @is_honest_interrupt(interrupt, truth, @at) {
+      succeeds and @allows(truth, @at)
+    }
+  }
+
   if interrupt.at > @at { fail :impossible }
 
   // The fetch fell between two ticks of the clock, which adds up to a microsecond.
@@ -81,6 +121,8 @@ fn Tracker.observe_interrupt(edit self, interrupt: Interrupt) fails Doubt {
 }
 
 fn Tracker.advance(edit self, to: MonotonicTime) {
+  require to >= @at
+
   micros = @running_micros(to)
   @low += @slowest * micros
   @high += @fastest * micros
@@ -97,7 +139,19 @@ fn Tracker.counter_lag(self) -> Int { @specs.counter_step - @specs.burst - @spec
 
 // Adds the laps back to a counter. They come from the time that has passed, since interrupts may be
 // merged and can't be counted.
-fn Tracker.unwrap(self, counter: Int) -> Int fails Doubt {
+fn Tracker.unwrap(self, counter: Offset) -> Int fails Doubt {
+  // Of all the counts that this reading could stand for, the result is the only one in reach.
+  claim if succeeds { result % @specs.buffer == counter and result >= @counter }
+  claim if succeeds {
+    every count: Int {
+      if count % @specs.buffer == counter
+          and count >= @counter
+          and @least_played() - @counter_lag() <= count <= @most_played() + @specs.fifo {
+        result == count
+      }
+    }
+  }
+
   least = max(@counter, @least_played() - @counter_lag())
   most = @most_played() + @specs.fifo
   first = least + (counter - least).floor_mod(@specs.buffer)
@@ -117,16 +171,32 @@ pub fn Tracker.least_played(self) -> Int { whole_frames(@low) }
 pub fn Tracker.most_played(self) -> Int { whole_frames(@high) }
 
 // The best guess at how many frames have been played. A new reading may lower it.
-pub fn Tracker.estimate(self) -> Int { min(whole_frames((@low + @high) / 2), @least_fetched()) }
+pub fn Tracker.estimate(self) -> Int {
+  claim @low / one_frame <= result <= @high / one_frame
+  claim every truth: Truth {
+    if @allows(truth, @at) { result <= truth.fetched }
+  }
+
+  min(whole_frames((@low + @high) / 2), @least_fetched())
+}
 
 // The card has certainly fetched every frame before this one.
 pub fn Tracker.least_fetched(self) -> Int {
+  claim result >= @counter
+  claim every truth: Truth {
+    if @allows(truth, @at) { result <= truth.fetched }
+  }
+
   if @motion == :unstarted { return 0 }
   max(@counter, (@least_played() + @specs.least_held()).round_up(@specs.burst))
 }
 
 // The card certainly won't have fetched this frame by the given time, unless it's started first.
 pub fn Tracker.most_fetched(self, time: MonotonicTime) -> Int {
+  claim every truth: Truth {
+    if @allows(truth, time) { truth.fetched <= result }
+  }
+
   if @motion == :unstarted { return 0 }
   played = whole_frames(@high + @fastest * @running_micros(time))
   (played + @specs.fifo) / @specs.burst * @specs.burst
@@ -135,6 +205,9 @@ pub fn Tracker.most_fetched(self, time: MonotonicTime) -> Int {
 // The last time at which a running card certainly hasn't fetched this frame, or the time of the
 // last reading if that has passed.
 pub fn Tracker.unfetched_until(self, frame: Int) -> MonotonicTime {
+  require frame >= 0
+  claim result == @at or @most_fetched(result) <= frame
+
   burst_end = frame / @specs.burst * @specs.burst + @specs.burst
   distance = phase_of(burst_end - @specs.fifo) - 1 - @high
   @at + Int(max(distance, 0) / @fastest) * 1us
