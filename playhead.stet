@@ -136,6 +136,14 @@ pub fn Driver.pause(edit self) fails Fault uses card.Card {
 
 // Queues as many of the frames as fit.
 pub fn Driver.queue(edit self, frames: [Frame]) -> Queued fails Fault uses card.Card {
+  // The frames go where the card can't be before the call ends, over nothing that it still needs.
+  claim if succeeds {
+    @tracker.is_unfetched(@timeline.end - result.count, @tracker.at + @timing.call_time)
+      and @tracker.has_fetched_before(@timeline.end - @ring.size)
+  }
+
+  claim if succeeds { @timeline.queued == old @timeline.queued + result.count }
+
   @refresh()
   from = @timeline.end
   count = min(frames.size, @ready - from)
@@ -148,6 +156,14 @@ pub fn Driver.queue(edit self, frames: [Frame]) -> Queued fails Fault uses card.
 // the next frames to be queued get their numbers. While the card plays, enough is left to cover
 // `refill_time`, so that a replacement can follow without a gap.
 pub fn Driver.take_back(edit self, most: Size) -> Size fails Fault uses card.Card {
+  claim if succeeds and result > 0 {
+    @tracker.is_unfetched(@timeline.end, @tracker.at + (@timing.refill_time + @timing.call_time))
+  }
+
+  claim if succeeds {
+    result <= most and @timeline.queued == old @timeline.queued - result
+  }
+
   @refresh()
   count = min(most, @rewritable())
   @timeline.take_back(count)
@@ -162,6 +178,14 @@ fn Driver.rewritable(self) -> Size {
 }
 
 pub fn Driver.poll(edit self) -> Status fails Fault uses card.Card {
+  claim if succeeds { result.position == @position }
+  claim if succeeds and result.rewritable > 0 {
+    @tracker.is_unfetched(
+      @timeline.end - result.rewritable,
+      result.at + (@timing.refill_time + @timing.call_time),
+    )
+  }
+
   @refresh()
   earliest = @timeline.frame_at(@tracker.least_played())
   latest = @timeline.frame_at(@tracker.most_played())
@@ -223,6 +247,12 @@ fn Driver.observe(edit self, reading: Reading) fails Fault {
 
 // Accounts for all that the card has done, or may do before this call ends.
 fn Driver.catch_up(edit self) fails Fault {
+  spec call_end = (old @tracker).at + (old @timing).call_time
+
+  claim @tracker.is_unfetched(@timeline.locked, call_end)
+  claim @tracker.has_fetched_before(@ready - @ring.size)
+  claim before Ring.erase(_, first, _) { (old @tracker).is_unfetched(first, call_end) }
+
   reach = @tracker.most_fetched(@tracker.at + @timing.call_time)
   repeated = if reach > @ready { @ring.sound_between(@ready, reach) } else { 0 }
   @timeline.lock(reach, repeated)

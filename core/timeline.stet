@@ -30,6 +30,12 @@ pub type Timeline {
   // The gaps that may not have been played to their end, oldest first.
   gaps: Deque<Gap> = Deque(),
 } where 0 <= locked <= end
+  // Each slot is counted once, as audio, silence or a repeat, and a locked one stays locked.
+  claim every method {
+    @end - old @end
+      == (@queued - old @queued) + (@silence - old @silence) + (@repeated - old @repeated)
+  }
+  claim every method { @locked >= old @locked }
 
 pub fn Timeline.new(first_frame: Int) -> Timeline { Timeline { queued: first_frame } }
 

@@ -31,6 +31,20 @@ spec fn Tracker.allows(self, truth: Truth, time: MonotonicTime) -> Bool {
     and keeps_fifo_rule(@specs, truth)
 }
 
+// Whether no card that the tracker allows for has fetched this frame by that time.
+pub spec fn Tracker.is_unfetched(self, frame: Int, time: MonotonicTime) -> Bool {
+  every truth: Truth {
+    if @allows(truth, time) { truth.fetched <= frame }
+  }
+}
+
+// Whether each such card had fetched all the frames before this one, at the last reading.
+pub spec fn Tracker.has_fetched_before(self, frame: Int) -> Bool {
+  every truth: Truth {
+    if @allows(truth, @at) { frame <= truth.fetched }
+  }
+}
+
 spec fn Tracker.is_honest(self, reading: Reading, truth: Truth) -> Bool {
   reading.counter == count_of(@specs, truth) % @specs.buffer
     and (reading.interrupt is not some(interrupt)
