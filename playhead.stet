@@ -113,9 +113,10 @@ pub fn Driver.open(timing: Timing = Timing {}) -> Driver fails BufferTooSmall us
   }
 }
 
-// A lap has to outlast the first fetch, the doubt that a reading leaves, and the caller's delays.
+// A lap has to outlast the first fetch, the doubt that a reading leaves, and one round of the
+// caller's loop, from the start of a `queue`, through a `poll`, to the end of the next `queue`.
 fn buffer_needed(specs: Specs, timing: Timing) -> Int {
-  delays = tracker.most_frames_in(specs, timing.notice())
+  delays = tracker.most_frames_in(specs, timing.call_time * 3 + timing.refill_time)
   specs.fifo + specs.counter_step + specs.fetch_delay + delays
 }
 

@@ -6,13 +6,14 @@ import ../simulator { Quirks }
 
 pub fn pick(edit rng: Rng, choices: [Int]) -> Int { choices[rng.below(choices.size)] }
 
-// A small card. Its counter may be finer or much coarser than its FIFO is deep.
-pub fn any_specs(edit rng: Rng) -> Specs {
+// A small card. Its counter may be finer or much coarser than its FIFO is deep. Its buffer has
+// `spare` frames for the application's delays.
+pub fn any_specs(edit rng: Rng, spare: Int = 32) -> Specs {
   burst = pick(edit rng, [1, 3, 4, 16])
   fetch_delay = pick(edit rng, [0, 1, 7])
   fifo = burst + fetch_delay + pick(edit rng, [0, 5, 40])
   counter_step = burst * pick(edit rng, [1, 2, 5])
-  steps = (4 * (counter_step + fetch_delay) + fifo + 32).ceil_div(counter_step) + rng.below(8)
+  steps = (4 * (counter_step + fetch_delay) + fifo + spare).ceil_div(counter_step) + rng.below(8)
   Specs {
     rate: pick(edit rng, [1000, 44_100, 48_000, 768_000]),
     drift_ppm: pick(edit rng, [0, 100, 10_000]),

@@ -9,9 +9,11 @@ import ./listener { Listener }
 
 // A call makes at most four writes, and on this card they use up all of its time.
 fn any_setup(edit rng: Rng) -> (Specs, Quirks, Timing) {
-  specs = any_specs(edit rng)
-  write_time = time_of(specs, pick(edit rng, [0, 1, 3]))
-  timing = Timing { call_time: write_time * 4, refill_time: time_of(specs, rng.below(19)) }
+  write_frames = pick(edit rng, [0, 1, 3])
+  refill_frames = rng.below(19)
+  specs = any_specs(edit rng, spare: 3 * 4 * write_frames + refill_frames + 2)
+  write_time = time_of(specs, write_frames)
+  timing = Timing { call_time: write_time * 4, refill_time: time_of(specs, refill_frames) }
   (specs, Quirks { ..any_quirks(edit rng, specs), write_time }, timing)
 }
 
@@ -71,4 +73,35 @@ test "an application that has run dry and polls at the last moment hears no repe
       Bench.sleep_until(wake.to_poll + timing.refill_time)
     }
   }
+}
+
+test "the slowest application that's accepted can keep up" (seed: Int) {
+  var rng = random.new(seed)
+  specs = any_specs(edit rng)
+  with Card, Bench = SimulatedCard(specs, any_quirks(edit rng, specs)) {
+    timing = slowest_accepted(specs, refill_time: time_of(specs, rng.below(19)))
+    var driver = Driver.open(timing), listener = Listener.new()
+    _ = listener.queue(edit driver, specs.buffer)
+    driver.play()
+    for _ in 0..30 {
+      // Each of these sleeps stands for the rest of the call before it.
+      Bench.sleep(timing.call_time)
+      wake = listener.poll(edit driver).wake else panic("the card is playing")
+      Bench.sleep(timing.call_time)
+
+      Bench.sleep_until(wake.to_refill)
+      Bench.sleep(timing.refill_time)
+      expect listener.queue(edit driver, specs.buffer).underrun is none
+    }
+  }
+}
+
+fn slowest_accepted(specs: Specs, refill_time: Duration) -> Timing {
+  for frames in reverse 0..specs.buffer {
+    timing = Timing { call_time: time_of(specs, frames), refill_time }
+    _ = Driver.open(timing) catch _ { continue }
+    return timing
+  }
+
+  panic("every card here has room for a call that takes no time")
 }
