@@ -75,8 +75,6 @@ proof fn counter_trails(specs: Specs, truth: Truth) {
 
   if truth.fetched >= 0 and truth.fetched % specs.burst == 0 {
     remainder_of_multiples(truth.fetched, specs.counter_step, specs.burst)
-    quotient_bound(count_of(specs, truth), specs.counter_step, truth.fetched / specs.counter_step)
-    remainder_of_multiples(count_of(specs, truth), specs.buffer, specs.counter_step)
   }
 }
 
@@ -84,10 +82,5 @@ proof fn remainder_of_multiples(n: Int, divisor: Int, unit: Int) {
   require n >= 0, divisor > 0, unit > 0, n % unit == 0, divisor % unit == 0
   claim n % divisor % unit == 0 and n % divisor <= divisor - unit
 
-  units = n / unit - n / divisor * (divisor / unit)
   multiply_both_sides(divisor, divisor / unit * unit, n / divisor)
-  prove n % divisor == units * unit
-  quotient_bound(n % divisor, unit, units)
-  quotient_bound(n % divisor, unit, divisor / unit)
-  mul_monotonic(units, divisor / unit - 1, unit)
 }
