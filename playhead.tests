@@ -188,3 +188,23 @@ test "a Timing that the buffer can't cover is refused" {
   call_time = each(340ms, Duration.from_ms(Int.max_value()))
   expect Driver.open(Timing { call_time }) fails BufferTooSmall { .. }
 }
+
+test "the largest buffer plays on past 2^32 frames" {
+  set_time_limit(120s)
+  step = 1 << 16
+  specs = Specs { rate: 768_000, buffer: 1 << 24, fifo: 2 * step, burst: step, counter_step: step }
+  with Card, Bench = SimulatedCard(specs, Quirks { drift_ppm: 100 }) {
+    var driver = Driver.open()
+    audio = List.filled(1 << 24, Frame { left: 1, right: 1 })
+    expect driver.queue(audio).count == 1 << 24
+    driver.play()
+    Bench.sleep(2h)
+    expect driver.queue(audio[..1000]).count == 1000
+    Bench.sleep(1s)
+
+    status = driver.poll()
+    expect status.position == (1 << 24) + 1000 and status.repeated > 1 << 32
+    accounted = status.position + status.silence + status.repeated
+    expect Bench.fetched() <= accounted <= Bench.fetched() + step
+  }
+}

@@ -79,3 +79,10 @@ test "an interrupt from an earlier lap is ignored" with Card, Bench = SimulatedC
   tracker.observe(Reading { ..Card.read(), interrupt })
   expect tracker.least_played() <= Bench.played() <= tracker.most_played()
 }
+
+test "an interrupt that contradicts the counter is refused" with Card, Bench = SimulatedCard() {
+  var tracker = started()
+  Bench.sleep(100ms)
+  interrupt = Interrupt { counter: 2048, at: Card.now() + each(-1ms, 1us) }
+  expect tracker.observe(Reading { ..Card.read(), interrupt }) fails :impossible
+}
