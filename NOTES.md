@@ -12,3 +12,10 @@
 5. When I run dry I hear silence, and I'm told exactly how much.
 6. If I wake up when the driver tells me to, there's no underrun.
 7. If the driver can't know what the card did, it says so and doesn't guess.
+
+## Other rules
+- After an underrun, audio resumes at the first burst that the card can't reach within `call_time`. So audio that comes less than `call_time` before it's needed counts as late.
+- The driver doesn't know where a stream ends, so the silence after its last frame counts as an underrun. So does playing before anything is queued.
+- If all the audio after an underrun is taken back and the card runs dry again, that's a second underrun before the same frame.
+- Queuing no frames doesn't end an underrun.
+- `play` while playing and `pause` while paused do nothing.

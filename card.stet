@@ -19,7 +19,8 @@ pub type Rate = Int where 1 <= it <= 768_000
 pub type Tolerance = Int where 0 <= it <= 10_000
 pub type Delay = Duration where it >= 0s
 
-// What one model of the card promises. Lengths are in frames.
+// What one model of the card promises. Lengths are in frames. The buffer is several steps long, so
+// that a coarse counter still tells one lap from the next.
 pub data Specs {
   // Frames in a second, give or take `drift_ppm` parts in a million.
   rate: Rate = 48_000,
