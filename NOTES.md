@@ -17,5 +17,6 @@
 - After an underrun, audio resumes at the first burst that the card can't reach within `call_time`. So audio that comes less than `call_time` before it's needed counts as late.
 - The driver doesn't know where a stream ends, so the silence after its last frame counts as an underrun. So does playing before anything is queued.
 - If all the audio after an underrun is taken back and the card runs dry again, that's a second underrun before the same frame.
+- An interrupt may be stamped or arrive after a pause or a restart that follows its fetch. So one that's stamped no more than `interrupt_latency` after either is ignored.
 - Queuing no frames doesn't end an underrun.
 - `play` while playing and `pause` while paused do nothing.

@@ -43,7 +43,8 @@ pub data Specs {
 pub fn Specs.least_held(self) -> Int { @fifo - @burst - @fetch_delay + 1 }
 
 // Says that the counter had just stepped to this value. The card raises one every so many steps,
-// but may merge it into a later one, and doesn't say how many it merged.
+// but may merge it into a later one, and doesn't say how many it merged. It may take any time to
+// arrive, and neither `stop` nor `reset` holds back one that's on its way, or its timestamp.
 pub data Interrupt { counter: Offset, at: MonotonicTime }
 
 // The card latches its counter and the system's clock together.
@@ -51,7 +52,7 @@ pub data Reading {
   // The number of frames fetched, rounded down to `counter_step`, modulo `buffer`.
   counter: Offset,
   at: MonotonicTime,
-  // The latest interrupt since the previous reading.
+  // The latest of the interrupts that have arrived since the previous reading.
   interrupt: Interrupt? = none,
 }
 

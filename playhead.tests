@@ -36,6 +36,42 @@ test "a pause holds the position, and inserts no silence" {
   expect (status.position - 9600).abs() <= 1 and status.silence == 0
 }
 
+test "an interrupt that's stamped after a pause doesn't get the card blamed" {
+  started = Card.now()
+  var (driver, _) = playing(10_000)
+
+  // The card's 2048th frame is fetched at 37,330 µs.
+  Card.stop.answer_next(Reading { counter: 2048, at: started + 37_380us })
+  driver.pause()
+  interrupt = card.Interrupt { counter: 2048, at: started + 37_420us }
+  Card.read.answer_next(Reading { counter: 2048, at: started + 137_380us, interrupt })
+  expect driver.poll().position == 1794
+}
+
+type Break = pause | restart
+
+test "an interrupt from before a break doesn't mislead the driver after it" (seed: Int) {
+  specs = Specs { fetch_delay: 0, interrupt_latency: 5ms }
+  quirks = Quirks { seed, merged_percent: 0, delivery_time: each(0s, 20ms) }
+  with Card, Bench = SimulatedCard(specs, quirks) {
+    var (driver, _) = playing(10_000)
+    Bench.sleep(37_380us)
+    match each(Break.all) {
+      :pause => driver.pause()
+      :restart => {
+        driver.restart()
+        _ = driver.queue([Frame { left: 1, right: 1 }; 5000])
+      }
+    }
+
+    Bench.sleep(each(0s, 1ms, 100ms))
+    driver.play()
+    Bench.sleep(25ms)
+    status = driver.poll()
+    expect (status.position - Bench.played()).abs() <= status.uncertainty <= 1
+  }
+}
+
 test "an underrun holds the position, and its silence is counted exactly" {
   var (driver, app) = playing(1000)
   Bench.sleep(100ms)

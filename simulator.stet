@@ -18,6 +18,8 @@ pub data Quirks {
   drift_ppm: Int = 0,
   steps_per_interrupt: Length = 4,
   merged_percent: Percent = 25,
+  // How long after its timestamp an interrupt arrives.
+  delivery_time: Delay = 0s,
   // How long each write takes to land, while the card plays on.
   write_time: Delay = 0s,
 } where -1_000_000 <= drift_ppm <= 1_000_000
@@ -52,7 +54,8 @@ pub type SimulatedCard {
   fetch_count: Int = 0,
   // How many frames will have been played when the next burst is fetched.
   next_due: Int = 0,
-  pending: Interrupt? = none,
+  // The interrupts that no reading has had yet, in the order that they were raised.
+  pending: List<Interrupt> = [],
   stall: Duration = 0s,
   is_recording: Bool = false,
   recording: List<Frame> = [],
@@ -77,7 +80,6 @@ pub SimulatedCard is Card {
     @running_time = 0s
     @fetch_count = 0
     @next_due = 0
-    @pending = none
   }
 
   fn start(edit self) -> MonotonicTime {
@@ -122,12 +124,16 @@ fn SimulatedCard.speed(self) -> i128 { i128(@model.rate) * (1_000_000 + @quirks.
 fn SimulatedCard.play_count(self) -> Int { Int(@speed() * @running_time.micros() / trillion) }
 
 fn SimulatedCard.latch(edit self) -> Reading {
-  Reading {
-    counter: @fetch_count / @model.counter_step * @model.counter_step % @model.buffer,
-    at: @clock,
-    // An interrupt that's still on its way arrives with the reading.
-    interrupt: @pending.take().map(raised => Interrupt { ..raised, at: min(raised.at, @clock) }),
-  }
+  counter = @fetch_count / @model.counter_step * @model.counter_step % @model.buffer
+  Reading { counter, at: @clock, interrupt: @take_arrived() }
+}
+
+// Removes the interrupts that have arrived, and returns the latest.
+fn SimulatedCard.take_arrived(edit self) -> Interrupt? {
+  cutoff = @clock - @quirks.delivery_time
+  latest: Interrupt? = @pending.last_where(interrupt => interrupt.at <= cutoff)
+  @pending.retain(interrupt => interrupt.at > cutoff)
+  latest
 }
 
 fn SimulatedCard.delay_write(edit self) {
@@ -161,5 +167,8 @@ fn SimulatedCard.raise_interrupt(edit self, played: Int) {
   fetched_after = Int((i128(played) * trillion + @speed() - 1) / @speed()) * 1us
   latency = @rng.below(@model.interrupt_latency.micros() + 1) * 1us
   at = @clock - (@running_time - fetched_after) + latency
-  @pending = Interrupt { counter: @fetch_count % @model.buffer, at }
+
+  // One that has arrived hides those before it, so a long sleep needn't keep them.
+  if at + @quirks.delivery_time <= @clock { _ = @take_arrived() }
+  @pending.push(Interrupt { counter: @fetch_count % @model.buffer, at })
 }

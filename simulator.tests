@@ -48,6 +48,18 @@ test "a reading has only the latest interrupt" with Card, Bench = small_card() {
   expect Card.read().interrupt is none
 }
 
+test "an interrupt that's on its way outlives a stop and a reset" {
+  quirks = Quirks { steps_per_interrupt: 1, merged_percent: 0, delivery_time: 3ms }
+  with Card, Bench = SimulatedCard(small, quirks) {
+    started = Card.start()
+    Bench.sleep(10ms)
+    expect Card.stop().interrupt is none
+    Card.reset()
+    Bench.sleep(1ms)
+    expect Card.read().interrupt == Interrupt { counter: 16, at: started + 8ms }
+  }
+}
+
 test "some interrupts are merged into later ones" with Card, Bench = small_card(50) {
   _ = Card.start()
   var seen = 0

@@ -34,6 +34,8 @@ pub type Tracker {
   high: Phase = 0,
   // The last counter that was read, with its laps added back.
   counter: Int = 0,
+  // When the card was last stopped or reset.
+  pub readonly stopped_at: MonotonicTime,
 }
   claim 0 <= @slowest < @fastest and 0 <= @low <= @high and @counter >= 0
   claim if @motion == :unstarted { @high == 0 and @counter == 0 }
@@ -44,7 +46,13 @@ pub fn Tracker.new(specs: Specs, at: MonotonicTime) -> Tracker {
   claim result.slowest * trillion <= one_frame * specs.rate * (1_000_000 - specs.drift_ppm)
   claim result.fastest * trillion >= one_frame * specs.rate * (1_000_000 + specs.drift_ppm)
 
-  Tracker { specs, slowest: slowest_speed(specs), fastest: fastest_speed(specs), at }
+  Tracker {
+    specs,
+    slowest: slowest_speed(specs),
+    fastest: fastest_speed(specs),
+    at,
+    stopped_at: at,
+  }
 }
 
 pub fn Tracker.start(edit self, at: MonotonicTime) {
@@ -67,6 +75,7 @@ pub fn Tracker.stop(edit self) {
   claim every truth: Truth { @allows(truth, @at) == (old self).allows(truth, @at) }
 
   @motion = :stopped
+  @stopped_at = @at
 }
 
 pub fn Tracker.observe(edit self, reading: Reading) fails Doubt {
@@ -106,6 +115,11 @@ fn Tracker.observe_interrupt(edit self, interrupt: Interrupt) fails Doubt {
   }
 
   if interrupt.at > @at { fail :impossible }
+
+  // If its fetch may be from before a stop or a reset, its age doesn't say how far the card has
+  // played since. Otherwise the card must have run from then until now.
+  if interrupt.at - @stopped_at <= @specs.interrupt_latency { return }
+  if @motion != :running { fail :impossible }
 
   // The fetch fell between two ticks of the clock, which adds up to a microsecond.
   least_age = (@at - interrupt.at).micros()

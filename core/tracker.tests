@@ -86,3 +86,18 @@ test "an interrupt that contradicts the counter is refused" with Card, Bench = S
   interrupt = Interrupt { counter: 2048, at: Card.now() + each(-1ms, 1us) }
   expect tracker.observe(Reading { ..Card.read(), interrupt }) fails :impossible
 }
+
+test "a stopped card's interrupt is ignored for as long as its latency" {
+  with Card, Bench = SimulatedCard() {
+    var tracker = started()
+    Bench.sleep(100ms)
+    tracker.observe(Card.stop())
+    tracker.stop()
+    at = Card.now() + 100us
+    Bench.sleep(1s)
+
+    tracker.observe(Reading { ..Card.read(), interrupt: Interrupt { counter: 4608, at } })
+    too_late = Interrupt { counter: 4608, at: at + 1us }
+    expect tracker.observe(Reading { ..Card.read(), interrupt: too_late }) fails :impossible
+  }
+}

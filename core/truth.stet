@@ -60,10 +60,12 @@ spec fn Tracker.is_honest_interrupt(
   age = (now - interrupt.at).micros()
   most_age = age + @specs.interrupt_latency.micros() + 1
   since_room = truth.phase - (truth.fetched_at_interrupt - @specs.fifo) * one_frame
-  age >= 0
+  is_from_earlier_run = interrupt.at - @stopped_at <= @specs.interrupt_latency
+  is_from_this_run = @motion == :running
     and 0 <= truth.fetched_at_interrupt <= count_of(@specs, truth)
     and interrupt.counter == truth.fetched_at_interrupt % @specs.buffer
     and @slowest * age <= since_room <= @specs.fetch_delay * one_frame + @fastest * most_age
+  age >= 0 and (is_from_earlier_run or is_from_this_run)
 }
 
 // The counter trails the fetching by at most a step less a burst, and always shows whole steps.

@@ -33,6 +33,7 @@ pub fn any_quirks(edit rng: Rng, specs: Specs) -> Quirks {
     drift_ppm: specs.drift_ppm * pick(edit rng, [-3, -1, 0, 3]) / 3,
     steps_per_interrupt: pick(edit rng, [1, 3, 50]),
     merged_percent: pick(edit rng, [0, 50, 95, 100]),
+    delivery_time: time_of(specs, pick(edit rng, [0, 0, 3, specs.buffer])),
   }
 }
 
