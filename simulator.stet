@@ -10,19 +10,20 @@ import ./card { Card, Delay, Frame, Interrupt, Length, Offset, Reading, Specs, s
 const noise = Frame { left: -12_345, right: -12_345 }
 
 pub type Percent = Int where 0 <= it <= 100
+pub type Drift = Int where -1_000_000 <= it <= 1_000_000
 
 // How one card behaves. A driver isn't told any of this.
 pub data Quirks {
   seed: Int = 0,
-  // How fast the crystal really is. Beyond the specs' `drift_ppm`, the card is faulty.
-  drift_ppm: Int = 0,
+  // How fast the crystal really is at first. Beyond the specs' `drift_ppm`, the card is faulty.
+  drift_ppm: Drift = 0,
   steps_per_interrupt: Length = 4,
   merged_percent: Percent = 25,
   // How long after its timestamp an interrupt arrives.
   delivery_time: Delay = 0s,
   // How long each write takes to land, while the card plays on.
   write_time: Delay = 0s,
-} where -1_000_000 <= drift_ppm <= 1_000_000
+}
 
 // The test bench that the card sits on. Time passes only in a sleep or a write.
 pub port Bench {
@@ -31,6 +32,9 @@ pub port Bench {
 
   // Holds up the next write, as if the driver were preempted just before it.
   stall_next_write(time: Delay)
+
+  // Changes the crystal's speed, as a change of temperature would.
+  set_drift(ppm: Drift)
 
   // How many frames the card has finished playing since its reset, and how many it has fetched.
   played() readonly -> Int
@@ -50,7 +54,9 @@ pub type SimulatedCard {
   memory: List<Frame>,
   clock: MonotonicTime,
   is_running: Bool = false,
-  running_time: Duration = 0s,
+  drift_ppm: Drift,
+  // How far it has played, in trillionths of a frame.
+  progress: i128 = 0,
   fetch_count: Int = 0,
   // How many frames will have been played when the next burst is fetched.
   next_due: Int = 0,
@@ -68,6 +74,7 @@ pub fn SimulatedCard.new(specs: Specs = Specs {}, quirks: Quirks = Quirks {}) ->
     rng: random.new(quirks.seed),
     memory: List.filled(specs.buffer, noise),
     clock: MonotonicTime.distant_past() + 24h,
+    drift_ppm: quirks.drift_ppm,
   }
 }
 
@@ -77,7 +84,7 @@ pub SimulatedCard is Card {
 
   fn reset(edit self) {
     @is_running = false
-    @running_time = 0s
+    @progress = 0
     @fetch_count = 0
     @next_due = 0
   }
@@ -110,6 +117,7 @@ pub SimulatedCard is Bench {
   fn sleep(edit self, time: Delay) { @run_for(time) }
   fn sleep_until(edit self, time: MonotonicTime) { @run_for(max(time - @clock, 0s)) }
   fn stall_next_write(edit self, time: Delay) { @stall = time }
+  fn set_drift(edit self, ppm: Drift) { @drift_ppm = ppm }
   fn played(self) -> Int { @play_count() }
   fn fetched(self) -> Int { @fetch_count }
   fn record(edit self) { @is_recording = true }
@@ -119,9 +127,9 @@ pub SimulatedCard is Bench {
 const trillion = 1_000_000_000_000
 
 // The frames that are played in a trillion microseconds, which is a whole number.
-fn SimulatedCard.speed(self) -> i128 { i128(@model.rate) * (1_000_000 + @quirks.drift_ppm) }
+fn SimulatedCard.speed(self) -> i128 { i128(@model.rate) * (1_000_000 + @drift_ppm) }
 
-fn SimulatedCard.play_count(self) -> Int { Int(@speed() * @running_time.micros() / trillion) }
+fn SimulatedCard.play_count(self) -> Int { Int(@progress / trillion) }
 
 fn SimulatedCard.latch(edit self) -> Reading {
   counter = @fetch_count / @model.counter_step * @model.counter_step % @model.buffer
@@ -144,7 +152,7 @@ fn SimulatedCard.delay_write(edit self) {
 fn SimulatedCard.run_for(edit self, time: Duration) {
   @clock += time
   if not @is_running { return }
-  @running_time += time
+  @progress += @speed() * time.micros()
   played = @play_count()
 
   while @next_due <= played {
@@ -164,9 +172,9 @@ fn SimulatedCard.run_for(edit self, time: Duration) {
 fn SimulatedCard.raise_interrupt(edit self, played: Int) {
   if @rng.below(100) < @quirks.merged_percent { return }
 
-  fetched_after = Int((i128(played) * trillion + @speed() - 1) / @speed()) * 1us
+  age = Int((@progress - i128(played) * trillion) / @speed()) * 1us
   latency = @rng.below(@model.interrupt_latency.micros() + 1) * 1us
-  at = @clock - (@running_time - fetched_after) + latency
+  at = @clock - age + latency
 
   // One that has arrived hides those before it, so a long sleep needn't keep them.
   if at + @quirks.delivery_time <= @clock { _ = @take_arrived() }

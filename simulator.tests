@@ -83,6 +83,15 @@ test "its crystal drifts, and its FIFO stays within the specs" (seed: Int) {
   }
 }
 
+test "its crystal can change speed, and its timestamps follow" with Card, Bench = small_card() {
+  started = Card.start()
+  Bench.sleep(4ms)
+  Bench.set_drift(1_000_000)
+  Bench.sleep(3ms)
+  expect Bench.played() == 10
+  expect Card.read().interrupt == Interrupt { counter: 16, at: started + 6ms }
+}
+
 test "an interrupt isn't stamped before its fetch, even behind a delayed burst" (seed: Int) {
   specs = Specs { ..small, burst: 1, fetch_delay: 7, counter_step: 1 }
   with Card, Bench = SimulatedCard(specs, Quirks { seed }) {

@@ -1,7 +1,7 @@
 import random
 import ../card { Card }
 import ../simulator { Bench, Quirks, SimulatedCard }
-import ../tests/cards { any_quirks, any_specs, any_wait }
+import ../tests/cards { any_quirks, any_specs, any_wait, wander_until }
 
 fn started() -> Tracker {
   var tracker = Tracker(Card.specs(), Card.now())
@@ -15,7 +15,7 @@ test "the range always holds the truth, through laps and pauses" (seed: Int) {
   with Card, Bench = SimulatedCard(specs, any_quirks(edit rng, specs)) {
     var tracker = Tracker(specs, Card.now())
     for _ in 0..200 {
-      Bench.sleep(any_wait(edit rng, specs))
+      wander_until(edit rng, specs, Card.now() + any_wait(edit rng, specs))
       expect Bench.fetched() <= tracker.most_fetched(Card.now())
 
       tracker.observe(Card.read())

@@ -1,8 +1,8 @@
 // Cards of many shapes, for the tests to share.
 
 import random { Rng }
-import ../card { Specs }
-import ../simulator { Quirks }
+import ../card { Card, Specs }
+import ../simulator { Bench, Quirks }
 
 pub fn pick(edit rng: Rng, choices: [Int]) -> Int { choices[rng.below(choices.size)] }
 
@@ -30,11 +30,25 @@ pub fn any_specs(edit rng: Rng, spare: Int = 32) -> Specs {
 pub fn any_quirks(edit rng: Rng, specs: Specs) -> Quirks {
   Quirks {
     seed: rng.below(1 << 30),
-    drift_ppm: specs.drift_ppm * pick(edit rng, [-3, -1, 0, 3]) / 3,
+    drift_ppm: any_drift(edit rng, specs),
     steps_per_interrupt: pick(edit rng, [1, 3, 50]),
     merged_percent: pick(edit rng, [0, 50, 95, 100]),
     delivery_time: time_of(specs, pick(edit rng, [0, 0, 3, specs.buffer])),
   }
+}
+
+fn any_drift(edit rng: Rng, specs: Specs) -> Int {
+  specs.drift_ppm * pick(edit rng, [-3, -1, 0, 3]) / 3
+}
+
+// Sleeps, and sometimes changes the crystal's speed on the way, within its tolerance.
+pub fn wander_until(edit rng: Rng, specs: Specs, end: MonotonicTime) {
+  if end > Card.now() and rng.chance(0.3) {
+    Bench.sleep(rng.below((end - Card.now()).micros()) * 1us)
+    Bench.set_drift(any_drift(edit rng, specs))
+  }
+
+  Bench.sleep_until(end)
 }
 
 // About how long the card takes to play this many frames.

@@ -4,7 +4,7 @@ import random { Rng }
 import ../card { Card, Specs }
 import ../playhead { Driver, Timing }
 import ../simulator { Bench, Quirks, SimulatedCard }
-import ./cards { any_quirks, any_specs, any_wait, pick, time_of }
+import ./cards { any_quirks, any_specs, any_wait, pick, time_of, wander_until }
 import ./listener { Listener }
 
 // A call makes at most four writes, and on this card they use up all of its time.
@@ -30,7 +30,7 @@ test "whatever an application does, what it's told is what the card plays" (seed
         5 => _ = listener.queue(edit driver, rng.below(specs.buffer * 2))
         6 | 7 | 8 => _ = listener.poll(edit driver)
         9 | 10 => _ = listener.take_back(edit driver, pick(edit rng, [1, 7, specs.buffer]))
-        else => Bench.sleep(any_wait(edit rng, specs))
+        else => wander_until(edit rng, specs, Card.now() + any_wait(edit rng, specs))
       }
     }
 
@@ -51,7 +51,7 @@ test "an application that refills at the last moment never runs dry" (seed: Int)
       status = listener.poll(edit driver)
       wake = status.wake else panic("the card is playing")
       expect status.silence == 0 and status.repeated == 0 and wake.to_refill > status.at
-      Bench.sleep_until(wake.to_refill + timing.refill_time)
+      wander_until(edit rng, specs, wake.to_refill + timing.refill_time)
       _ = listener.queue(edit driver, specs.buffer)
     }
   }
@@ -70,7 +70,7 @@ test "an application that has run dry and polls at the last moment hears no repe
       status = listener.poll(edit driver)
       wake = status.wake else panic("the card is playing")
       expect status.repeated == 0 and wake.to_poll > status.at
-      Bench.sleep_until(wake.to_poll + timing.refill_time)
+      wander_until(edit rng, Card.specs(), wake.to_poll + timing.refill_time)
     }
   }
 }
@@ -89,7 +89,7 @@ test "the slowest application that's accepted can keep up" (seed: Int) {
       wake = listener.poll(edit driver).wake else panic("the card is playing")
       Bench.sleep(timing.call_time)
 
-      Bench.sleep_until(wake.to_refill)
+      wander_until(edit rng, specs, wake.to_refill)
       Bench.sleep(timing.refill_time)
       expect listener.queue(edit driver, specs.buffer).underrun is none
     }
