@@ -7,6 +7,8 @@ import ../simulator { Bench }
 
 pub type Listener {
   last_serial: Int = 0,
+  // The position at the last restart. The fields below count from there.
+  pub readonly first: Int = 0,
   // What should be played, in order.
   pub readonly stream: List<Frame> = [],
   // The position while each fetched slot plays, and how much of the stream has been fetched.
@@ -31,9 +33,9 @@ pub fn Listener.queue(edit self, edit driver: Driver, count: Size) -> Queued {
   @last_serial += count
   queued = driver.queue(frames)
   if queued.underrun is some(underrun) {
-    expect underrun.frame == @stream.size and underrun.silence + underrun.repeated > 0
-    @told_silence.get_or_insert(underrun.frame, 0) += underrun.silence
-    @told_repeated.get_or_insert(underrun.frame, 0) += underrun.repeated
+    expect underrun.frame == @first + @stream.size and underrun.silence + underrun.repeated > 0
+    @told_silence.get_or_insert(@stream.size, 0) += underrun.silence
+    @told_repeated.get_or_insert(@stream.size, 0) += underrun.repeated
   }
 
   @stream.extend(frames[..queued.count])
@@ -48,6 +50,15 @@ pub fn Listener.take_back(edit self, edit driver: Driver, most: Size) -> Size {
   count
 }
 
+// From here on, any frame from before the restart is a stranger, and fails the test if it's heard.
+pub fn Listener.restart(edit self, edit driver: Driver) {
+  first = driver.position
+  driver.restart()
+  expect driver.position == first >= @last_position
+  _ = Bench.take_recording()
+  self = Listener { last_serial: @last_serial, first, last_position: first }
+}
+
 fn numbered(serial: Int) -> Frame { Frame { left: i16.wrap(serial), right: i16(serial >> 16) } }
 
 // Polls the driver, and holds what it says against the truth.
@@ -55,19 +66,21 @@ pub fn Listener.poll(edit self, edit driver: Driver) -> Status {
   played = Bench.played()
   @listen()
   status = driver.poll()
-  expect @last_position <= status.position <= @fetched
+  expect @last_position <= status.position <= @first + @fetched
   @last_position = status.position
 
   truth = if played < @positions.size { @positions[played] } else { @fetched }
-  expect (status.position - truth).abs() <= status.uncertainty
-  expect status.queued == @stream.size and status.rewritable <= @stream.size - @fetched
+  expect (status.position - @first - truth).abs() <= status.uncertainty
+  expect status.queued == @first + @stream.size
+  expect status.rewritable <= @stream.size - @fetched
   expect status.silence == @told_silence.values().sum() + (status.underrun?.silence else 0)
   expect status.repeated == @told_repeated.values().sum() + (status.underrun?.repeated else 0)
   expect status.silence >= @silence.values().sum() and status.repeated >= @repeated.values().sum()
   status
 }
 
-fn Listener.listen(edit self) {
+// Checks the frames that the card has fetched since the last call.
+pub fn Listener.listen(edit self) {
   for frame in Bench.take_recording() {
     @positions.push(@fetched)
     if frame == silent {

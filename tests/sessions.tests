@@ -17,26 +17,70 @@ fn any_setup(edit rng: Rng) -> (Specs, Quirks, Timing) {
   (specs, Quirks { ..any_quirks(edit rng, specs), write_time }, timing)
 }
 
+fn any_step(edit rng: Rng, edit listener: Listener, edit driver: Driver) {
+  specs = Card.specs()
+  match rng.below(14) {
+    0 | 1 => driver.play()
+    2 => driver.pause()
+    3 | 4 => _ = listener.queue(edit driver, rng.below(5))
+    5 => _ = listener.queue(edit driver, rng.below(specs.buffer * 2))
+    6 | 7 | 8 => _ = listener.poll(edit driver)
+    9 | 10 => _ = listener.take_back(edit driver, pick(edit rng, [1, 7, specs.buffer]))
+    else => wander_until(edit rng, specs, Card.now() + any_wait(edit rng, specs))
+  }
+}
+
+fn expect_all_is_played(edit listener: Listener, edit driver: Driver) {
+  driver.play()
+  Bench.sleep(time_of(Card.specs(), Card.specs().buffer * 3))
+  expect listener.poll(edit driver).position == listener.first + listener.stream.size
+}
+
 test "whatever an application does, what it's told is what the card plays" (seed: Int) {
   var rng = random.new(seed)
   (specs, quirks, timing) = any_setup(edit rng)
+  restart_chance = each(0.0, 0.05)
   with Card, Bench = SimulatedCard(specs, quirks) {
     var driver = Driver.open(timing), listener = Listener.new()
     for _ in 0..150 {
-      match rng.below(14) {
-        0 | 1 => driver.play()
-        2 => driver.pause()
-        3 | 4 => _ = listener.queue(edit driver, rng.below(5))
-        5 => _ = listener.queue(edit driver, rng.below(specs.buffer * 2))
-        6 | 7 | 8 => _ = listener.poll(edit driver)
-        9 | 10 => _ = listener.take_back(edit driver, pick(edit rng, [1, 7, specs.buffer]))
-        else => wander_until(edit rng, specs, Card.now() + any_wait(edit rng, specs))
+      any_step(edit rng, edit listener, edit driver)
+      if rng.chance(restart_chance) {
+        listener.listen()
+        listener.restart(edit driver)
       }
     }
 
-    driver.play()
-    Bench.sleep(time_of(specs, specs.buffer * 3))
-    expect listener.poll(edit driver).position == listener.stream.size
+    expect_all_is_played(edit listener, edit driver)
+  }
+}
+
+test "after a stall or a long sleep, a call is right or fails, and a restart recovers" (seed: Int) {
+  var rng = random.new(seed)
+  (specs, quirks, timing) = any_setup(edit rng)
+
+  // With less drift, losing track would take too long to simulate.
+  with Card, Bench = SimulatedCard(Specs { ..specs, drift_ppm: 10_000 }, quirks) {
+    var driver = Driver.open(timing), listener = Listener.new()
+    for _ in 0..150 {
+      stall = if rng.chance(0.2) { any_wait(edit rng, specs) } else { 0s }
+      oversleeps = rng.chance(0.02)
+      Bench.stall_next_write(stall)
+      {
+        if oversleeps {
+          Bench.sleep(time_of(specs, specs.buffer * rng.below(100)))
+          _ = listener.poll(edit driver)
+        } else {
+          any_step(edit rng, edit listener, edit driver)
+        }
+      } catch fault {
+        expect (fault == :lost_track and oversleeps) or (fault == :too_slow and stall > 0s)
+        expect driver.poll() fails again and again == fault
+        listener.restart(edit driver)
+      }
+    }
+
+    Bench.stall_next_write(0s)
+    expect_all_is_played(edit listener, edit driver)
   }
 }
 
