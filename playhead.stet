@@ -155,7 +155,7 @@ pub fn Driver.queue(edit self, frames: [Frame]) -> Queued fails Fault uses card.
 
 // Takes back up to `most` of the newest frames, and returns how many. They'll never be heard, and
 // the next frames to be queued get their numbers. While the card plays, enough is left to cover
-// `refill_time`, so that a replacement can follow without a gap.
+// this call and then `refill_time`, so that a replacement can follow without a gap.
 pub fn Driver.take_back(edit self, most: Size) -> Size fails Fault uses card.Card {
   claim if succeeds and result > 0 {
     @tracker.is_unfetched(@timeline.end, @tracker.at + (@timing.refill_time + @timing.call_time))
@@ -174,7 +174,7 @@ pub fn Driver.take_back(edit self, most: Size) -> Size fails Fault uses card.Car
 }
 
 fn Driver.rewritable(self) -> Size {
-  reach = @tracker.most_fetched(@tracker.at + @timing.notice())
+  reach = @tracker.most_fetched(@tracker.at + (@timing.call_time + @timing.notice()))
   max(@timeline.end - max(reach, @timeline.locked), 0)
 }
 

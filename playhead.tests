@@ -96,13 +96,13 @@ test "audio can be taken back and replaced without a gap" {
   var (driver, app) = playing(16_000)
   Bench.sleep(100ms)
 
-  // By 111 ms the card has played 5328 frames, and fetched whole bursts up to 5568.
-  expect app.poll(edit driver).rewritable == 16_000 - 5568
+  // By 112 ms the card has played 5376 frames, and fetched whole bursts up to 5632.
+  expect app.poll(edit driver).rewritable == 16_000 - 5632
   expect app.take_back(edit driver, 1000) == 1000
-  expect app.take_back(edit driver, 16_000) == 15_000 - 5568
+  expect app.take_back(edit driver, 16_000) == 15_000 - 5632
   expect app.take_back(edit driver, 1) == 0
 
-  Bench.sleep(10ms)
+  Bench.sleep(11ms)
   expect app.queue(edit driver, 9000).underrun is none
   Bench.sleep(100ms)
   expect app.poll(edit driver).silence == 0

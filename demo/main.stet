@@ -47,7 +47,7 @@ fn main() {
     play_for(edit driver, 10s, 0.8)
     Console.print("  the card is really at frame {Bench.played()}")
 
-    // Replacing what's queued makes the new volume heard in 16 ms, and not after up to 341.
+    // Replacing what's queued makes the new volume heard in 17 ms, and not after up to 341.
     taken = driver.take_back(driver.poll().rewritable)
     report(edit driver, "took back {taken} frames")
     play_for(edit driver, 2s, 0.2)

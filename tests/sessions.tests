@@ -101,6 +101,22 @@ test "an application that refills at the last moment never runs dry" (seed: Int)
   }
 }
 
+test "an application that takes back all it can has time to replace it" (seed: Int) {
+  var rng = random.new(seed)
+  (specs, quirks, timing) = any_setup(edit rng)
+  with Card, Bench = SimulatedCard(specs, quirks) {
+    var driver = Driver.open(timing), listener = Listener.new()
+    _ = listener.queue(edit driver, specs.buffer)
+    driver.play()
+    for _ in 0..30 {
+      started = Card.now()
+      _ = listener.take_back(edit driver, specs.buffer)
+      wander_until(edit rng, specs, started + timing.call_time + timing.refill_time)
+      expect listener.queue(edit driver, specs.buffer).underrun is none
+    }
+  }
+}
+
 test "an application that has run dry and polls at the last moment hears no repeats" (seed: Int) {
   var rng = random.new(seed)
   (specs, quirks, timing) = any_setup(edit rng)
