@@ -5,10 +5,19 @@
 
 pub module
 
+part promises
+
 import ./card { Card, Delay, Frame, Reading, Specs }
+import ./core/device { Device, Life }
 import ./core/ring { Ring }
 import ./core/timeline { Timeline }
 import ./core/tracker { Tracker }
+import ./core/truth { Truth }
+
+// The proofs only know of the calls that go through the Device.
+claim never uses Card.start except [Device.start]
+claim never uses Card.stop except [Device.stop]
+claim never uses Card.read except [Device.read]
 
 pub type Underrun = timeline.Underrun
 
@@ -84,6 +93,7 @@ Fault is Shown {
 // Dropping a Driver stops the card, which would otherwise loop forever.
 pub unique type Driver {
   timing: Timing,
+  device: Device,
   tracker: Tracker,
   timeline: Timeline,
   ring: Ring,
@@ -96,21 +106,33 @@ pub unique type Driver {
 } cleanup Card.reset()
   // The position never moves backward.
   claim every method { @position >= old @position }
+  // What the driver believes of an honest card stays true from each call to the next.
+  claim every pub method {
+    if (old self).is_right() { @is_right() }
+  }
+  // A fault is remembered, and stays until a restart.
+  claim every pub method except [restart] {
+    (if fails fault { @fault == fault }) and (if old @fault is some(fault) { fails fault })
+  }
 
 // Resets and silences the card. It stays paused until `play`, so that audio can be queued first.
 pub fn Driver.open(timing: Timing = Timing {}) -> Driver fails BufferTooSmall uses card.Card {
+  open_for(timing, proof_only([]))
+}
+
+// This is proved for every Life, and which one it gets makes no difference to what runs.
+fn open_for(timing: Timing, life: Life) -> Driver fails BufferTooSmall {
+  claim if succeeds { result.is_right() }
+
   specs = Card.specs()
   needed = buffer_needed(specs, timing)
   if needed > specs.buffer { fail BufferTooSmall { needed } }
 
-  Card.reset()
-  Driver {
-    timing,
-    tracker: Tracker(specs, Card.now()),
-    timeline: Timeline(0),
-    ring: Ring(specs),
-    ready: specs.buffer,
-  }
+  var device = Device(specs, life)
+  device.reset(specs)
+  tracker = Tracker(specs, device.now())
+  ring = Ring(specs)
+  Driver { timing, device, tracker, timeline: Timeline(0), ring, ready: specs.buffer }
 }
 
 // A lap has to outlast the first fetch, the doubt that a reading leaves, and one round of the
@@ -123,14 +145,15 @@ fn buffer_needed(specs: Specs, timing: Timing) -> Int {
 // Starts or resumes playing.
 pub fn Driver.play(edit self) fails Fault uses card.Card {
   if @fault is some(fault) { fail fault }
-  if @tracker.motion != :running { @tracker.start(Card.start()) }
+  if @tracker.motion != :running { @tracker.start(@device.start()) }
 }
 
 // Stops at once, and keeps all that's queued. A pause isn't an underrun.
 pub fn Driver.pause(edit self) fails Fault uses card.Card {
   if @fault is some(fault) { fail fault }
   if @tracker.motion != :running { return }
-  @observe(Card.stop())
+  proof tracker.keeps_following(@tracker, @device.truth, @device.next())
+  @observe(@device.stop())
   @tracker.stop()
   @catch_up()
 }
@@ -223,8 +246,8 @@ fn Driver.wake(self) -> Wake? {
 // frame to be queued gets the number `position`. The totals of underruns start again from 0.
 pub fn Driver.restart(edit self) uses card.Card {
   specs = @tracker.specs
-  Card.reset()
-  @tracker = Tracker(specs, Card.now())
+  @device.reset(specs)
+  @tracker = Tracker(specs, @device.now())
   @timeline = Timeline(@position)
   @ring = Ring(specs)
   @ready = specs.buffer
@@ -232,12 +255,25 @@ pub fn Driver.restart(edit self) uses card.Card {
 }
 
 fn Driver.refresh(edit self) fails Fault {
+  claim if (old self).is_right() { @is_right() }
+
   if @fault is some(fault) { fail fault }
-  @observe(Card.read())
+  proof tracker.keeps_following(@tracker, @device.truth, @device.next())
+  @observe(@device.read())
   @catch_up()
 }
 
 fn Driver.observe(edit self, reading: Reading) fails Fault {
+  claim if fails fault {
+    @fault == fault and (old @device.is_honest or not @device.is_honest)
+  }
+
+  claim every truth: Truth {
+    if (old @tracker).follows(truth) and truth.may_show(reading) {
+      fails :lost_track or (succeeds and @tracker.at == reading.at and @tracker.follows(truth))
+    }
+  }
+
   @tracker.observe(reading) catch doubt {
     match doubt {
       :ambiguous => fail @halt(:lost_track)
@@ -252,6 +288,7 @@ fn Driver.catch_up(edit self) fails Fault {
 
   claim @tracker.is_unfetched(@timeline.locked, call_end)
   claim @tracker.has_fetched_before(@ready - @ring.size)
+  claim if (old self).is_right() { @is_right() }
   claim before Ring.erase(_, first, _) { (old @tracker).is_unfetched(first, call_end) }
 
   reach = @tracker.most_fetched(@tracker.at + @timing.call_time)
@@ -273,11 +310,14 @@ fn Driver.catch_up(edit self) fails Fault {
 // The caller may have been preempted in spite of its Timing. If the card could have reached the
 // write by now, there's no knowing which of the old and the new frames it got.
 fn Driver.confirm_write(edit self, from: Int) fails Fault {
-  if @tracker.most_fetched(Card.now()) > from { fail @halt(:too_slow) }
+  claim if (old self).is_right() { @is_right() }
+
+  proof tracker.keeps_following(@tracker, @device.truth, @device.next())
+  if @tracker.most_fetched(@device.now()) > from { fail @halt(:too_slow) }
 }
 
 fn Driver.halt(edit self, fault: Fault) -> Fault {
-  _ = Card.stop()
+  _ = @device.stop()
   @fault = fault
   fault
 }

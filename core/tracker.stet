@@ -6,9 +6,10 @@
 //
 // Positions here count all the frames since the card's reset, and don't wrap.
 
-part truth
+part tracker_terms
 
 import ../card { Interrupt, Offset, Reading, Specs }
+import ./truth { Truth, least_speed, most_speed }
 
 // A position in units of 2^-32 frames, so that frequent readings lose nothing to rounding.
 type Phase = i128
@@ -38,6 +39,7 @@ pub type Tracker {
   pub readonly stopped_at: MonotonicTime,
 }
   claim 0 <= @slowest < @fastest and 0 <= @low <= @high and @counter >= 0
+  claim @slowest == least_speed(@specs) and @fastest == most_speed(@specs)
   claim if @motion == :unstarted { @high == 0 and @counter == 0 }
 
 // Begins to track a card that has just been reset.
@@ -60,8 +62,11 @@ pub fn Tracker.start(edit self, at: MonotonicTime) {
 
   // A card starts from 0, or from wherever it stopped.
   claim every truth: Truth {
-    is_fresh = old @motion == :unstarted and truth.phase == 0 and keeps_fifo_rule(@specs, truth)
-    if is_fresh or (old self).allows(truth, old @at) { @allows(truth, at) }
+    every next: Truth {
+      if (old self).follows(truth) and truth.may_start_as(next) and next.clock == at {
+        @follows(next)
+      }
+    }
   }
 
   @motion = :running
@@ -73,6 +78,9 @@ pub fn Tracker.stop(edit self) {
   require @motion == :running
   claim @motion == :stopped
   claim every truth: Truth { @allows(truth, @at) == (old self).allows(truth, @at) }
+  claim every truth: Truth {
+    if (old self).follows(truth) and truth.clock == @at { @follows(truth.stopped()) }
+  }
 
   @motion = :stopped
   @stopped_at = @at
@@ -81,18 +89,18 @@ pub fn Tracker.stop(edit self) {
 pub fn Tracker.observe(edit self, reading: Reading) fails Doubt {
   // An honest card is never blamed, and never slips out of the range.
   claim every truth: Truth {
-    if (old self).allows(truth, reading.at) and @is_honest(reading, truth) {
-      fails :ambiguous or (succeeds and @at == reading.at and @allows(truth, @at))
+    if (old self).follows(truth) and truth.may_show(reading) {
+      fails :ambiguous or (succeeds and @at == reading.at and @follows(truth))
     }
   }
 
   prove every truth: Truth {
-    if truth.fetched >= 0 and truth.fetched % @specs.burst == 0 {
-      0 <= truth.fetched - count_of(@specs, truth) <= @specs.counter_step - @specs.burst
-        and count_of(@specs, truth) % @specs.buffer % @specs.counter_step == 0
+    if truth.specs == @specs and truth.fetched >= 0 and truth.fetched % @specs.burst == 0 {
+      0 <= truth.fetched - truth.count() <= @specs.counter_step - @specs.burst
+        and truth.count() % @specs.buffer % @specs.counter_step == 0
     }
   } by {
-    counter_trails(@specs, truth)
+    counter_trails(truth)
   }
 
   if reading.at < @at { fail :impossible }
@@ -107,10 +115,11 @@ pub fn Tracker.observe(edit self, reading: Reading) fails Doubt {
 // An interrupt marks the very moment of a step, so it says far more than the counter does.
 fn Tracker.observe_interrupt(edit self, interrupt: Interrupt) fails Doubt {
   claim every truth: Truth {
-    if (old self).allows(truth, @at)
-        and @counter == count_of(@specs, truth)
-        and @is_honest_interrupt(interrupt, truth, @at) {
-      succeeds and @allows(truth, @at)
+    if (old self).follows(truth)
+        and truth.clock == @at
+        and @counter == truth.count()
+        and truth.may_report(interrupt) {
+      succeeds and @follows(truth)
     }
   }
 

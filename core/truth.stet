@@ -1,88 +1,113 @@
-// The data sheet's rules, in the terms that the tracker's claims need. None of this is built.
+// card.stet's data sheet, in the terms that claims need. None of this is built.
+//
+// The proofs assume these rules of the card, and nothing else. A rule that's too strict would leave
+// real cards out, so there's one for any call that a driver could make, right or wrong.
 
-part of tracker
+import ../card { Interrupt, Reading, Specs }
+import ./tracker { Motion }
 
-// What a started card has really done.
-spec data Truth {
-  phase: Int,
-  fetched: Int,
-  // How many frames it had fetched when it raised its latest interrupt.
-  fetched_at_interrupt: Int,
+// What the card has really done since its reset, as of one moment.
+pub spec data Truth {
+  specs: Specs,
+  clock: MonotonicTime,
+  motion: Motion = :unstarted,
+  // When it was last stopped or reset.
+  stopped_at: MonotonicTime,
+  // How far it has played, in units of 2^-32 frames.
+  phase: Int = 0,
+  fetched: Int = 0,
+  // How many frames it had fetched when it raised the interrupt that a reading reports.
+  fetched_at_interrupt: Int = 0,
 }
+
+const one_frame = 1 << 32
+const trillion = 1_000_000_000_000
+
+// How far the card may play in a microsecond. Both are rounded outward.
+pub spec fn least_speed(specs: Specs) -> Int {
+  one_frame * specs.rate * (1_000_000 - specs.drift_ppm) / trillion
+}
+
+pub spec fn most_speed(specs: Specs) -> Int {
+  one_frame * specs.rate * (1_000_000 + specs.drift_ppm) / trillion + 1
+}
+
+// How many frames it has finished playing.
+pub spec fn Truth.played(self) -> Int { @phase / one_frame }
 
 // The counter, if it didn't wrap.
-spec fn count_of(specs: Specs, truth: Truth) -> Int {
-  truth.fetched - truth.fetched % specs.counter_step
+pub spec fn Truth.count(self) -> Int { @fetched - @fetched % @specs.counter_step }
+
+pub spec fn Truth.keeps_fifo_rule(self) -> Bool {
+  held = @fetched - @played()
+  is_full_enough = held > @specs.fifo - @specs.burst - @specs.fetch_delay
+  @fetched % @specs.burst == 0 and is_full_enough and held <= @specs.fifo
 }
 
-spec fn keeps_fifo_rule(specs: Specs, truth: Truth) -> Bool {
-  held = truth.fetched - truth.phase / one_frame
-  is_full_enough = held > specs.fifo - specs.burst - specs.fetch_delay
-  truth.fetched % specs.burst == 0 and is_full_enough and held <= specs.fifo
+// Stands in for the card's state until there is one.
+pub spec fn blank(specs: Specs) -> Truth {
+  Truth { specs, clock: MonotonicTime.distant_past(), stopped_at: MonotonicTime.distant_past() }
 }
 
-// Whether a card that the tracker allows for could be in this state at that time.
-spec fn Tracker.allows(self, truth: Truth, time: MonotonicTime) -> Bool {
-  micros = if @motion == :running { (time - @at).micros() } else { 0 }
-  @motion != :unstarted
-    and time >= @at
-    and @low + @slowest * micros <= truth.phase <= @high + @fastest * micros
-    and @counter <= count_of(@specs, truth)
-    and keeps_fifo_rule(@specs, truth)
+// Whether the card could be like this at the end of a `reset`.
+pub spec fn Truth.is_reset(self, specs: Specs) -> Bool {
+  @specs == specs
+    and @motion == :unstarted
+    and @stopped_at == @clock
+    and @phase == 0
+    and @fetched == 0
 }
 
-// Whether no card that the tracker allows for has fetched this frame by that time.
-pub spec fn Tracker.is_unfetched(self, frame: Int, time: MonotonicTime) -> Bool {
-  every truth: Truth {
-    if @allows(truth, time) { truth.fetched <= frame }
-  }
+// Whether it could get to `next` by itself. Any time may pass, and its speed may change as it goes.
+pub spec fn Truth.may_pass_to(self, next: Truth) -> Bool {
+  micros = (next.clock - @clock).micros()
+  plays = least_speed(@specs) * micros <= next.phase - @phase <= most_speed(@specs) * micros
+    and next.fetched >= @fetched
+    and next.keeps_fifo_rule()
+  stands_still = next.phase == @phase and next.fetched == @fetched
+
+  next.specs == @specs
+    and next.clock >= @clock
+    and next.motion == @motion
+    and next.stopped_at == @stopped_at
+    and if @motion == :running { plays } else { stands_still }
 }
 
-// Whether each such card had fetched all the frames before this one, at the last reading.
-pub spec fn Tracker.has_fetched_before(self, frame: Int) -> Bool {
-  every truth: Truth {
-    if @allows(truth, @at) { frame <= truth.fetched }
-  }
+// Whether it could be like `next` just as it starts.
+pub spec fn Truth.may_start_as(self, next: Truth) -> Bool {
+  if @motion == :running { return @may_pass_to(next) }
+
+  next.specs == @specs
+    and next.clock >= @clock
+    and next.motion == :running
+    and next.stopped_at == @stopped_at
+    and next.phase == @phase
+    and next.fetched >= @fetched
+    and next.keeps_fifo_rule()
 }
 
-spec fn Tracker.is_honest(self, reading: Reading, truth: Truth) -> Bool {
-  reading.counter == count_of(@specs, truth) % @specs.buffer
-    and (reading.interrupt is not some(interrupt)
-      or @is_honest_interrupt(interrupt, truth, reading.at))
+pub spec fn Truth.stopped(self) -> Truth {
+  if @motion == :running { Truth { ..self, motion: :stopped, stopped_at: @clock } } else { self }
 }
 
-spec fn Tracker.is_honest_interrupt(
-  self,
-  interrupt: Interrupt,
-  truth: Truth,
-  now: MonotonicTime,
-) -> Bool {
-  age = (now - interrupt.at).micros()
+// Whether it could give this reading now.
+pub spec fn Truth.may_show(self, reading: Reading) -> Bool {
+  reading.at == @clock
+    and reading.counter == @count() % @specs.buffer
+    and (reading.interrupt is not some(interrupt) or @may_report(interrupt))
+}
+
+pub spec fn Truth.may_report(self, interrupt: Interrupt) -> Bool {
+  age = (@clock - interrupt.at).micros()
   most_age = age + @specs.interrupt_latency.micros() + 1
-  since_room = truth.phase - (truth.fetched_at_interrupt - @specs.fifo) * one_frame
+  since_room = @phase - (@fetched_at_interrupt - @specs.fifo) * one_frame
+  most_since_room = @specs.fetch_delay * one_frame + most_speed(@specs) * most_age
+
+  // Nothing is assumed of an interrupt whose fetch came before the last stop or reset.
   is_from_earlier_run = interrupt.at - @stopped_at <= @specs.interrupt_latency
   is_from_this_run = @motion == :running
-    and 0 <= truth.fetched_at_interrupt <= count_of(@specs, truth)
-    and interrupt.counter == truth.fetched_at_interrupt % @specs.buffer
-    and @slowest * age <= since_room <= @specs.fetch_delay * one_frame + @fastest * most_age
+    and 0 <= @fetched_at_interrupt <= @count()
+    and interrupt.counter == @fetched_at_interrupt % @specs.buffer
+    and least_speed(@specs) * age <= since_room <= most_since_room
   age >= 0 and (is_from_earlier_run or is_from_this_run)
-}
-
-// The counter trails the fetching by at most a step less a burst, and always shows whole steps.
-proof fn counter_trails(specs: Specs, truth: Truth) {
-  claim if truth.fetched >= 0 and truth.fetched % specs.burst == 0 {
-    0 <= truth.fetched - count_of(specs, truth) <= specs.counter_step - specs.burst
-      and count_of(specs, truth) % specs.buffer % specs.counter_step == 0
-  }
-
-  if truth.fetched >= 0 and truth.fetched % specs.burst == 0 {
-    remainder_of_multiples(truth.fetched, specs.counter_step, specs.burst)
-  }
-}
-
-proof fn remainder_of_multiples(n: Int, divisor: Int, unit: Int) {
-  require n >= 0, divisor > 0, unit > 0, n % unit == 0, divisor % unit == 0
-  claim n % divisor % unit == 0 and n % divisor <= divisor - unit
-
-  multiply_both_sides(divisor, divisor / unit * unit, n / divisor)
 }

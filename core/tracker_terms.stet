@@ -1,0 +1,63 @@
+// What a tracker says about the real card, for the claims. None of this is built.
+
+part of tracker
+
+// Whether the tracker is right about this card.
+pub spec fn Tracker.follows(self, truth: Truth) -> Bool {
+  is_fresh =
+    truth.specs == @specs and truth.clock >= @at and truth.phase == 0 and truth.fetched == 0
+  truth.motion == @motion
+    and truth.stopped_at <= @stopped_at
+    and if @motion == :unstarted { is_fresh } else { @allows(truth, truth.clock) }
+}
+
+// Whether a card that the tracker allows for could have got this far at that time.
+pub spec fn Tracker.allows(self, truth: Truth, time: MonotonicTime) -> Bool {
+  micros = if @motion == :running { (time - @at).micros() } else { 0 }
+  @motion != :unstarted
+    and truth.specs == @specs
+    and time >= @at
+    and @low + @slowest * micros <= truth.phase <= @high + @fastest * micros
+    and @counter <= truth.count()
+    and truth.keeps_fifo_rule()
+}
+
+// Whether no card that the tracker allows for has fetched this frame by that time.
+pub spec fn Tracker.is_unfetched(self, frame: Int, time: MonotonicTime) -> Bool {
+  every truth: Truth {
+    if @allows(truth, time) { truth.fetched <= frame }
+  }
+}
+
+// Whether each such card had fetched all the frames before this one, at the last reading.
+pub spec fn Tracker.has_fetched_before(self, frame: Int) -> Bool {
+  every truth: Truth {
+    if @allows(truth, @at) { frame <= truth.fetched }
+  }
+}
+
+// A tracker stays right for as long as the card is left to itself.
+pub proof fn keeps_following(tracker: Tracker, truth: Truth, next: Truth) {
+  claim if tracker.follows(truth) and truth.may_pass_to(next) { tracker.follows(next) }
+}
+
+// The counter trails the fetching by at most a step less a burst, and always shows whole steps.
+proof fn counter_trails(truth: Truth) {
+  spec specs = truth.specs
+
+  claim if truth.fetched >= 0 and truth.fetched % specs.burst == 0 {
+    0 <= truth.fetched - truth.count() <= specs.counter_step - specs.burst
+      and truth.count() % specs.buffer % specs.counter_step == 0
+  }
+
+  if truth.fetched >= 0 and truth.fetched % specs.burst == 0 {
+    remainder_of_multiples(truth.fetched, specs.counter_step, specs.burst)
+  }
+}
+
+proof fn remainder_of_multiples(n: Int, divisor: Int, unit: Int) {
+  require n >= 0, divisor > 0, unit > 0, n % unit == 0, divisor % unit == 0
+  claim n % divisor % unit == 0 and n % divisor <= divisor - unit
+
+  multiply_both_sides(divisor, divisor / unit * unit, n / divisor)
+}
