@@ -9,7 +9,9 @@ part promises
 
 import ./card { Card, Delay, Frame, Reading, Specs }
 import ./core/device { Device, Life }
+import ./core/plan { agrees }
 import ./core/ring { Ring }
+import ./core/tape { audio_in }
 import ./core/timeline { Timeline }
 import ./core/tracker { Tracker }
 import ./core/truth { Truth }
@@ -18,6 +20,8 @@ import ./core/truth { Truth }
 claim never uses Card.start except [Device.start]
 claim never uses Card.stop except [Device.stop]
 claim never uses Card.read except [Device.read]
+claim never uses Card.write except [Device.write]
+claim never uses Card.write_silence except [Device.write_silence]
 
 pub type Underrun = timeline.Underrun
 
@@ -110,6 +114,10 @@ pub unique type Driver {
   claim every pub method {
     if (old self).is_right() { @is_right() }
   }
+  // Only these three change what will be heard.
+  claim every pub method except [queue, take_back, restart] {
+    if @is_trusted(old self) { @audio() == (old self).audio() }
+  }
   // A fault is remembered, and stays until a restart.
   claim every pub method except [restart] {
     (if fails fault { @fault == fault }) and (if old @fault is some(fault) { fails fault })
@@ -123,6 +131,7 @@ pub fn Driver.open(timing: Timing = Timing {}) -> Driver fails BufferTooSmall us
 // This is proved for every Life, and which one it gets makes no difference to what runs.
 fn open_for(timing: Timing, life: Life) -> Driver fails BufferTooSmall {
   claim if succeeds { result.is_right() }
+  claim if succeeds { result.audio().is_empty() }
 
   specs = Card.specs()
   needed = buffer_needed(specs, timing)
@@ -131,8 +140,10 @@ fn open_for(timing: Timing, life: Life) -> Driver fails BufferTooSmall {
   var device = Device(specs, life)
   device.reset(specs)
   tracker = Tracker(specs, device.now())
-  ring = Ring(specs)
-  Driver { timing, device, tracker, timeline: Timeline(0), ring, ready: specs.buffer }
+  ring = Ring(edit device, specs)
+  timeline = Timeline(0)
+  proof plan.starts_silent(timeline, specs.buffer)
+  Driver { timing, device, tracker, timeline, ring, ready: specs.buffer }
 }
 
 // A lap has to outlast the first fetch, the doubt that a reading leaves, and one round of the
@@ -146,6 +157,7 @@ fn buffer_needed(specs: Specs, timing: Timing) -> Int {
 pub fn Driver.play(edit self) fails Fault uses card.Card {
   if @fault is some(fault) { fail fault }
   if @tracker.motion != :running { @tracker.start(@device.start()) }
+  proof tape.continues_on(@device.truth.tape, old @device.truth.tape, @ring.plan, @ring.size)
 }
 
 // Stops at once, and keeps all that's queued. A pause isn't an underrun.
@@ -155,6 +167,8 @@ pub fn Driver.pause(edit self) fails Fault uses card.Card {
   proof tracker.keeps_following(@tracker, @device.truth, @device.next())
   @observe(@device.stop())
   @tracker.stop()
+  proof tape.continues_on(@device.truth.tape, old @device.truth.tape, @ring.plan, @ring.size)
+  prove if (old self).is_right() { @is_right() }
   @catch_up()
 }
 
@@ -168,12 +182,26 @@ pub fn Driver.queue(edit self, frames: [Frame]) -> Queued fails Fault uses card.
 
   claim if succeeds { @timeline.queued == old @timeline.queued + result.count }
 
+  // They'll be fetched once, in order, after all the frames before them.
+  claim if succeeds and @is_trusted(old self) {
+    result.count <= frames.size and @audio() == (old self).audio() + frames[..result.count]
+  }
+
   @refresh()
+  spec before = self
   from = @timeline.end
   count = min(frames.size, @ready - from)
-  @ring.write(from, frames[..count])
+  @ring.write(edit @device, from, frames[..count])
+  proof tracker.keeps_following(@tracker, before.device.truth, @device.truth)
+  proof tracker.has_surely_fetched(@tracker, before.device.truth)
   if count > 0 { @confirm_write(from) }
-  Queued { count, underrun: @timeline.append(count) }
+  underrun = @timeline.append(count)
+
+  proof if before.is_in_step() {
+    plan.after_append(before.timeline, @timeline, before.ring.plan, frames[..count])
+  }
+
+  Queued { count, underrun }
 }
 
 // Takes back up to `most` of the newest frames, and returns how many. They'll never be heard, and
@@ -188,15 +216,46 @@ pub fn Driver.take_back(edit self, most: Size) -> Size fails Fault uses card.Car
     result <= most and @timeline.queued == old @timeline.queued - result
   }
 
+  // The newest frames are gone, as if they'd never been queued, so the card hadn't fetched them.
+  claim if succeeds and @is_trusted(old self) {
+    @audio().is_prefix_of((old self).audio()) and @audio().size == (old self).audio().size - result
+  }
+
   @refresh()
+  spec before = self
   count = min(most, @rewritable())
   @timeline.take_back(count)
-  @ring.erase(@timeline.end, @timeline.end + count)
+  @ring.erase(edit @device, @timeline.end, @timeline.end + count)
+  proof tracker.keeps_following(@tracker, before.device.truth, @device.truth)
+  proof tracker.has_surely_fetched(@tracker, before.device.truth)
   if count > 0 { @confirm_write(@timeline.end) }
+
+  proof if before.is_in_step() {
+    plan.after_take_back(before.timeline, @timeline, before.ring.plan, count)
+  }
+
+  prove if @is_trusted(old self) { before.is_in_step() }
+  prove if @is_trusted(old self) { before.audio() == (old self).audio() }
+  prove if @is_trusted(old self) {
+    @ring.plan == tape.overwritten(before.ring.plan, @timeline.end, tape.silent_slots(count))
+  }
+
+  prove if @is_trusted(old self) { @tracker.follows(@device.truth) }
+  prove if @is_trusted(old self) { @ring.is_on(@device.truth) }
+  prove if @is_trusted(old self) { agrees(@timeline, @ring.plan) }
+
   count
 }
 
 fn Driver.rewritable(self) -> Size {
+  claim result <= @timeline.end - @timeline.locked
+  claim if result > 0 {
+    @tracker.is_unfetched(
+      @timeline.end - result,
+      @tracker.at + (@timing.refill_time + @timing.call_time),
+    )
+  }
+
   reach = @tracker.most_fetched(@tracker.at + (@timing.call_time + @timing.notice()))
   max(@timeline.end - max(reach, @timeline.locked), 0)
 }
@@ -245,25 +304,33 @@ fn Driver.wake(self) -> Wake? {
 // Resets the card, as `open` does, and clears any fault. What was queued is dropped, and the next
 // frame to be queued gets the number `position`. The totals of underruns start again from 0.
 pub fn Driver.restart(edit self) uses card.Card {
+  claim @is_right() and @fault is none
+  claim @audio().is_empty()
+
   specs = @tracker.specs
   @device.reset(specs)
   @tracker = Tracker(specs, @device.now())
   @timeline = Timeline(@position)
-  @ring = Ring(specs)
+  @ring = Ring(edit @device, specs)
   @ready = specs.buffer
   @fault = none
+  proof plan.starts_silent(@timeline, specs.buffer)
 }
 
 fn Driver.refresh(edit self) fails Fault {
   claim if (old self).is_right() { @is_right() }
+  claim if @is_trusted(old self) { @audio() == (old self).audio() }
 
   if @fault is some(fault) { fail fault }
   proof tracker.keeps_following(@tracker, @device.truth, @device.next())
   @observe(@device.read())
+  proof tape.continues_on(@device.truth.tape, old @device.truth.tape, @ring.plan, @ring.size)
+  prove if (old self).is_right() { @is_right() }
   @catch_up()
 }
 
 fn Driver.observe(edit self, reading: Reading) fails Fault {
+  claim @tracker.is_past(old @tracker)
   claim if fails fault {
     @fault == fault and (old @device.is_honest or not @device.is_honest)
   }
@@ -286,10 +353,12 @@ fn Driver.observe(edit self, reading: Reading) fails Fault {
 fn Driver.catch_up(edit self) fails Fault {
   spec call_end = (old @tracker).at + (old @timing).call_time
 
+  proved require @fault is none
   claim @tracker.is_unfetched(@timeline.locked, call_end)
   claim @tracker.has_fetched_before(@ready - @ring.size)
   claim if (old self).is_right() { @is_right() }
-  claim before Ring.erase(_, first, _) { (old @tracker).is_unfetched(first, call_end) }
+  claim if @is_trusted(old self) { @audio() == (old self).audio() }
+  claim before Ring.erase(_, _, first, _) { (old @tracker).is_unfetched(first, call_end) }
 
   reach = @tracker.most_fetched(@tracker.at + @timing.call_time)
   repeated = if reach > @ready { @ring.sound_between(@ready, reach) } else { 0 }
@@ -300,20 +369,36 @@ fn Driver.catch_up(edit self) fails Fault {
   // for.
   from = max(@ready, reach)
   @ready = @tracker.least_fetched() + @ring.size
-  @ring.erase(from, @ready)
+  @ring.erase(edit @device, from, @ready)
+  proof tracker.keeps_following(@tracker, old @device.truth, @device.truth)
+  proof tracker.has_surely_fetched(@tracker, old @device.truth)
   if from < @ready { @confirm_write(from) }
 
   @timeline.forget_before(@tracker.least_played())
   @position = max(@position, @timeline.frame_at(@tracker.estimate()))
+
+  proof if (old self).is_in_step() {
+    plan.after_lock(old @timeline, @timeline, old @ring.plan, @ring.size, reach, @ready)
+  }
 }
 
 // The caller may have been preempted in spite of its Timing. If the card could have reached the
 // write by now, there's no knowing which of the old and the new frames it got.
 fn Driver.confirm_write(edit self, from: Int) fails Fault {
-  claim if (old self).is_right() { @is_right() }
+  spec was = old @device.truth
 
-  proof tracker.keeps_following(@tracker, @device.truth, @device.next())
-  if @tracker.most_fetched(@device.now()) > from { fail @halt(:too_slow) }
+  claim if fails fault { fault == :too_slow and @fault == fault }
+  claim if @device.is_honest { old @device.is_honest }
+  claim if succeeds and @device.is_honest and @tracker.follows(was) and from >= 0 {
+    was.fetched <= from and @tracker.follows(@device.truth)
+  }
+
+  claim if succeeds and @device.is_honest and @ring.is_on(was) { @ring.is_on(@device.truth) }
+
+  now = @device.now()
+  proof tracker.keeps_following(@tracker, was, @device.truth)
+  proof tape.continues_on(@device.truth.tape, was.tape, @ring.plan, @ring.size)
+  if @tracker.most_fetched(now) > from { fail @halt(:too_slow) }
 }
 
 fn Driver.halt(edit self, fault: Fault) -> Fault {

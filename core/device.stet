@@ -5,7 +5,8 @@
 // fits the data sheet. Any run of a card that keeps to its data sheet has such a Life. The claims
 // are proved for every Life, and no code can read it, so they cover all those runs.
 
-import ../card { Card, Reading, Specs }
+import ../card { Card, Frame, Offset, Reading, Specs }
+import ./tape { as_audio, silent_slots }
 import ./truth { Truth }
 
 // The state of the card at each call of the port, in order.
@@ -17,6 +18,7 @@ pub type Device {
   pub readonly is_honest: ProofOnly<Bool> = proof_only(false),
   future: Life,
 }
+  claim if @is_honest { @truth.is_possible() }
 
 // Nothing is known of the card until it's reset.
 pub fn Device.new(specs: Specs, life: Life) -> Device {
@@ -72,10 +74,34 @@ pub fn Device.read(edit self) -> Reading {
   reading
 }
 
+pub fn Device.write(edit self, offset: Offset, frames: [Frame]) {
+  claim Card.write(offset, frames) called
+  claim @is_honest
+    == (old @is_honest and (old @truth).may_write_to(@truth, offset, as_audio(frames)))
+
+  Card.write(offset, frames)
+  @step(proof_only(@is_honest and @truth.may_write_to(@next(), offset, as_audio(frames))))
+}
+
+pub fn Device.write_silence(edit self, offset: Offset, count: Size) {
+  claim Card.write_silence(offset, count) called
+  claim @is_honest
+    == (old @is_honest and (old @truth).may_write_to(@truth, offset, silent_slots(count)))
+
+  Card.write_silence(offset, count)
+  @step(proof_only(@is_honest and @truth.may_write_to(@next(), offset, silent_slots(count))))
+}
+
 // The state of the card at the next call.
 pub spec fn Device.next(self) -> Truth {
   opaque
   @future.first() else @truth
+}
+
+// Whether the card has only been read or written since `earlier`, and not started, stopped or
+// reset.
+pub spec fn Device.comes_after(self, earlier: Device) -> Bool {
+  not @is_honest or (earlier.is_honest and earlier.truth.may_move_to(@truth))
 }
 
 pub spec fn Device.may_answer(self, reading: Reading) -> Bool {
@@ -83,7 +109,8 @@ pub spec fn Device.may_answer(self, reading: Reading) -> Bool {
 }
 
 fn Device.step(edit self, is_honest: ProofOnly<Bool>) {
-  @is_honest = is_honest
-  @truth = proof_only(@next())
-  @future = proof_only(@future[min(1, @future.size)..])
+  proved require if is_honest { @next().is_possible() }
+
+  future: Life = proof_only(@future[min(1, @future.size)..])
+  self = Device { truth: proof_only(@next()), is_honest, future }
 }

@@ -3,7 +3,10 @@
 //
 // Positions count all the frames since the card's reset, and don't wrap.
 
-import ../card { Card, Frame, Length, Specs }
+import ../card { Frame, Length, Specs }
+import ./device { Device }
+import ./tape { Slot, as_audio, continues, looped, overwritten, silent_slots }
+import ./truth { Truth, moves_on, write_lands }
 
 pub type Ring {
   pub readonly size: Length,
@@ -11,44 +14,113 @@ pub type Ring {
   // For each burst, how many frames of sound it begins with. The rest of it is silent. That's all
   // there is to know, since sound only ever resumes at the start of a burst.
   sound: List<u32>,
+  // What the card fetches in each slot, up to the last that's been written, if no write is late.
+  pub readonly plan: ProofOnly<List<Slot>>,
+}
+  claim @plan.size >= @size
+
+// Whether the card has fetched, and is going to fetch, just what the plan says.
+pub spec fn Ring.is_on(self, truth: Truth) -> Bool {
+  truth.specs.buffer == @size and continues(truth.tape, @plan, @size)
+}
+
+// Whether an honest card had fetched the lap before these slots when a write of them began, and
+// still hadn't got to them when it ended.
+pub spec fn is_in_time(before: Device, after: Device, from: Int, to: Int) -> Bool {
+  after.is_honest and to <= before.truth.tape.size and (from == to or after.truth.fetched <= from)
 }
 
 // Silences the whole buffer of a card that isn't playing.
-pub fn Ring.new(specs: Specs) -> Ring {
-  Card.write_silence(0, specs.buffer)
+pub fn Ring.new(edit device: Device, specs: Specs) -> Ring {
+  claim result.size == specs.buffer and result.plan == silent_slots(specs.buffer)
+  claim device.comes_after(old device)
+  claim if device.is_honest and device.truth.specs == specs and device.truth.fetched == 0 {
+    result.is_on(device.truth)
+  }
+
+  device.write_silence(0, specs.buffer)
   sound = List.filled(specs.buffer / specs.burst, u32(0))
-  Ring { size: specs.buffer, burst: specs.burst, sound }
+  Ring {
+    size: specs.buffer,
+    burst: specs.burst,
+    sound,
+    plan: proof_only(silent_slots(specs.buffer)),
+  }
 }
 
 // Writes over silence, either at the start of a burst or just after other sound.
-pub fn Ring.write(edit self, from: Int, frames: [Frame]) {
+pub fn Ring.write(edit self, edit device: Device, from: Int, frames: [Frame]) {
   require from >= 0 and from % @burst + frames.size <= @size
+  claim device.comes_after(old device)
+  claim if from <= old @plan.size { @plan == overwritten(old @plan, from, as_audio(frames)) }
+  claim if (old self).is_on(old device.truth)
+      and from <= old @plan.size
+      and is_in_time(old device, device, from, from + frames.size) {
+    @is_on(device.truth)
+  }
 
-  offset = from % @size
-  split = min(frames.size, @size - offset)
-  if split > 0 { @write_piece(offset, frames[..split]) }
-  if split < frames.size { @write_piece(0, frames[split..]) }
+  spec first = device.truth
+  split = min(frames.size, @size - from % @size)
+  if split > 0 { @write_piece(edit device, from, frames[..split]) }
+  spec second = device.truth
+  if split < frames.size { @write_piece(edit device, from + split, frames[split..]) }
+  proof moves_on(first, second, device.truth)
 }
 
-fn Ring.write_piece(edit self, offset: Int, frames: [Frame]) {
-  Card.write(offset, frames)
+fn Ring.write_piece(edit self, edit device: Device, from: Int, frames: [Frame]) {
+  proved require from >= 0 and frames.size > 0 and from % @size + frames.size <= @size
+  claim device.comes_after(old device)
+  claim @plan == overwritten(old @plan, from, as_audio(frames))
+  claim if (old self).is_on(old device.truth)
+      and from <= old @plan.size
+      and is_in_time(old device, device, from, from + frames.size) {
+    @is_on(device.truth)
+  }
+
+  offset = from % @size
+  device.write(offset, frames)
+  proof write_lands(old device.truth, device.truth, @plan, from, as_audio(frames))
+  @plan = proof_only(overwritten(@plan, from, as_audio(frames)))
+
   end = offset + frames.size
   @sound[offset / @burst..end / @burst].fill(u32(@burst))
   if end % @burst > 0 { @sound[end / @burst] = u32(end % @burst) }
 }
 
 // Silences frames. There must be no sound after them in their last burst.
-pub fn Ring.erase(edit self, from: Int, to: Int) {
+pub fn Ring.erase(edit self, edit device: Device, from: Int, to: Int) {
   require 0 <= from <= to and from % @burst + to - from <= @size
+  claim device.comes_after(old device)
+  claim @plan == overwritten(looped(old @plan, @size, from), from, silent_slots(to - from))
+  claim if (old self).is_on(old device.truth) and is_in_time(old device, device, from, to) {
+    @is_on(device.truth)
+  }
 
-  offset = from % @size
-  split = min(to - from, @size - offset)
-  if split > 0 { @erase_piece(offset, split) }
-  if split < to - from { @erase_piece(0, to - from - split) }
+  proof tape.continues_looped(device.truth.tape, @plan, @size, from)
+  @plan = proof_only(looped(@plan, @size, from))
+
+  spec first = device.truth
+  split = min(to - from, @size - from % @size)
+  if split > 0 { @erase_piece(edit device, from, split) }
+  spec second = device.truth
+  if split < to - from { @erase_piece(edit device, from + split, to - from - split) }
+  proof moves_on(first, second, device.truth)
 }
 
-fn Ring.erase_piece(edit self, offset: Int, count: Size) {
-  Card.write_silence(offset, count)
+fn Ring.erase_piece(edit self, edit device: Device, from: Int, count: Size) {
+  proved require 0 <= from <= @plan.size and count > 0 and from % @size + count <= @size
+  claim device.comes_after(old device)
+  claim @plan == overwritten(old @plan, from, silent_slots(count))
+  claim if (old self).is_on(old device.truth)
+      and is_in_time(old device, device, from, from + count) {
+    @is_on(device.truth)
+  }
+
+  offset = from % @size
+  device.write_silence(offset, count)
+  proof write_lands(old device.truth, device.truth, @plan, from, silent_slots(count))
+  @plan = proof_only(overwritten(@plan, from, silent_slots(count)))
+
   @sound[offset / @burst..(offset + count).ceil_div(@burst)].fill(0)
   @sound[offset / @burst] = u32(offset % @burst)
 }

@@ -1,9 +1,15 @@
-import ../card { silent }
+import ../card { Card, silent }
 import ../simulator { Bench, SimulatedCard }
 
 const small = Specs { rate: 1000, buffer: 16, fifo: 4, burst: 4, fetch_delay: 0, counter_step: 4 }
 
 with Card, Bench = SimulatedCard(small)
+
+fn new_ring() -> (Ring, Device) {
+  var device = Device(small, proof_only([]))
+  ring = Ring(edit device, small)
+  (ring, device)
+}
 
 fn beeps(count: Size) -> List<Frame> { List.filled(count, Frame { left: 1, right: 1 }) }
 
@@ -17,28 +23,28 @@ fn picture() -> Text {
 }
 
 test "a new ring is silent" {
-  ring = Ring(small)
+  (ring, _) = new_ring()
   expect picture() == "................"
   expect ring.sound_between(0, 160) == 0 and ring.first_sound(0, 16) is none
 }
 
 test "writing and erasing wrap around the end" {
-  var ring = Ring(small)
-  ring.write(24, beeps(3))
-  ring.write(27, beeps(11))
+  var (ring, device) = new_ring()
+  ring.write(edit device, 24, beeps(3))
+  ring.write(edit device, 27, beeps(11))
   expect picture() == "######..########"
   expect ring.sound_between(0, 8) == 6 and ring.sound_between(4, 44) == 2 * 14 + 6
 
-  ring.erase(24, 28)
-  ring.erase(30, 38)
+  ring.erase(edit device, 24, 28)
+  ring.erase(edit device, 30, 38)
   expect picture() == "............##.."
   expect ring.sound_between(0, 16) == 2 and ring.first_sound(16, 30) == 28
 }
 
 test "a whole lap can be written from the middle" {
-  var ring = Ring(small)
-  ring.write(4, beeps(16))
+  var (ring, device) = new_ring()
+  ring.write(edit device, 4, beeps(16))
   expect picture() == "################" and ring.sound_between(8, 24) == 16
-  ring.erase(4, 20)
+  ring.erase(edit device, 4, 20)
   expect picture() == "................" and ring.sound_between(8, 24) == 0
 }

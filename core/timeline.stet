@@ -41,6 +41,8 @@ pub fn Timeline.new(first_frame: Int) -> Timeline { Timeline { queued: first_fra
 
 // Adds frames at the end, and returns the underrun that they put an end to.
 pub fn Timeline.append(edit self, count: Size) -> Underrun? {
+  claim @is_appended(old self, count)
+
   @end += count
   @queued += count
   if count > 0 { @underrun.take() } else { none }
@@ -48,6 +50,7 @@ pub fn Timeline.append(edit self, count: Size) -> Underrun? {
 
 pub fn Timeline.take_back(edit self, count: Size) {
   require count <= @end - @locked
+  claim @is_taken_back(old self, count)
 
   @end -= count
   @queued -= count
@@ -60,6 +63,7 @@ pub fn Timeline.take_back(edit self, count: Size) {
 // where a gap ends, but choose it, far enough ahead that the card can't have got there.
 pub fn Timeline.lock(edit self, slot: Int, repeated: Int) {
   require 0 <= repeated <= max(slot - @end, 0)
+  claim @is_locked(old self, slot)
 
   if slot > @end {
     silence = slot - @end - repeated
@@ -95,5 +99,19 @@ pub fn Timeline.frame_at(self, slot: Int) -> Int {
 
 // Promises that `frame_at` won't be asked about an earlier slot again.
 pub fn Timeline.forget_before(edit self, slot: Int) {
+  claim identical(self, Timeline { ..old self, gaps: @gaps })
+
   while @gaps.first() is some(gap) and gap.end <= slot { @gaps.pop_front() }
+}
+
+pub spec fn Timeline.is_appended(self, before: Timeline, count: Int) -> Bool {
+  @end == before.end + count and @locked == before.locked
+}
+
+pub spec fn Timeline.is_taken_back(self, before: Timeline, count: Int) -> Bool {
+  count >= 0 and @end == before.end - count and @locked == before.locked
+}
+
+pub spec fn Timeline.is_locked(self, before: Timeline, slot: Int) -> Bool {
+  @end == max(before.end, slot) and @locked == max(before.locked, slot)
 }

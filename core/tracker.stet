@@ -8,7 +8,7 @@
 
 part tracker_terms
 
-import ../card { Interrupt, Offset, Reading, Specs }
+import ../card { Interrupt, Length, Offset, Reading, Specs }
 import ./truth { Truth, least_speed, most_speed }
 
 // A position in units of 2^-32 frames, so that frequent readings lose nothing to rounding.
@@ -59,6 +59,7 @@ pub fn Tracker.new(specs: Specs, at: MonotonicTime) -> Tracker {
 
 pub fn Tracker.start(edit self, at: MonotonicTime) {
   require @motion != :running
+  claim @is_past(old self) by { stays_past(self, old self) }
 
   // A card starts from 0, or from wherever it stopped.
   claim every truth: Truth {
@@ -77,6 +78,7 @@ pub fn Tracker.start(edit self, at: MonotonicTime) {
 pub fn Tracker.stop(edit self) {
   require @motion == :running
   claim @motion == :stopped
+  claim @is_past(old self) by { stays_past(self, old self) }
   claim every truth: Truth { @allows(truth, @at) == (old self).allows(truth, @at) }
   claim every truth: Truth {
     if (old self).follows(truth) and truth.clock == @at { @follows(truth.stopped()) }
@@ -87,6 +89,8 @@ pub fn Tracker.stop(edit self) {
 }
 
 pub fn Tracker.observe(edit self, reading: Reading) fails Doubt {
+  claim @is_past(old self) by { stays_past(self, old self) }
+
   // An honest card is never blamed, and never slips out of the range.
   claim every truth: Truth {
     if (old self).follows(truth) and truth.may_show(reading) {
@@ -205,7 +209,7 @@ pub fn Tracker.estimate(self) -> Int {
 
 // The card has certainly fetched every frame before this one.
 pub fn Tracker.least_fetched(self) -> Int {
-  claim result >= @counter
+  claim result >= @counter and result == @surely_fetched()
   claim every truth: Truth {
     if @allows(truth, @at) { result <= truth.fetched }
   }
@@ -219,6 +223,8 @@ pub fn Tracker.most_fetched(self, time: MonotonicTime) -> Int {
   claim every truth: Truth {
     if @allows(truth, time) { truth.fetched <= result }
   }
+
+  claim result >= 0 or time < @at
 
   if @motion == :unstarted { return 0 }
   played = whole_frames(@high + @fastest * @running_micros(time))

@@ -36,9 +36,43 @@ pub spec fn Tracker.has_fetched_before(self, frame: Int) -> Bool {
   }
 }
 
+// How many frames the card has played and fetched, at the least.
+pub spec fn Tracker.surely_played(self) -> Int { @low / one_frame }
+
+pub spec fn Tracker.surely_fetched(self) -> Int {
+  opaque
+
+  claim result >= 0
+
+  if @motion == :unstarted { return 0 }
+  max(@counter, bursts_for(@surely_played() + @specs.least_held(), @specs.burst))
+}
+
+spec fn bursts_for(frames: Int, burst: Length) -> Int { (frames + burst - 1) / burst * burst }
+
+// Whether it knows of all the progress that `earlier` did.
+pub spec fn Tracker.is_past(self, earlier: Tracker) -> Bool {
+  @specs == earlier.specs
+    and @surely_played() >= earlier.surely_played()
+    and @surely_fetched() >= earlier.surely_fetched()
+}
+
+proof fn stays_past(tracker: Tracker, earlier: Tracker) {
+  claim if tracker.specs == earlier.specs
+      and tracker.low >= earlier.low
+      and tracker.counter >= earlier.counter
+      and (tracker.motion != :unstarted or earlier.motion == :unstarted) {
+    tracker.is_past(earlier)
+  }
+}
+
+pub proof fn has_surely_fetched(tracker: Tracker, truth: Truth) {
+  claim if tracker.follows(truth) { tracker.surely_fetched() <= truth.fetched }
+}
+
 // A tracker stays right for as long as the card is left to itself.
 pub proof fn keeps_following(tracker: Tracker, truth: Truth, next: Truth) {
-  claim if tracker.follows(truth) and truth.may_pass_to(next) { tracker.follows(next) }
+  claim if tracker.follows(truth) and truth.may_move_to(next) { tracker.follows(next) }
 }
 
 // The counter trails the fetching by at most a step less a burst, and always shows whole steps.

@@ -4,6 +4,7 @@
 // real cards out, so there's one for any call that a driver could make, right or wrong.
 
 import ../card { Interrupt, Reading, Specs }
+import ./tape { Slot, continues, overwritten }
 import ./tracker { Motion }
 
 // What the card has really done since its reset, as of one moment.
@@ -18,6 +19,8 @@ pub spec data Truth {
   fetched: Int = 0,
   // How many frames it had fetched when it raised the interrupt that a reading reports.
   fetched_at_interrupt: Int = 0,
+  // All that it has fetched, and then one lap of what's in its buffer.
+  tape: List<Slot> = [],
 }
 
 const one_frame = 1 << 32
@@ -56,10 +59,20 @@ pub spec fn Truth.is_reset(self, specs: Specs) -> Bool {
     and @stopped_at == @clock
     and @phase == 0
     and @fetched == 0
+    and @tape.size == specs.buffer
 }
 
-// Whether it could get to `next` by itself. Any time may pass, and its speed may change as it goes.
+// Whether it could get to `next` by itself.
 pub spec fn Truth.may_pass_to(self, next: Truth) -> Bool {
+  @may_move_to(next) and @leaves_buffer_to(next)
+}
+
+pub spec fn Truth.leaves_buffer_to(self, next: Truth) -> Bool {
+  next.tape.size == next.fetched + @specs.buffer and continues(next.tape, @tape, @specs.buffer)
+}
+
+// Any time may pass, and its speed may change as it goes.
+pub spec fn Truth.may_move_to(self, next: Truth) -> Bool {
   micros = (next.clock - @clock).micros()
   plays = least_speed(@specs) * micros <= next.phase - @phase <= most_speed(@specs) * micros
     and next.fetched >= @fetched
@@ -84,6 +97,24 @@ pub spec fn Truth.may_start_as(self, next: Truth) -> Bool {
     and next.phase == @phase
     and next.fetched >= @fetched
     and next.keeps_fifo_rule()
+    and @leaves_buffer_to(next)
+}
+
+// Whether it could be like `next` once a write has ended. The card doesn't wait, so nothing is
+// assumed of a slot that it fetches while it's being written, or of a write that runs past the end.
+pub spec fn Truth.may_write_to(self, next: Truth, offset: Int, slots: [Slot]) -> Bool {
+  lap = @specs.buffer
+  @may_move_to(next)
+    and lap <= @tape.size <= next.tape.size
+    and next.tape.size == next.fetched + lap
+    and (offset + slots.size > lap or every at in 0..next.tape.size {
+      index = at % lap - offset
+      if at >= @fetched and 0 <= index < slots.size {
+        not (next.fetched <= at < @tape.size) or next.tape[at] == slots[index]
+      } else {
+        next.tape[at] == if at < @tape.size { @tape[at] } else { next.tape[at - lap].again() }
+      }
+    })
 }
 
 pub spec fn Truth.stopped(self) -> Truth {
@@ -110,4 +141,46 @@ pub spec fn Truth.may_report(self, interrupt: Interrupt) -> Bool {
     and interrupt.counter == @fetched_at_interrupt % @specs.buffer
     and least_speed(@specs) * age <= since_room <= most_since_room
   age >= 0 and (is_from_earlier_run or is_from_this_run)
+}
+
+// The rest follows from those rules.
+
+pub spec fn Truth.is_possible(self) -> Bool {
+  @fetched >= 0
+    and @tape.size == @fetched + @specs.buffer
+    and (@motion != :running or @keeps_fifo_rule())
+}
+
+pub proof fn moves_on(first: Truth, second: Truth, third: Truth) {
+  claim if first.may_move_to(second) and second.may_move_to(third) { first.may_move_to(third) }
+}
+
+// If a write is over before the card gets to it, and the lap before has been fetched, it changes
+// just the slots that it was meant for.
+pub proof fn write_lands(truth: Truth, next: Truth, plan: [Slot], from: Int, slots: [Slot]) {
+  spec lap = truth.specs.buffer
+
+  claim if truth.is_possible()
+      and truth.may_write_to(next, from % lap, slots)
+      and from % lap + slots.size <= lap
+      and continues(truth.tape, plan, lap)
+      and next.fetched <= from <= plan.size
+      and from + slots.size <= truth.tape.size {
+    continues(next.tape, overwritten(plan, from, slots), lap)
+  } by {
+    prove every at in truth.fetched..next.tape.size {
+      (0 <= at % lap - from % lap < slots.size) == (from <= at < from + slots.size)
+        and (not (from <= at < from + slots.size) or at % lap - from % lap == at - from)
+    } by {
+      same_lap(at, from, lap)
+    }
+  }
+}
+
+// Two positions that are at most a lap apart.
+pub proof fn same_lap(a: Int, b: Int, lap: Int) {
+  require a >= 0, b >= 0, lap > 0, -lap <= a - b <= lap
+  claim a % lap - b % lap == a - b
+    or a % lap - b % lap == a - b - lap
+    or a % lap - b % lap == a - b + lap
 }
