@@ -118,6 +118,9 @@ pub unique type Driver {
   claim every pub method except [queue, take_back, restart] {
     if @is_trusted(old self) { @audio() == (old self).audio() }
   }
+  claim every pub method except [queue, take_back, restart] {
+    @timeline.queued == old @timeline.queued
+  }
   // A fault is remembered, and stays until a restart.
   claim every pub method except [restart] {
     (if fails fault { @fault == fault }) and (if old @fault is some(fault) { fails fault })
@@ -131,7 +134,7 @@ pub fn Driver.open(timing: Timing = Timing {}) -> Driver fails BufferTooSmall us
 // This is proved for every Life, and which one it gets makes no difference to what runs.
 fn open_for(timing: Timing, life: Life) -> Driver fails BufferTooSmall {
   claim if succeeds { result.is_right() }
-  claim if succeeds { result.audio().is_empty() }
+  claim if succeeds { result.audio().is_empty() and result.timeline.queued == 0 }
 
   specs = Card.specs()
   needed = buffer_needed(specs, timing)
@@ -261,7 +264,19 @@ fn Driver.rewritable(self) -> Size {
 }
 
 pub fn Driver.poll(edit self) -> Status fails Fault uses card.Card {
-  claim if succeeds { result.position == @position }
+  // The card as it is when it's read.
+  spec card = (old @device).next()
+
+  claim if succeeds {
+    result.position == @position and result.queued == @timeline.queued
+  }
+
+  claim if succeeds and @is_trusted(old self) {
+    result.at == card.clock
+      and result.position <= @frame_in(card.fetched)
+      and (result.position - @frame_in(card.played())).abs() <= result.uncertainty
+  }
+
   claim if succeeds and result.rewritable > 0 {
     @tracker.is_unfetched(
       @timeline.end - result.rewritable,
@@ -270,6 +285,8 @@ pub fn Driver.poll(edit self) -> Status fails Fault uses card.Card {
   }
 
   @refresh()
+  proof hears_between(self, card)
+  proof is_fetched_by(self, card)
   earliest = @timeline.frame_at(@tracker.least_played())
   latest = @timeline.frame_at(@tracker.most_played())
   Status {
@@ -305,7 +322,7 @@ fn Driver.wake(self) -> Wake? {
 // frame to be queued gets the number `position`. The totals of underruns start again from 0.
 pub fn Driver.restart(edit self) uses card.Card {
   claim @is_right() and @fault is none
-  claim @audio().is_empty()
+  claim @audio().is_empty() and @timeline.queued == @position == old @position
 
   specs = @tracker.specs
   @device.reset(specs)
@@ -320,6 +337,11 @@ pub fn Driver.restart(edit self) uses card.Card {
 fn Driver.refresh(edit self) fails Fault {
   claim if (old self).is_right() { @is_right() }
   claim if @is_trusted(old self) { @audio() == (old self).audio() }
+  claim if @is_trusted(old self) {
+    @tracker.follows((old @device).next())
+      and @tracker.at == (old @device).next().clock
+      and (old @device).next().fetched <= @timeline.locked
+  }
 
   if @fault is some(fault) { fail fault }
   proof tracker.keeps_following(@tracker, @device.truth, @device.next())
@@ -352,12 +374,16 @@ fn Driver.observe(edit self, reading: Reading) fails Fault {
 // Accounts for all that the card has done, or may do before this call ends.
 fn Driver.catch_up(edit self) fails Fault {
   spec call_end = (old @tracker).at + (old @timing).call_time
+  spec is_fresh = not old @device.is_honest or (old @device).truth.clock == (old @tracker).at
 
   proved require @fault is none
   claim @tracker.is_unfetched(@timeline.locked, call_end)
   claim @tracker.has_fetched_before(@ready - @ring.size)
-  claim if (old self).is_right() { @is_right() }
-  claim if @is_trusted(old self) { @audio() == (old self).audio() }
+  claim if is_fresh and (old self).is_right() { @is_right() }
+  claim if is_fresh and @is_trusted(old self) {
+    @audio() == (old self).audio() and old @device.truth.fetched <= @timeline.locked
+  }
+
   claim before Ring.erase(_, _, first, _) { (old @tracker).is_unfetched(first, call_end) }
 
   reach = @tracker.most_fetched(@tracker.at + @timing.call_time)
@@ -375,10 +401,14 @@ fn Driver.catch_up(edit self) fails Fault {
   if from < @ready { @confirm_write(from) }
 
   @timeline.forget_before(@tracker.least_played())
-  @position = max(@position, @timeline.frame_at(@tracker.estimate()))
+  estimate = @tracker.estimate()
+  @position = max(@position, @timeline.frame_at(estimate))
 
   proof if (old self).is_in_step() {
+    tracker.fetches_no_more(@tracker, old @device.truth, call_end)
     plan.after_lock(old @timeline, @timeline, old @ring.plan, @ring.size, reach, @ready)
+    plan.numbers_rise(@timeline, @ring.plan, old @ready - @ring.size, @ready - @ring.size)
+    plan.numbers_rise(@timeline, @ring.plan, estimate, @ready - @ring.size)
   }
 }
 

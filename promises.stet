@@ -9,12 +9,16 @@ spec fn Driver.is_right(self) -> Bool {
     or if @fault is some(fault) { fault != :card_out_of_spec } else { @is_in_step() }
 }
 
-// The plan's last lap takes the place of slots that have been fetched.
+// The plan's last lap takes the place of slots that have been fetched, and the position is no later
+// than their end.
 spec fn Driver.is_in_step(self) -> Bool {
   @tracker.follows(@device.truth)
     and @ring.is_on(@device.truth)
     and @ready == @ring.plan.size
     and @ready - @ring.size <= @tracker.surely_fetched()
+    and @ready - @ring.size <= @timeline.locked
+    and @timeline.forgotten <= @tracker.surely_played()
+    and @position <= @timeline.frames()[@ready - @ring.size]
     and agrees(@timeline, @ring.plan)
 }
 
@@ -38,4 +42,68 @@ pub proof fn audio_is_played_in_order(driver: Driver) {
 
   tape.adds_no_audio(truth.tape, driver.ring.plan, driver.ring.size)
   tape.audio_splits(truth.tape, truth.fetched)
+}
+
+// The number of the first frame that the card fetches in this slot or later.
+spec fn Driver.frame_in(self, slot: Int) -> Int {
+  plan.frame_in(@device.truth.tape, slot, @timeline.queued)
+}
+
+// The position never passes what the card has fetched.
+pub proof fn position_is_fetched(driver: Driver) {
+  spec truth = driver.device.truth
+
+  claim if driver.is_trusted(driver) { driver.position <= driver.frame_in(truth.fetched) }
+
+  is_fetched_by(driver, truth)
+}
+
+proof fn is_fetched_by(driver: Driver, truth: Truth) {
+  spec applies = driver.is_in_step()
+    and driver.tracker.follows(truth)
+    and truth.fetched <= driver.device.truth.tape.size
+
+  claim if applies { driver.position <= driver.frame_in(truth.fetched) }
+
+  if applies {
+    tracker.has_surely_fetched(driver.tracker, truth)
+    numbers_slot(driver, truth.fetched)
+    plan.numbers_rise(
+      driver.timeline,
+      driver.ring.plan,
+      driver.ready - driver.ring.size,
+      min(truth.fetched, driver.timeline.end),
+    )
+  }
+}
+
+proof fn numbers_slot(driver: Driver, slot: Int) {
+  spec tape = driver.device.truth.tape
+
+  claim if driver.is_in_step() and 0 <= slot <= tape.size {
+    driver.frame_in(slot) == driver.timeline.frames()[min(slot, driver.timeline.end)]
+  }
+
+  if driver.is_in_step() and 0 <= slot <= tape.size {
+    plan.numbers_tape(driver.timeline, driver.ring.plan, tape, driver.ring.size, slot)
+  }
+}
+
+// The frame that's heard as the card plays is between those at the ends of the tracker's range.
+proof fn hears_between(driver: Driver, truth: Truth) {
+  spec frames = driver.timeline.frames()
+  spec (least, most) = (driver.tracker.surely_played(), driver.tracker.may_have_played())
+
+  claim if driver.is_in_step()
+      and driver.tracker.follows(truth)
+      and truth.clock == driver.tracker.at
+      and most <= driver.timeline.end {
+    frames[least] <= driver.frame_in(truth.played()) <= frames[most]
+  }
+
+  if driver.is_in_step() {
+    numbers_slot(driver, truth.played())
+    plan.numbers_rise(driver.timeline, driver.ring.plan, least, truth.played())
+    plan.numbers_rise(driver.timeline, driver.ring.plan, truth.played(), most)
+  }
 }

@@ -2,18 +2,65 @@
 // None of this is built.
 
 import ../card { Frame }
-import ./tape { Slot, as_audio, audio_in, looped, overwritten, silent_slots }
+import ./tape { Slot, as_audio, audio_in, continues, looped, overwritten, silent_slots }
 import ./timeline { Timeline }
 
-// The plan ends with audio that can still be taken back, and then silence.
+// The timeline numbers the plan's audio. The plan ends with audio that can still be taken back, and
+// then silence.
 pub spec fn agrees(timeline: Timeline, plan: [Slot]) -> Bool {
   opaque
 
   claim if result { timeline.end <= plan.size }
 
   timeline.end <= plan.size
+    and (every at in 0..timeline.end {
+      timeline.frames()[at + 1] == timeline.frames()[at] + Int(plan[at] is :audio(_))
+    })
     and (every at in timeline.locked..timeline.end { plan[at] is :audio(_) })
     and every at in timeline.end..plan.size { plan[at] == :silence }
+}
+
+// A slot's number goes by how much audio comes before it.
+pub proof fn counts_audio(timeline: Timeline, plan: [Slot], slot: Int) {
+  decreases slot
+  require agrees(timeline, plan), 0 <= slot <= timeline.end
+  claim timeline.frames()[slot] == timeline.frames()[0] + audio_in(plan[..slot]).size
+
+  unfold agrees(timeline, plan)
+  if slot > 0 {
+    counts_audio(timeline, plan, slot - 1)
+    tape.audio_splits(plan[..slot], slot - 1)
+  }
+}
+
+pub proof fn numbers_rise(timeline: Timeline, plan: [Slot], first: Int, second: Int) {
+  decreases max(second, 0)
+  require agrees(timeline, plan)
+  claim if 0 <= first <= second <= timeline.end {
+    timeline.frames()[first] <= timeline.frames()[second]
+  }
+
+  unfold agrees(timeline, plan)
+  if 0 <= first < second { numbers_rise(timeline, plan, first, second - 1) }
+}
+
+// The number of the first frame that's fetched in this slot or later, if the last is `queued - 1`.
+pub spec fn frame_in(tape: [Slot], slot: Int, queued: Int) -> Int {
+  opaque
+  queued - audio_in(tape[slot.clamp(0, tape.size)..]).size
+}
+
+// The timeline's numbers are those that the card's own tape gives.
+pub proof fn numbers_tape(timeline: Timeline, plan: [Slot], whole: [Slot], lap: Int, slot: Int) {
+  require agrees(timeline, plan), continues(whole, plan, lap), 0 <= slot <= whole.size
+  claim frame_in(whole, slot, timeline.queued) == timeline.frames()[min(slot, timeline.end)]
+
+  unfold agrees(timeline, plan)
+  counts_audio(timeline, plan, min(slot, timeline.end))
+  counts_audio(timeline, plan, timeline.end)
+  tape.same_audio(whole, plan[..timeline.end])
+  tape.same_audio(whole[..slot], plan[..min(slot, timeline.end)])
+  tape.audio_splits(whole, slot)
 }
 
 pub proof fn starts_silent(timeline: Timeline, size: Int) {

@@ -29,7 +29,29 @@ pub type Timeline {
   pub readonly underrun: Underrun? = none,
   // The gaps that may not have been played to their end, oldest first.
   gaps: Deque<Gap> = Deque(),
+  // What `frame_at` should say of each slot up to the end, and the first that it still knows.
+  pub readonly numbers: ProofOnly<Numbers>,
+  pub readonly forgotten: ProofOnly<Int> = proof_only(0),
 } where 0 <= locked <= end
+  claim @numbers.frames.size == @end + 1 and 0 <= @forgotten <= @locked
+  claim every i in 0..@gaps.size {
+    after_gaps(@gaps.items(), i, @forgotten) <= @gaps[i].end <= @locked
+      and @gaps[i].start <= @gaps[i].end
+      and @gaps[i].end >= 0
+  }
+  // The gaps say all that `numbers` does.
+  claim every i in 0..@gaps.size {
+    every slot in 0..=@end {
+      if after_gaps(@gaps.items(), i, @forgotten) <= slot <= @gaps[i].end {
+        @numbers.frames[slot] == @gaps[i].next_frame - max(@gaps[i].start - slot, 0)
+      }
+    }
+  }
+  claim every slot in 0..=@end {
+    if slot >= after_gaps(@gaps.items(), @gaps.size, @forgotten) {
+      @numbers.frames[slot] == @queued - (@end - slot)
+    }
+  }
   // Each slot is counted once, as audio, silence or a repeat, and a locked one stays locked.
   claim every method {
     @end - old @end
@@ -37,7 +59,18 @@ pub type Timeline {
   }
   claim every method { @locked >= old @locked }
 
-pub fn Timeline.new(first_frame: Int) -> Timeline { Timeline { queued: first_frame } }
+pub spec data Numbers { frames: List<Int> }
+
+pub spec fn Timeline.frames(self) -> [Int] { @numbers.frames }
+
+// The slot that follows the first `count` gaps.
+spec fn after_gaps(gaps: [Gap], count: Int, forgotten: Int) -> Int {
+  if 0 < count <= gaps.size { gaps[count - 1].end } else { forgotten }
+}
+
+pub fn Timeline.new(first_frame: Int) -> Timeline {
+  Timeline { queued: first_frame, numbers: proof_only(Numbers { frames: [first_frame] }) }
+}
 
 // Adds frames at the end, and returns the underrun that they put an end to.
 pub fn Timeline.append(edit self, count: Size) -> Underrun? {
@@ -45,6 +78,8 @@ pub fn Timeline.append(edit self, count: Size) -> Underrun? {
 
   @end += count
   @queued += count
+  @numbers =
+    proof_only(Numbers { frames: @numbers.frames + range_list(old @queued + 1, @queued + 1) })
   if count > 0 { @underrun.take() } else { none }
 }
 
@@ -54,6 +89,7 @@ pub fn Timeline.take_back(edit self, count: Size) {
 
   @end -= count
   @queued -= count
+  @numbers = proof_only(Numbers { frames: @numbers.frames[..=@end] })
 }
 
 // Gives up the slots before `slot` to the card. Those that have no audio become a gap, of which
@@ -80,6 +116,8 @@ pub fn Timeline.lock(edit self, slot: Int, repeated: Int) {
       @gaps.push_back(Gap { start: @end, end: slot, next_frame: @queued })
     }
 
+    @numbers =
+      proof_only(Numbers { frames: @numbers.frames + range_list(@end, slot).map(_ => @queued) })
     @end = slot
   }
 
@@ -89,8 +127,11 @@ pub fn Timeline.lock(edit self, slot: Int, repeated: Int) {
 // The frame that's played in a slot, or for a slot in a gap, the frame that follows the gap.
 pub fn Timeline.frame_at(self, slot: Int) -> Int {
   require slot <= @end
+  claim if slot >= @forgotten { result == @frames()[slot] }
 
-  for gap in @gaps {
+  for i, gap in @gaps {
+    invariant slot < @forgotten or slot >= after_gaps(@gaps.items(), i, @forgotten)
+
     if slot < gap.end { return gap.next_frame - max(gap.start - slot, 0) }
   }
 
@@ -99,19 +140,33 @@ pub fn Timeline.frame_at(self, slot: Int) -> Int {
 
 // Promises that `frame_at` won't be asked about an earlier slot again.
 pub fn Timeline.forget_before(edit self, slot: Int) {
-  claim identical(self, Timeline { ..old self, gaps: @gaps })
+  claim identical(self, Timeline { ..old self, gaps: @gaps, forgotten: @forgotten })
+  claim @forgotten <= max(old @forgotten, slot)
 
-  while @gaps.first() is some(gap) and gap.end <= slot { @gaps.pop_front() }
+  while @gaps.first() is some(gap) and gap.end <= slot {
+    @forgotten = proof_only(gap.end)
+    @gaps.pop_front()
+  }
 }
 
 pub spec fn Timeline.is_appended(self, before: Timeline, count: Int) -> Bool {
-  @end == before.end + count and @locked == before.locked
+  @end == before.end + count
+    and @locked == before.locked
+    and @keeps_frames(before)
+    and every slot in before.end..=@end { @frames()[slot] == before.queued + (slot - before.end) }
 }
 
 pub spec fn Timeline.is_taken_back(self, before: Timeline, count: Int) -> Bool {
-  count >= 0 and @end == before.end - count and @locked == before.locked
+  count >= 0 and @end == before.end - count and @locked == before.locked and @keeps_frames(before)
 }
 
 pub spec fn Timeline.is_locked(self, before: Timeline, slot: Int) -> Bool {
-  @end == max(before.end, slot) and @locked == max(before.locked, slot)
+  @end == max(before.end, slot)
+    and @locked == max(before.locked, slot)
+    and @keeps_frames(before)
+    and every at in before.end..=@end { @frames()[at] == before.queued }
+}
+
+pub spec fn Timeline.keeps_frames(self, before: Timeline) -> Bool {
+  every slot in 0..=min(@end, before.end) { @frames()[slot] == before.frames()[slot] }
 }

@@ -199,7 +199,7 @@ pub fn Tracker.most_played(self) -> Int { whole_frames(@high) }
 
 // The best guess at how many frames have been played. A new reading may lower it.
 pub fn Tracker.estimate(self) -> Int {
-  claim @low / one_frame <= result <= @high / one_frame
+  claim @low / one_frame <= result <= @high / one_frame and result <= @surely_fetched()
   claim every truth: Truth {
     if @allows(truth, @at) { result <= truth.fetched }
   }
@@ -224,7 +224,7 @@ pub fn Tracker.most_fetched(self, time: MonotonicTime) -> Int {
     if @allows(truth, time) { truth.fetched <= result }
   }
 
-  claim result >= 0 or time < @at
+  claim result == @may_fetch_by(time)
 
   if @motion == :unstarted { return 0 }
   played = whole_frames(@high + @fastest * @running_micros(time))

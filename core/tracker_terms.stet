@@ -39,6 +39,8 @@ pub spec fn Tracker.has_fetched_before(self, frame: Int) -> Bool {
 // How many frames the card has played and fetched, at the least.
 pub spec fn Tracker.surely_played(self) -> Int { @low / one_frame }
 
+pub spec fn Tracker.may_have_played(self) -> Int { @high / one_frame }
+
 pub spec fn Tracker.surely_fetched(self) -> Int {
   opaque
 
@@ -46,6 +48,28 @@ pub spec fn Tracker.surely_fetched(self) -> Int {
 
   if @motion == :unstarted { return 0 }
   max(@counter, bursts_for(@surely_played() + @specs.least_held(), @specs.burst))
+}
+
+// How many it may have fetched by that time, unless it's started first.
+pub spec fn Tracker.may_fetch_by(self, time: MonotonicTime) -> Int {
+  opaque
+  if @motion == :unstarted { return 0 }
+  micros = if @motion == :running { (time - @at).micros() } else { 0 }
+  ((@high + @fastest * micros) / one_frame + @specs.fifo) / @specs.burst * @specs.burst
+}
+
+pub proof fn fetches_no_more(tracker: Tracker, truth: Truth, time: MonotonicTime) {
+  claim if tracker.follows(truth) and truth.clock <= time {
+    truth.fetched <= tracker.may_fetch_by(time)
+  }
+
+  may_fetch_more(tracker, truth.clock, time)
+}
+
+pub proof fn may_fetch_more(tracker: Tracker, time: MonotonicTime, later: MonotonicTime) {
+  claim if tracker.at <= time <= later {
+    0 <= tracker.may_fetch_by(time) <= tracker.may_fetch_by(later)
+  }
 }
 
 spec fn bursts_for(frames: Int, burst: Length) -> Int { (frames + burst - 1) / burst * burst }
