@@ -38,6 +38,9 @@ pub spec fn audio_in(slots: [Slot]) -> [Frame] {
   slots.flat_map(slot => if slot is :audio(frame) { [frame] } else { [] })
 }
 
+pub spec fn silence_in(slots: [Slot]) -> Int { slots.count(slot => slot == :silence) }
+pub spec fn repeats_in(slots: [Slot]) -> Int { slots.count(slot => slot == :repeat) }
+
 // Whether `longer` is `tape`, and then its last lap again and again.
 pub spec fn continues(longer: [Slot], tape: [Slot], lap: Int) -> Bool {
   0 < lap <= tape.size <= longer.size

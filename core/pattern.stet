@@ -1,0 +1,284 @@
+// What the ring's counts say about each slot of the buffer, for the claims. None of this is built.
+
+import ../card { Specs }
+import ./tape { Slot, looped, overwritten, repeats_in, silence_in, silent_slots }
+import ./truth
+
+// For each burst of the buffer, how many frames of sound it begins with.
+pub spec data Pattern { counts: List<u32>, burst: Int, size: Int }
+
+pub spec fn Pattern.is_whole(self) -> Bool {
+  @burst > 0
+    and @size > 0
+    and @size == @counts.size * @burst
+    and every count in @counts { count <= @burst }
+}
+
+spec fn Pattern.sounds_at(self, offset: Int) -> Bool {
+  opaque
+  @burst > 0 and offset % @burst < (@counts.get(offset / @burst) else 0)
+}
+
+// Whether a slot has sound, on any lap.
+pub spec fn Pattern.has(self, at: Int) -> Bool {
+  opaque
+  @size > 0 and @sounds_at(at % @size)
+}
+
+// How many of the slots before this one have sound.
+pub spec fn Pattern.before(self, at: Int) -> Int {
+  opaque
+
+  decreases max(at, 0)
+
+  if at <= 0 { 0 } else { @before(at - 1) + Int(@has(at - 1)) }
+}
+
+// Whether it's true of the plan's last lap.
+pub spec fn Pattern.matches(self, plan: [Slot]) -> Bool {
+  opaque
+
+  claim if result { @is_whole() and @size <= plan.size }
+
+  @is_whole() and @size <= plan.size and every at in plan.size - @size..plan.size {
+    plan[at] != :unknown and (plan[at] != :silence) == @has(at)
+  }
+}
+
+// Whether these slots can be replaced, and each burst will still be sound and then silence.
+pub spec fn Pattern.can_replace(self, plan: [Slot], from: Int, to: Int) -> Bool {
+  @matches(plan)
+    and plan.size - @size <= from <= plan.size
+    and from <= to
+    and (from % @burst == 0 or (from > plan.size - @size and plan[from - 1] != :silence))
+    and (to % @burst == 0 or (to < plan.size and plan[to] == :silence))
+}
+
+// What the burst at `index` should begin with, once the offsets from `start` to `end` are sound.
+pub spec fn Pattern.with_sound(self, start: Int, end: Int, index: Int) -> Int {
+  require @burst > 0, 0 <= index < @counts.size
+
+  if index == end / @burst and end % @burst > 0 { return end % @burst }
+  if start / @burst <= index < end / @burst { @burst } else { @counts[index] }
+}
+
+// The same, once they're silent.
+pub spec fn Pattern.with_silence(self, start: Int, end: Int, index: Int) -> Int {
+  require @burst > 0, 0 <= index < @counts.size
+
+  if index == start / @burst { return start % @burst }
+  is_touched = index < end / @burst or (index == end / @burst and end % @burst > 0)
+  if index > start / @burst and is_touched { 0 } else { @counts[index] }
+}
+
+pub spec fn Pattern.is_painted(self, was: Pattern, start: Int, end: Int, is_sound: Bool) -> Bool {
+  was.burst > 0
+    and @burst == was.burst
+    and @size == was.size
+    and @counts.size == was.counts.size
+    and every index in 0..@counts.size {
+      @counts[index]
+        == if is_sound {
+          was.with_sound(start, end, index)
+        } else {
+          was.with_silence(start, end, index)
+        }
+    }
+}
+
+pub proof fn starts_silent(specs: Specs, counts: [u32]) {
+  spec pattern = Pattern { counts, burst: specs.burst, size: specs.buffer }
+
+  require counts.size == specs.buffer / specs.burst, every count in counts { count == 0 }
+
+  claim specs.buffer % specs.burst == 0 and pattern.matches(silent_slots(specs.buffer))
+
+  division_is_unique(
+    specs.buffer,
+    specs.burst,
+    specs.buffer / specs.counter_step * (specs.counter_step / specs.burst),
+    0,
+  )
+  prove every at in 0..specs.buffer { not pattern.has(at) } by {
+    unfold pattern.has(at)
+    unfold pattern.sounds_at(at % specs.buffer)
+  }
+}
+
+// A lap ends where a burst does.
+pub proof fn ends_lap(pattern: Pattern, at: Int) {
+  spec end = at + (pattern.size - at % pattern.size)
+
+  require pattern.size > 0, at >= 0
+
+  claim end % pattern.size == 0 and if pattern.is_whole() { end % pattern.burst == 0 }
+
+  division_is_unique(end, pattern.size, at / pattern.size + 1, 0)
+  if pattern.is_whole() { in_burst(pattern, end) }
+}
+
+pub proof fn matches_overwritten(
+  was: Pattern,
+  now: Pattern,
+  plan: [Slot],
+  from: Int,
+  slots: [Slot],
+  is_sound: Bool,
+) {
+  spec to = from + slots.size
+
+  require was.can_replace(plan, from, to), slots.size > 0, from % was.size + slots.size <= was.size
+  require every slot in slots { slot != :unknown and (slot != :silence) == is_sound }
+  require now.is_painted(was, from % was.size, from % was.size + slots.size, is_sound)
+
+  claim now.matches(overwritten(plan, from, slots))
+
+  spec size = was.size
+  spec start = from % size
+  spec end = start + slots.size
+  spec next = overwritten(plan, from, slots)
+  unfold was.matches(plan)
+  in_burst(was, from)
+  in_burst(was, to)
+  in_burst(was, end)
+  truth.same_lap(to, from, size)
+  if from > 0 { truth.same_lap(from - 1, from, size) }
+  prove start % was.burst == 0 or was.sounds_at(start - 1) by { unfold was.has(from - 1) }
+  prove end % was.burst == 0 or not was.sounds_at(end) by { unfold was.has(to) }
+  prove now.is_whole()
+  prove every at in next.size - size..next.size {
+    now.has(at) == if from <= at < to { is_sound } else { was.has(at) }
+  } by {
+    truth.same_lap(at, from, size)
+    paints(was, now, start, end, is_sound, at % size)
+    unfold now.has(at)
+    unfold was.has(at)
+  }
+}
+
+proof fn paints(was: Pattern, now: Pattern, start: Int, end: Int, is_sound: Bool, offset: Int) {
+  require was.is_whole(),
+    now.is_painted(was, start, end, is_sound),
+    0 <= start < end <= was.size,
+    0 <= offset < was.size
+  require start % was.burst == 0 or was.sounds_at(start - 1)
+  require end % was.burst == 0 or not was.sounds_at(end)
+  claim now.sounds_at(offset)
+    == if start <= offset < end { is_sound } else { was.sounds_at(offset) }
+
+  spec burst = was.burst
+  in_order(offset, start, burst)
+  in_order(offset, end, burst)
+  in_order(start, end, burst)
+  quotient_bound(offset, burst, was.counts.size)
+  if start % burst > 0 {
+    division_is_unique(start - 1, burst, start / burst, start % burst - 1)
+  }
+
+  unfold now.sounds_at(offset)
+  unfold was.sounds_at(offset)
+  unfold was.sounds_at(start - 1)
+  unfold was.sounds_at(end)
+}
+
+proof fn in_order(a: Int, b: Int, burst: Int) {
+  require a >= 0, b >= 0, burst > 0
+  claim (a < b) == (a / burst < b / burst or (a / burst == b / burst and a % burst < b % burst))
+}
+
+// Taking off whole laps moves a slot by whole bursts.
+pub proof fn in_burst(pattern: Pattern, at: Int) {
+  spec (size, burst) = (pattern.size, pattern.burst)
+
+  require pattern.is_whole(), at >= 0
+
+  claim at % size % burst == at % burst and at % size / burst == at / burst % pattern.counts.size
+
+  spec offset = at % size
+  quotient_bound(offset, burst, pattern.counts.size)
+  division_is_unique(at, burst, at / size * pattern.counts.size + offset / burst, offset % burst)
+  division_is_unique(at / burst, pattern.counts.size, at / size, offset / burst)
+}
+
+// The count for a burst is how much sound it has.
+pub proof fn counts_burst(pattern: Pattern, index: Int, frames: Int) {
+  decreases frames
+  require pattern.is_whole(), index >= 0, 0 <= frames <= pattern.burst
+  claim pattern.before(index * pattern.burst + frames)
+    == pattern.before(index * pattern.burst)
+      + min(frames, pattern.counts[index % pattern.counts.size])
+
+  if frames > 0 {
+    spec at = index * pattern.burst + frames - 1
+    counts_burst(pattern, index, frames - 1)
+    index_splits(index, frames - 1, pattern.burst)
+    in_burst(pattern, at)
+    unfold pattern.before(at + 1)
+    unfold pattern.has(at)
+    unfold pattern.sounds_at(at % pattern.size)
+  }
+}
+
+proof fn counts_bursts(pattern: Pattern, count: Int) {
+  decreases count
+  require pattern.is_whole(), 0 <= count <= pattern.counts.size
+  claim pattern.before(count * pattern.burst) == pattern.counts[..count].sum(frames => Int(frames))
+
+  if count > 0 {
+    counts_bursts(pattern, count - 1)
+    counts_burst(pattern, count - 1, pattern.burst)
+  }
+}
+
+proof fn repeats_each_lap(pattern: Pattern, at: Int) {
+  require pattern.size > 0, at >= 0
+  claim pattern.has(at + pattern.size) == pattern.has(at)
+
+  division_is_unique(at + pattern.size, pattern.size, at / pattern.size + 1, at % pattern.size)
+}
+
+proof fn counts_lap(pattern: Pattern, at: Int) {
+  decreases at
+  require pattern.is_whole(), at >= 0
+  claim pattern.before(at + pattern.size) == pattern.before(at) + pattern.before(pattern.size)
+
+  if at > 0 {
+    counts_lap(pattern, at - 1)
+    repeats_each_lap(pattern, at - 1)
+  }
+}
+
+pub proof fn counts_laps(pattern: Pattern, at: Int, laps: Int) {
+  decreases laps
+  require pattern.is_whole(), at >= 0, laps >= 0
+  claim pattern.before(at + laps * pattern.size)
+    == pattern.before(at) + laps * pattern.counts.sum(frames => Int(frames))
+
+  if laps > 0 {
+    counts_laps(pattern, at, laps - 1)
+    counts_lap(pattern, at + (laps - 1) * pattern.size)
+    counts_bursts(pattern, pattern.counts.size)
+  }
+}
+
+// Left alone, the card repeats just the slots that have sound, and the rest are silent.
+pub proof fn counts_repeats(pattern: Pattern, plan: [Slot], size: Int) {
+  spec longer = looped(plan, pattern.size, size)
+  spec repeats = pattern.before(size) - pattern.before(plan.size)
+
+  decreases size
+  require pattern.matches(plan), size >= plan.size
+
+  claim pattern.matches(longer)
+  claim repeats_in(longer) == repeats_in(plan) + repeats
+  claim silence_in(longer) == silence_in(plan) + (size - plan.size - repeats)
+
+  if size > plan.size {
+    spec shorter = looped(plan, pattern.size, size - 1)
+    counts_repeats(pattern, plan, size - 1)
+    repeats_each_lap(pattern, size - 1 - pattern.size)
+    unfold looped(plan, pattern.size, size)
+    unfold pattern.matches(shorter)
+    unfold pattern.before(size)
+  }
+}
