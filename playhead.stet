@@ -9,9 +9,9 @@ part promises
 
 import ./card { Card, Delay, Frame, Reading, Specs }
 import ./core/device { Device, Life }
-import ./core/plan { agrees }
+import ./core/plan { fits }
 import ./core/ring { Ring }
-import ./core/tape { audio_in }
+import ./core/tape { Slot, audio_in, repeats_in, silence_in }
 import ./core/timeline { Timeline }
 import ./core/tracker { Tracker }
 import ./core/truth { Truth }
@@ -121,6 +121,12 @@ pub unique type Driver {
   claim every pub method except [queue, take_back, restart] {
     @timeline.queued == old @timeline.queued
   }
+  // What has been given up to the card is never changed, and only `queue` reports an underrun's
+  // end.
+  claim every pub method except [restart] {
+    if @is_trusted(old self) { (old self).settled().is_prefix_of(@settled()) }
+  }
+  claim every pub method except [queue, restart] { @timeline.has_told_as_much(old @timeline) }
   // A fault is remembered, and stays until a restart.
   claim every pub method except [restart] {
     (if fails fault { @fault == fault }) and (if old @fault is some(fault) { fails fault })
@@ -135,6 +141,9 @@ pub fn Driver.open(timing: Timing = Timing {}) -> Driver fails BufferTooSmall us
 fn open_for(timing: Timing, life: Life) -> Driver fails BufferTooSmall {
   claim if succeeds { result.is_right() }
   claim if succeeds { result.audio().is_empty() and result.timeline.queued == 0 }
+  claim if succeeds {
+    result.timeline.told_silence() == 0 and result.timeline.told_repeated() == 0
+  }
 
   specs = Card.specs()
   needed = buffer_needed(specs, timing)
@@ -190,6 +199,18 @@ pub fn Driver.queue(edit self, frames: [Frame]) -> Queued fails Fault uses card.
     result.count <= frames.size and @audio() == (old self).audio() + frames[..result.count]
   }
 
+  // The underruns that have been reported, with this one, add up to just the gaps before them.
+  claim if succeeds {
+    @timeline.told_silence() == (old @timeline).told_silence() + (result.underrun?.silence else 0)
+      and @timeline.told_repeated()
+        == (old @timeline).told_repeated() + (result.underrun?.repeated else 0)
+      and (result.underrun is not some(underrun) or underrun.frame == old @timeline.queued)
+  }
+
+  claim if succeeds and @is_trusted(old self) and result.count > 0 {
+    @has_gaps(@timeline.end, @timeline.told_silence(), @timeline.told_repeated())
+  }
+
   @refresh()
   spec before = self
   from = @timeline.end
@@ -201,8 +222,22 @@ pub fn Driver.queue(edit self, frames: [Frame]) -> Queued fails Fault uses card.
   underrun = @timeline.append(count)
 
   proof if before.is_in_step() {
-    plan.after_append(before.timeline, @timeline, before.ring.plan, frames[..count])
+    plan.after_append(
+      before.timeline,
+      @timeline,
+      before.ring.plan,
+      before.ring.pattern(),
+      frames[..count],
+    )
   }
+
+  prove if @is_trusted(old self) { before.is_in_step() }
+  prove if @is_trusted(old self) {
+    @ring.is_on(@device.truth) and @tracker.follows(@device.truth)
+  }
+
+  prove if @is_trusted(old self) { @is_in_step() }
+  proof counts_gaps(self, @timeline.end)
 
   Queued { count, underrun }
 }
@@ -234,7 +269,7 @@ pub fn Driver.take_back(edit self, most: Size) -> Size fails Fault uses card.Car
   if count > 0 { @confirm_write(@timeline.end) }
 
   proof if before.is_in_step() {
-    plan.after_take_back(before.timeline, @timeline, before.ring.plan, count)
+    plan.after_take_back(before.timeline, @timeline, before.ring.plan, before.ring.pattern(), count)
   }
 
   prove if @is_trusted(old self) { before.is_in_step() }
@@ -245,7 +280,7 @@ pub fn Driver.take_back(edit self, most: Size) -> Size fails Fault uses card.Car
 
   prove if @is_trusted(old self) { @tracker.follows(@device.truth) }
   prove if @is_trusted(old self) { @ring.is_on(@device.truth) }
-  prove if @is_trusted(old self) { agrees(@timeline, @ring.plan) }
+  prove if @is_trusted(old self) { @is_in_step() }
 
   count
 }
@@ -277,6 +312,14 @@ pub fn Driver.poll(edit self) -> Status fails Fault uses card.Card {
       and (result.position - @frame_in(card.played())).abs() <= result.uncertainty
   }
 
+  // The totals cover all that it has fetched, and what it's about to.
+  claim if succeeds and @is_trusted(old self) {
+    card.fetched <= @timeline.locked
+      and @has_gaps(@timeline.locked, result.silence, result.repeated)
+  }
+
+  claim if succeeds { result.underrun == @timeline.underrun }
+
   claim if succeeds and result.rewritable > 0 {
     @tracker.is_unfetched(
       @timeline.end - result.rewritable,
@@ -287,6 +330,7 @@ pub fn Driver.poll(edit self) -> Status fails Fault uses card.Card {
   @refresh()
   proof hears_between(self, card)
   proof is_fetched_by(self, card)
+  proof counts_gaps(self, @timeline.locked)
   earliest = @timeline.frame_at(@tracker.least_played())
   latest = @timeline.frame_at(@tracker.most_played())
   Status {
@@ -323,6 +367,7 @@ fn Driver.wake(self) -> Wake? {
 pub fn Driver.restart(edit self) uses card.Card {
   claim @is_right() and @fault is none
   claim @audio().is_empty() and @timeline.queued == @position == old @position
+  claim @timeline.told_silence() == 0 and @timeline.told_repeated() == 0
 
   specs = @tracker.specs
   @device.reset(specs)
@@ -335,8 +380,19 @@ pub fn Driver.restart(edit self) uses card.Card {
 }
 
 fn Driver.refresh(edit self) fails Fault {
+  claim if fails fault { @fault == fault } else { @fault is none }
+  claim if old @fault is some(fault) { fails fault }
+  claim if succeeds {
+    @tracker.is_unfetched(@timeline.locked, @tracker.at + @timing.call_time)
+      and @tracker.has_fetched_before(@ready - @ring.size)
+  }
+
   claim if (old self).is_right() { @is_right() }
-  claim if @is_trusted(old self) { @audio() == (old self).audio() }
+  claim @timeline.has_told_as_much(old @timeline) and @timeline.queued == old @timeline.queued
+  claim if @is_trusted(old self) {
+    @audio() == (old self).audio() and (old self).settled().is_prefix_of(@settled())
+  }
+
   claim if @is_trusted(old self) {
     @tracker.follows((old @device).next())
       and @tracker.at == (old @device).next().clock
@@ -377,11 +433,16 @@ fn Driver.catch_up(edit self) fails Fault {
   spec is_fresh = not old @device.is_honest or (old @device).truth.clock == (old @tracker).at
 
   proved require @fault is none
+  claim if fails fault { fault == :too_slow and @fault == fault } else { @fault is none }
+  claim if @device.is_honest { old @device.is_honest }
   claim @tracker.is_unfetched(@timeline.locked, call_end)
   claim @tracker.has_fetched_before(@ready - @ring.size)
+  claim @timeline.has_told_as_much(old @timeline) and @timeline.queued == old @timeline.queued
   claim if is_fresh and (old self).is_right() { @is_right() }
   claim if is_fresh and @is_trusted(old self) {
-    @audio() == (old self).audio() and old @device.truth.fetched <= @timeline.locked
+    @audio() == (old self).audio()
+      and old @device.truth.fetched <= @timeline.locked
+      and (old self).settled().is_prefix_of(@settled())
   }
 
   claim before Ring.erase(_, _, first, _) { (old @tracker).is_unfetched(first, call_end) }
@@ -406,10 +467,17 @@ fn Driver.catch_up(edit self) fails Fault {
 
   proof if (old self).is_in_step() {
     tracker.fetches_no_more(@tracker, old @device.truth, call_end)
-    plan.after_lock(old @timeline, @timeline, old @ring.plan, @ring.size, reach, @ready)
+    plan.after_lock(old @timeline, @timeline, old @ring.plan, (old @ring).pattern(), reach, @ready)
     plan.numbers_rise(@timeline, @ring.plan, old @ready - @ring.size, @ready - @ring.size)
     plan.numbers_rise(@timeline, @ring.plan, estimate, @ready - @ring.size)
   }
+
+  prove if is_fresh and @is_trusted(old self) {
+    @ring.is_on(@device.truth) and @tracker.follows(@device.truth)
+  }
+
+  prove if is_fresh and @is_trusted(old self) { fits(@timeline, @ring.plan, @ring.pattern()) }
+  prove if is_fresh and @is_trusted(old self) { @is_in_step() }
 }
 
 // The caller may have been preempted in spite of its Timing. If the card could have reached the
@@ -417,7 +485,7 @@ fn Driver.catch_up(edit self) fails Fault {
 fn Driver.confirm_write(edit self, from: Int) fails Fault {
   spec was = old @device.truth
 
-  claim if fails fault { fault == :too_slow and @fault == fault }
+  claim if fails fault { fault == :too_slow and @fault == fault } else { @fault == old @fault }
   claim if @device.is_honest { old @device.is_honest }
   claim if succeeds and @device.is_honest and @tracker.follows(was) and from >= 0 {
     was.fetched <= from and @tracker.follows(@device.truth)

@@ -16,10 +16,11 @@ spec fn Driver.is_in_step(self) -> Bool {
     and @ring.is_on(@device.truth)
     and @ready == @ring.plan.size
     and @ready - @ring.size <= @tracker.surely_fetched()
-    and @ready - @ring.size <= @timeline.locked
+    and @ring.burst == @tracker.specs.burst
+    and @ring.size % @ring.burst == 0
+    and fits(@timeline, @ring.plan, @ring.pattern())
     and @timeline.forgotten <= @tracker.surely_played()
     and @position <= @timeline.frames()[@ready - @ring.size]
-    and agrees(@timeline, @ring.plan)
 }
 
 // Whether the claims on a call apply: the driver was right before it, the card is still honest, and
@@ -30,6 +31,40 @@ spec fn Driver.is_trusted(self, before: Driver) -> Bool {
 
 // The frames that have been queued since the last restart, and not taken back.
 spec fn Driver.audio(self) -> [Frame] { audio_in(@ring.plan) }
+
+spec fn Driver.settled(self) -> [Slot] { plan.settled(@timeline, @ring.plan) }
+
+// Whether these are the totals of all the gaps that the card plays before this slot.
+spec fn Driver.has_gaps(self, slot: Int, silence: Int, repeated: Int) -> Bool {
+  tape = @device.truth.tape
+  0 <= slot <= tape.size
+    and silence_in(tape[..slot]) == silence
+    and repeats_in(tape[..slot]) == repeated
+}
+
+// The card fetches just what's settled, and all the gaps that have been counted are in it.
+pub proof fn gaps_are_settled(driver: Driver) {
+  spec timeline = driver.timeline
+
+  claim if driver.is_trusted(driver) {
+    driver.settled().is_prefix_of(driver.device.truth.tape)
+      and driver.has_gaps(driver.settled().size, timeline.silence, timeline.repeated)
+  }
+
+  counts_gaps(driver, timeline.locked)
+  unfold plan.settled(timeline, driver.ring.plan)
+}
+
+proof fn counts_gaps(driver: Driver, slot: Int) {
+  spec timeline = driver.timeline
+  spec applies = driver.is_in_step() and timeline.locked <= slot <= timeline.end
+
+  claim if applies { driver.has_gaps(slot, timeline.silence, timeline.repeated) }
+
+  if applies {
+    plan.counts_tape(timeline, driver.ring.plan, driver.device.truth.tape, driver.ring.size, slot)
+  }
+}
 
 // What the card has fetched is the start of that audio, and left alone it will fetch the rest.
 pub proof fn audio_is_played_in_order(driver: Driver) {

@@ -2,17 +2,22 @@
 // None of this is built.
 
 import ../card { Frame }
-import ./tape { Slot, as_audio, audio_in, continues, looped, overwritten, silent_slots }
+import ./pattern { Pattern, counts_repeats }
+import ./tape {
+  Slot, as_audio, audio_in, continues, looped, overwritten, repeats_in, silence_in, silent_slots,
+}
 import ./timeline { Timeline }
 
-// The timeline numbers the plan's audio. The plan ends with audio that can still be taken back, and
-// then silence.
+// The timeline numbers the plan's audio, and counts its gaps. The plan ends with audio that can
+// still be taken back, and then silence.
 pub spec fn agrees(timeline: Timeline, plan: [Slot]) -> Bool {
   opaque
 
   claim if result { timeline.end <= plan.size }
 
   timeline.end <= plan.size
+    and timeline.silence == silence_in(plan[..timeline.end])
+    and timeline.repeated == repeats_in(plan[..timeline.end])
     and (every at in 0..timeline.end {
       timeline.frames()[at + 1] == timeline.frames()[at] + Int(plan[at] is :audio(_))
     })
@@ -63,19 +68,57 @@ pub proof fn numbers_tape(timeline: Timeline, plan: [Slot], whole: [Slot], lap: 
   tape.audio_splits(whole, slot)
 }
 
+// The timeline's totals are those of the card's own tape, up to any slot that can still change.
+pub proof fn counts_tape(timeline: Timeline, plan: [Slot], whole: [Slot], lap: Int, slot: Int) {
+  require agrees(timeline, plan),
+    continues(whole, plan, lap),
+    timeline.locked <= slot <= timeline.end
+  claim timeline.silence == silence_in(whole[..slot])
+  claim timeline.repeated == repeats_in(whole[..slot])
+
+  unfold agrees(timeline, plan)
+  prove plan[..timeline.end] == whole[..slot] + plan[slot..timeline.end]
+}
+
+// The ring is right about its sound, its last lap covers all that can still change, and that begins
+// and ends with a whole burst.
+pub spec fn fits(timeline: Timeline, plan: [Slot], pattern: Pattern) -> Bool {
+  agrees(timeline, plan)
+    and pattern.matches(plan)
+    and plan.size - pattern.size <= timeline.locked
+    and timeline.locked % pattern.burst == 0
+    and plan.size % pattern.burst == 0
+}
+
+// The slots whose contents are final.
+pub spec fn settled(timeline: Timeline, plan: [Slot]) -> [Slot] {
+  opaque
+  plan[..min(timeline.locked, plan.size)]
+}
+
 pub proof fn starts_silent(timeline: Timeline, size: Int) {
-  require timeline.end == 0
+  require timeline.end == 0, timeline.silence == 0, timeline.repeated == 0
   claim agrees(timeline, silent_slots(size)) and audio_in(silent_slots(size)).is_empty()
 
   tape.same_audio(silent_slots(size), [])
 }
 
-pub proof fn after_append(before: Timeline, after: Timeline, plan: [Slot], frames: [Frame]) {
+pub proof fn after_append(
+  before: Timeline,
+  after: Timeline,
+  plan: [Slot],
+  pattern: Pattern,
+  frames: [Frame],
+) {
   spec next = overwritten(plan, before.end, as_audio(frames))
 
-  require agrees(before, plan), after.is_appended(before, frames.size), after.end <= plan.size
+  require fits(before, plan, pattern),
+    after.is_appended(before, frames.size),
+    after.end <= plan.size
 
-  claim agrees(after, next) and audio_in(next) == audio_in(plan) + frames
+  claim pattern.can_replace(plan, before.end, after.end)
+  claim agrees(after, next) and settled(after, next) == settled(before, plan)
+  claim audio_in(next) == audio_in(plan) + frames
 
   unfold agrees(before, plan)
   prove next[..after.end] == plan[..before.end] + as_audio(frames)
@@ -84,18 +127,27 @@ pub proof fn after_append(before: Timeline, after: Timeline, plan: [Slot], frame
   tape.more_audio(plan[..before.end], frames)
 }
 
-pub proof fn after_take_back(before: Timeline, after: Timeline, plan: [Slot], count: Int) {
+pub proof fn after_take_back(
+  before: Timeline,
+  after: Timeline,
+  plan: [Slot],
+  pattern: Pattern,
+  count: Int,
+) {
   spec next = overwritten(plan, after.end, silent_slots(count))
 
-  require agrees(before, plan), after.is_taken_back(before, count)
+  require fits(before, plan, pattern), after.is_taken_back(before, count)
 
-  claim agrees(after, next)
+  claim pattern.can_replace(plan, after.end, before.end)
+  claim agrees(after, next) and settled(after, next) == settled(before, plan)
   claim audio_in(next).is_prefix_of(audio_in(plan))
   claim audio_in(next).size == audio_in(plan).size - count
 
   unfold agrees(before, plan)
   tape.same_audio(plan, plan[..before.end])
   tape.same_audio(next, plan[..after.end])
+  prove next[..after.end] == plan[..after.end]
+  prove plan[..before.end] == plan[..after.end] + plan[after.end..before.end]
   prove plan[..before.end][..after.end] == plan[..after.end]
   tape.less_audio(plan[..before.end], after.end)
 }
@@ -105,17 +157,27 @@ pub proof fn after_lock(
   before: Timeline,
   after: Timeline,
   plan: [Slot],
-  lap: Int,
+  pattern: Pattern,
   reach: Int,
   ready: Int,
 ) {
   spec from = max(plan.size, reach)
-  spec next = overwritten(looped(plan, lap, from), from, silent_slots(ready - from))
+  spec longer = looped(plan, pattern.size, from)
+  spec next = overwritten(longer, from, silent_slots(ready - from))
 
-  require agrees(before, plan), after.is_locked(before, reach), 0 < lap <= plan.size, from <= ready
+  require fits(before, plan, pattern), from <= ready
+  require reach % pattern.burst == 0, ready % pattern.burst == 0
+  require after.is_locked(before, reach, pattern.before(from) - pattern.before(plan.size))
 
-  claim agrees(after, next) and audio_in(next) == audio_in(plan)
+  claim pattern.can_replace(longer, from, ready)
+  claim agrees(after, next) and settled(before, plan).is_prefix_of(settled(after, next))
+  claim audio_in(next) == audio_in(plan)
 
   unfold agrees(before, plan)
+  counts_repeats(pattern, plan, from)
   tape.same_audio(next, plan)
+  spec end = min(after.end, plan.size)
+  prove plan[..end] == plan[..before.end] + plan[before.end..end]
+  tape.all_silent(plan[before.end..end])
+  prove next[..after.end] == if reach > plan.size { longer } else { plan[..end] }
 }

@@ -129,3 +129,8 @@ pub proof fn audio_splits(tape: [Slot], at: Int) {
     audio_in(tape) == audio_in(tape[..at]) + audio_in(tape[at..])
   }
 }
+
+pub proof fn all_silent(slots: [Slot]) {
+  require every slot in slots { slot == :silence }
+  claim silence_in(slots) == slots.size and repeats_in(slots) == 0
+}

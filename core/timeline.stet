@@ -52,6 +52,10 @@ pub type Timeline {
       @numbers.frames[slot] == @queued - (@end - slot)
     }
   }
+  // An underrun that's going on comes before the next frame.
+  claim if @underrun is some(underrun) { underrun.frame == @queued and @locked == @end }
+  // Whatever is added to the totals is added to that underrun, until `append` reports it.
+  claim every method except [append] { @has_told_as_much(old self) }
   // Each slot is counted once, as audio, silence or a repeat, and a locked one stays locked.
   claim every method {
     @end - old @end
@@ -62,6 +66,14 @@ pub type Timeline {
 pub spec data Numbers { frames: List<Int> }
 
 pub spec fn Timeline.frames(self) -> [Int] { @numbers.frames }
+
+// The totals of the underruns that have been reported as ended.
+pub spec fn Timeline.told_silence(self) -> Int { @silence - (@underrun?.silence else 0) }
+pub spec fn Timeline.told_repeated(self) -> Int { @repeated - (@underrun?.repeated else 0) }
+
+pub spec fn Timeline.has_told_as_much(self, before: Timeline) -> Bool {
+  @told_silence() == before.told_silence() and @told_repeated() == before.told_repeated()
+}
 
 // The slot that follows the first `count` gaps.
 spec fn after_gaps(gaps: [Gap], count: Int, forgotten: Int) -> Int {
@@ -75,6 +87,11 @@ pub fn Timeline.new(first_frame: Int) -> Timeline {
 // Adds frames at the end, and returns the underrun that they put an end to.
 pub fn Timeline.append(edit self, count: Size) -> Underrun? {
   claim @is_appended(old self, count)
+  claim if count > 0 {
+    result == old @underrun and @underrun is none
+  } else {
+    result is none and @underrun == old @underrun
+  }
 
   @end += count
   @queued += count
@@ -99,7 +116,7 @@ pub fn Timeline.take_back(edit self, count: Size) {
 // where a gap ends, but choose it, far enough ahead that the card can't have got there.
 pub fn Timeline.lock(edit self, slot: Int, repeated: Int) {
   require 0 <= repeated <= max(slot - @end, 0)
-  claim @is_locked(old self, slot)
+  claim @is_locked(old self, slot, repeated)
 
   if slot > @end {
     silence = slot - @end - repeated
@@ -153,18 +170,29 @@ pub spec fn Timeline.is_appended(self, before: Timeline, count: Int) -> Bool {
   @end == before.end + count
     and @locked == before.locked
     and @keeps_frames(before)
+    and @keeps_totals(before)
     and every slot in before.end..=@end { @frames()[slot] == before.queued + (slot - before.end) }
 }
 
 pub spec fn Timeline.is_taken_back(self, before: Timeline, count: Int) -> Bool {
-  count >= 0 and @end == before.end - count and @locked == before.locked and @keeps_frames(before)
+  count >= 0
+    and @end == before.end - count
+    and @locked == before.locked
+    and @keeps_frames(before)
+    and @keeps_totals(before)
 }
 
-pub spec fn Timeline.is_locked(self, before: Timeline, slot: Int) -> Bool {
+pub spec fn Timeline.is_locked(self, before: Timeline, slot: Int, repeated: Int) -> Bool {
   @end == max(before.end, slot)
     and @locked == max(before.locked, slot)
     and @keeps_frames(before)
+    and @repeated == before.repeated + repeated
+    and @silence == before.silence + (@end - before.end - repeated)
     and every at in before.end..=@end { @frames()[at] == before.queued }
+}
+
+pub spec fn Timeline.keeps_totals(self, before: Timeline) -> Bool {
+  @silence == before.silence and @repeated == before.repeated
 }
 
 pub spec fn Timeline.keeps_frames(self, before: Timeline) -> Bool {

@@ -40,6 +40,7 @@ pub type Tracker {
 }
   claim 0 <= @slowest < @fastest and 0 <= @low <= @high and @counter >= 0
   claim @slowest == least_speed(@specs) and @fastest == most_speed(@specs)
+  claim @counter % @specs.burst == 0
   claim if @motion == :unstarted { @high == 0 and @counter == 0 }
 
 // Begins to track a card that has just been reset.
@@ -169,6 +170,7 @@ fn Tracker.counter_lag(self) -> Int { @specs.counter_step - @specs.burst - @spec
 fn Tracker.unwrap(self, counter: Offset) -> Int fails Doubt {
   // Of all the counts that this reading could stand for, the result is the only one in reach.
   claim if succeeds { result % @specs.buffer == counter and result >= @counter }
+  claim if succeeds { result % @specs.burst == 0 }
   claim if succeeds {
     every count: Int {
       if count % @specs.buffer == counter
@@ -185,6 +187,7 @@ fn Tracker.unwrap(self, counter: Offset) -> Int fails Doubt {
   is_possible = counter < @specs.buffer and counter % @specs.counter_step == 0
   if not is_possible or first > most { fail :impossible }
   if first + @specs.buffer <= most { fail :ambiguous }
+  proof is_whole_bursts(@specs, first)
   first
 }
 

@@ -44,7 +44,7 @@ pub spec fn Tracker.may_have_played(self) -> Int { @high / one_frame }
 pub spec fn Tracker.surely_fetched(self) -> Int {
   opaque
 
-  claim result >= 0
+  claim result >= 0 and result % @specs.burst == 0
 
   if @motion == :unstarted { return 0 }
   max(@counter, bursts_for(@surely_played() + @specs.least_held(), @specs.burst))
@@ -53,6 +53,9 @@ pub spec fn Tracker.surely_fetched(self) -> Int {
 // How many it may have fetched by that time, unless it's started first.
 pub spec fn Tracker.may_fetch_by(self, time: MonotonicTime) -> Int {
   opaque
+
+  claim result % @specs.burst == 0
+
   if @motion == :unstarted { return 0 }
   micros = if @motion == :running { (time - @at).micros() } else { 0 }
   ((@high + @fastest * micros) / one_frame + @specs.fifo) / @specs.burst * @specs.burst
@@ -111,6 +114,18 @@ proof fn counter_trails(truth: Truth) {
   if truth.fetched >= 0 and truth.fetched % specs.burst == 0 {
     remainder_of_multiples(truth.fetched, specs.counter_step, specs.burst)
   }
+}
+
+proof fn is_whole_bursts(specs: Specs, count: Int) {
+  spec steps = count / specs.buffer * (specs.buffer / specs.counter_step)
+    + count % specs.buffer / specs.counter_step
+
+  require count >= 0, count % specs.buffer % specs.counter_step == 0
+
+  claim count % specs.burst == 0
+
+  division_is_unique(count, specs.counter_step, steps, 0)
+  division_is_unique(count, specs.burst, steps * (specs.counter_step / specs.burst), 0)
 }
 
 proof fn remainder_of_multiples(n: Int, divisor: Int, unit: Int) {
