@@ -9,6 +9,7 @@ part promises
 
 import ./card { Card, Delay, Frame, Reading, Specs }
 import ./core/device { Device, Life }
+import ./core/pattern
 import ./core/plan { fits }
 import ./core/ring { Ring }
 import ./core/tape { Slot, audio_in, repeats_in, silence_in }
@@ -127,6 +128,8 @@ pub unique type Driver {
     if @is_trusted(old self) { (old self).settled().is_prefix_of(@settled()) }
   }
   claim every pub method except [queue, restart] { @timeline.has_told_as_much(old @timeline) }
+  // A call that comes when `poll` said finds no underrun, no repeats and no lost lap.
+  claim every pub method except [restart] { @is_spared(old self) }
   // A fault is remembered, and stays until a restart.
   claim every pub method except [restart] {
     (if fails fault { @fault == fault }) and (if old @fault is some(fault) { fails fault })
@@ -181,6 +184,7 @@ pub fn Driver.pause(edit self) fails Fault uses card.Card {
   @tracker.stop()
   proof tape.continues_on(@device.truth.tape, old @device.truth.tape, @ring.plan, @ring.size)
   prove if (old self).is_right() { @is_right() }
+  proof reaches_no_further(self, old self)
   @catch_up()
 }
 
@@ -319,6 +323,9 @@ pub fn Driver.poll(edit self) -> Status fails Fault uses card.Card {
   }
 
   claim if succeeds { result.underrun == @timeline.underrun }
+  claim if succeeds and @is_trusted(old self) {
+    if result.wake is some(wake) { @can_sleep(wake) } else { @device.truth.motion != :running }
+  }
 
   claim if succeeds and result.rewritable > 0 {
     @tracker.is_unfetched(
@@ -348,14 +355,29 @@ pub fn Driver.poll(edit self) -> Status fails Fault uses card.Card {
 }
 
 fn Driver.wake(self) -> Wake? {
+  claim (result is none) == (@tracker.motion != :running)
+  claim if @is_in_step() and result is some(wake) { @can_sleep(wake) }
+
   if @tracker.motion != :running { return none }
 
   var must_poll = @tracker.laps_known_until()
-  if @ring.first_sound(@ready - @ring.size, @timeline.end) is some(oldest) {
-    must_poll = min(must_poll, @tracker.unfetched_until(oldest + @ring.size))
+  spec laps_known = must_poll
+  oldest = @ring.first_sound(@ready - @ring.size, @timeline.end)
+  if oldest is some(start) {
+    comes_round = @tracker.unfetched_until(start + @ring.size)
+    must_poll = min(must_poll, comes_round)
+    proof tracker.may_fetch_more(@tracker, must_poll, comes_round)
   }
 
-  must_refill = min(must_poll, @tracker.unfetched_until(@timeline.end))
+  runs_dry = @tracker.unfetched_until(@timeline.end)
+  must_refill = min(must_poll, runs_dry)
+  proof {
+    tracker.may_fetch_more(@tracker, must_refill, runs_dry)
+    tracker.knows_laps_earlier(@tracker, must_poll - @timing.call_time, laps_known)
+    finds_no_sound(self, oldest, @tracker.may_fetch_by(must_poll))
+  }
+
+  prove if @is_in_step() { (@ready - @ring.size) % @ring.burst == 0 }
   Wake {
     to_refill: max(must_refill - @timing.notice(), @tracker.at),
     to_poll: max(must_poll - @timing.notice(), @tracker.at),
@@ -380,6 +402,7 @@ pub fn Driver.restart(edit self) uses card.Card {
 }
 
 fn Driver.refresh(edit self) fails Fault {
+  claim @is_spared(old self)
   claim if fails fault { @fault == fault } else { @fault is none }
   claim if old @fault is some(fault) { fails fault }
   claim if succeeds {
@@ -404,11 +427,14 @@ fn Driver.refresh(edit self) fails Fault {
   @observe(@device.read())
   proof tape.continues_on(@device.truth.tape, old @device.truth.tape, @ring.plan, @ring.size)
   prove if (old self).is_right() { @is_right() }
+  proof reaches_no_further(self, old self)
   @catch_up()
 }
 
 fn Driver.observe(edit self, reading: Reading) fails Fault {
   claim @tracker.is_past(old @tracker)
+  claim if succeeds { @tracker.is_within(old @tracker) }
+  claim if (old @tracker).knows_laps_until(reading.at) { never fails :lost_track }
   claim if fails fault {
     @fault == fault and (old @device.is_honest or not @device.is_honest)
   }
@@ -443,6 +469,11 @@ fn Driver.catch_up(edit self) fails Fault {
     @audio() == (old self).audio()
       and old @device.truth.fetched <= @timeline.locked
       and (old self).settled().is_prefix_of(@settled())
+  }
+
+  claim if (old self).is_fed_until(@tracker.at) { @timeline.keeps_totals(old @timeline) }
+  claim if (old self).is_in_step() and (old self).is_quiet_until(@tracker.at) {
+    @timeline.repeated == old @timeline.repeated
   }
 
   claim before Ring.erase(_, _, first, _) { (old @tracker).is_unfetched(first, call_end) }

@@ -142,3 +142,93 @@ proof fn hears_between(driver: Driver, truth: Truth) {
     plan.numbers_rise(driver.timeline, driver.ring.plan, truth.played(), most)
   }
 }
+
+// Whether a call that reads the card at this time is sure to find audio for all that's in reach.
+spec fn Driver.is_fed_until(self, time: MonotonicTime) -> Bool {
+  @tracker.may_fetch_by(time + @timing.call_time) <= @timeline.end
+}
+
+// Whether it's sure to find no old sound in reach, and to know which lap the card is on.
+spec fn Driver.is_safe_until(self, time: MonotonicTime) -> Bool {
+  @is_quiet_until(time) and @tracker.knows_laps_until(time)
+}
+
+spec fn Driver.is_quiet_until(self, time: MonotonicTime) -> Bool {
+  reach = @tracker.may_fetch_by(time + @timing.call_time)
+  @ring.pattern().before(reach) <= @ring.pattern().before(@ready)
+}
+
+// Whether the call that began with `before` found no trouble, if it came in time.
+spec fn Driver.is_spared(self, before: Driver) -> Bool {
+  read_at = before.device.next().clock
+  applies = before.is_right() and before.fault is none and @device.is_honest
+  has_no_repeats = @timeline.repeated == before.timeline.repeated
+  has_no_gaps = has_no_repeats and @timeline.silence == before.timeline.silence
+  not applies
+    or ((has_no_gaps or not before.is_fed_until(read_at))
+      and ((has_no_repeats and @fault != :lost_track) or not before.is_safe_until(read_at)))
+}
+
+// Each of the two times leaves `refill_time` to spare, unless it has already come.
+spec fn Driver.can_sleep(self, wake: Wake) -> Bool {
+  last_poll = wake.to_poll + @timing.refill_time
+  last_refill = wake.to_refill + @timing.refill_time
+  @tracker.at <= wake.to_refill <= wake.to_poll
+    and (wake.to_poll == @tracker.at or @is_safe_until(last_poll))
+    and (wake.to_refill == @tracker.at or @is_fed_until(last_refill))
+}
+
+pub proof fn waking_earlier_does_no_harm(
+  driver: Driver,
+  time: MonotonicTime,
+  later: MonotonicTime,
+) {
+  spec (end, later_end) = (time + driver.timing.call_time, later + driver.timing.call_time)
+
+  claim if driver.tracker.at <= time <= later {
+    (driver.is_fed_until(time) or not driver.is_fed_until(later))
+      and (driver.is_safe_until(time) or not driver.is_safe_until(later))
+  }
+
+  tracker.may_fetch_more(driver.tracker, end, later_end)
+  tracker.knows_laps_earlier(driver.tracker, time, later)
+  pattern.rises(
+    driver.ring.pattern(),
+    driver.tracker.may_fetch_by(end),
+    driver.tracker.may_fetch_by(later_end),
+  )
+}
+
+// A new reading never brings more slots into reach.
+proof fn reaches_no_further(driver: Driver, before: Driver) {
+  spec end = driver.tracker.at + driver.timing.call_time
+  spec (reach, old_reach) = (driver.tracker.may_fetch_by(end), before.tracker.may_fetch_by(end))
+  spec sound = driver.ring.pattern()
+
+  claim if driver.tracker.is_within(before.tracker) {
+    reach <= old_reach and sound.before(reach) <= sound.before(old_reach)
+  }
+
+  tracker.reaches_no_further(driver.tracker, before.tracker, end)
+  pattern.rises(sound, reach, old_reach)
+}
+
+// The card finds no old sound until it's a lap past the oldest, if there is any.
+proof fn finds_no_sound(driver: Driver, oldest: Int?, reach: Int) {
+  spec sound = driver.ring.pattern()
+  spec applies = driver.is_in_step()
+    and sound.before(oldest else driver.timeline.end) <= sound.before(driver.ready - sound.size)
+    and (oldest is not some(start) or (start >= 0 and reach <= start + sound.size))
+
+  claim if applies { sound.before(reach) <= sound.before(driver.ready) }
+
+  if applies {
+    if oldest is some(start) {
+      pattern.stays_quiet(sound, driver.ready, start, reach)
+    } else {
+      unfold plan.agrees(driver.timeline, driver.ring.plan)
+      pattern.stays_silent(sound, driver.ring.plan, driver.timeline.end, reach)
+      pattern.rises(sound, driver.ready - sound.size, driver.ready)
+    }
+  }
+}

@@ -282,3 +282,49 @@ pub proof fn counts_repeats(pattern: Pattern, plan: [Slot], size: Int) {
     unfold pattern.before(size)
   }
 }
+
+pub proof fn rises(pattern: Pattern, at: Int, later: Int) {
+  decreases max(later - at, 0)
+  claim if at <= later { pattern.before(at) <= pattern.before(later) }
+
+  if at < later {
+    rises(pattern, at, later - 1)
+    unfold pattern.before(later)
+    unfold pattern.before(later - 1)
+  }
+}
+
+// If the last lap is silent as far as `quiet`, the next one is too.
+pub proof fn stays_quiet(pattern: Pattern, size: Int, quiet: Int, reach: Int) {
+  require pattern.is_whole(), size >= pattern.size, quiet >= 0
+  claim if pattern.before(quiet) <= pattern.before(size - pattern.size)
+      and reach <= quiet + pattern.size {
+    pattern.before(reach) <= pattern.before(size)
+  }
+
+  counts_lap(pattern, quiet)
+  counts_lap(pattern, size - pattern.size)
+  rises(pattern, reach, quiet + pattern.size)
+}
+
+// If all of it is silent, so is every later one.
+pub proof fn stays_silent(pattern: Pattern, plan: [Slot], end: Int, reach: Int) {
+  decreases max(reach, 0)
+  require pattern.matches(plan), plan.size - pattern.size <= end <= plan.size
+  require pattern.before(end) <= pattern.before(plan.size - pattern.size)
+  require every at in end..plan.size { plan[at] == :silence }
+  claim pattern.before(reach) <= pattern.before(plan.size - pattern.size)
+
+  if reach <= end {
+    rises(pattern, reach, end)
+  } else if reach <= plan.size {
+    stays_silent(pattern, plan, end, reach - 1)
+    unfold pattern.matches(plan)
+    unfold pattern.before(reach)
+  } else {
+    stays_silent(pattern, plan, end, reach - pattern.size)
+    stays_silent(pattern, plan, end, plan.size)
+    counts_lap(pattern, reach - pattern.size)
+    counts_lap(pattern, plan.size - pattern.size)
+  }
+}

@@ -194,9 +194,22 @@ pub fn Ring.sound_between(self, from: Int, to: Int) -> Int {
 
 // The start of the first burst in this range that has any sound.
 pub fn Ring.first_sound(self, from: Int, to: Int) -> Int? {
+  spec sound = @pattern()
+  spec is_aligned = sound.is_whole() and from % @burst == 0
+
   require from >= 0
+  claim if result is some(start) { start >= 0 }
+  claim if is_aligned { sound.before(result else to) <= sound.before(from) }
+
+  proof if is_aligned {
+    pattern.rises(sound, to, from)
+    pattern.rises(sound, to, to.ceil_div(@burst) * @burst)
+  }
 
   for burst in from / @burst..to.ceil_div(@burst) {
+    invariant if is_aligned { sound.before(burst * @burst) == sound.before(from) }
+
+    proof if is_aligned { pattern.counts_burst(sound, burst, @burst) }
     if @sound[burst % @sound.size] > 0 { return burst * @burst }
   }
 

@@ -78,7 +78,7 @@ pub fn Tracker.start(edit self, at: MonotonicTime) {
 // Notes that the card stopped at the last reading.
 pub fn Tracker.stop(edit self) {
   require @motion == :running
-  claim @motion == :stopped
+  claim @motion == :stopped and @is_within(old self)
   claim @is_past(old self) by { stays_past(self, old self) }
   claim every truth: Truth { @allows(truth, @at) == (old self).allows(truth, @at) }
   claim every truth: Truth {
@@ -91,6 +91,9 @@ pub fn Tracker.stop(edit self) {
 
 pub fn Tracker.observe(edit self, reading: Reading) fails Doubt {
   claim @is_past(old self) by { stays_past(self, old self) }
+
+  claim if (old self).knows_laps_until(reading.at) { never fails :ambiguous }
+  claim if succeeds { @at == reading.at and @is_within(old self) }
 
   // An honest card is never blamed, and never slips out of the range.
   claim every truth: Truth {
@@ -119,6 +122,7 @@ pub fn Tracker.observe(edit self, reading: Reading) fails Doubt {
 
 // An interrupt marks the very moment of a step, so it says far more than the counter does.
 fn Tracker.observe_interrupt(edit self, interrupt: Interrupt) fails Doubt {
+  claim @high <= old @high and not fails :ambiguous
   claim every truth: Truth {
     if (old self).follows(truth)
         and truth.clock == @at
@@ -238,7 +242,7 @@ pub fn Tracker.most_fetched(self, time: MonotonicTime) -> Int {
 // last reading if that has passed.
 pub fn Tracker.unfetched_until(self, frame: Int) -> MonotonicTime {
   require frame >= 0
-  claim result == @at or @most_fetched(result) <= frame
+  claim result == @at or @may_fetch_by(result) <= frame
 
   burst_end = frame / @specs.burst * @specs.burst + @specs.burst
   distance = phase_of(burst_end - @specs.fifo) - 1 - @high
@@ -247,6 +251,8 @@ pub fn Tracker.unfetched_until(self, frame: Int) -> MonotonicTime {
 
 // Until this time, the range stays narrow enough for a running card's counter to fit just one lap.
 pub fn Tracker.laps_known_until(self) -> MonotonicTime {
+  claim result <= @at or @knows_laps_until(result)
+
   widest = phase_of(@specs.buffer - @specs.fifo - @counter_lag() - 1)
   @at + Int((widest - (@high - @low)) / (@fastest - @slowest)) * 1us
 }

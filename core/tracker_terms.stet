@@ -75,6 +75,38 @@ pub proof fn may_fetch_more(tracker: Tracker, time: MonotonicTime, later: Monoto
   }
 }
 
+// Whether it allows the card to be no further ahead than `earlier` did.
+pub spec fn Tracker.is_within(self, earlier: Tracker) -> Bool {
+  micros = if earlier.motion == :running { (@at - earlier.at).micros() } else { 0 }
+  @specs == earlier.specs
+    and @at >= earlier.at
+    and @high <= earlier.high + earlier.fastest * micros
+    and (@motion == earlier.motion or (@motion == :stopped and earlier.motion == :running))
+}
+
+pub proof fn reaches_no_further(tracker: Tracker, earlier: Tracker, time: MonotonicTime) {
+  claim if tracker.is_within(earlier) and time >= tracker.at {
+    tracker.may_fetch_by(time) <= earlier.may_fetch_by(time)
+  }
+
+  spec (gone, left) = ((tracker.at - earlier.at).micros(), (time - tracker.at).micros())
+  prove earlier.fastest * (time - earlier.at).micros()
+    == earlier.fastest * gone + earlier.fastest * left
+  unfold tracker.may_fetch_by(time)
+  unfold earlier.may_fetch_by(time)
+}
+
+// Whether the range stays too narrow, until then, for a counter to fit two laps.
+pub spec fn Tracker.knows_laps_until(self, time: MonotonicTime) -> Bool {
+  micros = if @motion == :running { (time - @at).micros() } else { 0 }
+  width = @high - @low + (@fastest - @slowest) * micros
+  width <= (@specs.buffer - @specs.counter_step - @specs.fetch_delay) * one_frame
+}
+
+pub proof fn knows_laps_earlier(tracker: Tracker, time: MonotonicTime, later: MonotonicTime) {
+  claim if time <= later and tracker.knows_laps_until(later) { tracker.knows_laps_until(time) }
+}
+
 spec fn bursts_for(frames: Int, burst: Length) -> Int { (frames + burst - 1) / burst * burst }
 
 // Whether it knows of all the progress that `earlier` did.
