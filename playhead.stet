@@ -130,6 +130,8 @@ pub unique type Driver {
   claim every pub method except [queue, restart] { @timeline.has_told_as_much(old @timeline) }
   // A call that comes when `poll` said finds no underrun, no repeats and no lost lap.
   claim every pub method except [restart] { @is_spared(old self) }
+  // Only a call that has outlasted `call_time` is failed as too slow.
+  claim every pub method except [restart] { @is_fairly_timed(old self) }
   // A fault is remembered, and stays until a restart.
   claim every pub method except [restart] {
     (if fails fault { @fault == fault }) and (if old @fault is some(fault) { fails fault })
@@ -198,6 +200,11 @@ pub fn Driver.queue(edit self, frames: [Frame]) -> Queued fails Fault uses card.
 
   claim if succeeds { @timeline.queued == old @timeline.queued + result.count }
 
+  // It only leaves frames out if the buffer is full, as far as the card is known to have fetched.
+  claim if succeeds and result.count < frames.size {
+    @timeline.end == @tracker.surely_fetched() + @ring.size
+  }
+
   // They'll be fetched once, in order, after all the frames before them.
   claim if succeeds and @is_trusted(old self) {
     result.count <= frames.size and @audio() == (old self).audio() + frames[..result.count]
@@ -258,6 +265,12 @@ pub fn Driver.take_back(edit self, most: Size) -> Size fails Fault uses card.Car
     result <= most and @timeline.queued == old @timeline.queued - result
   }
 
+  // It leaves time for a replacement, and takes all that was asked for unless that's in the way.
+  claim if succeeds and result > 0 { @is_fed_until(@replace_by()) }
+  claim if succeeds and result < most {
+    @timeline.end <= max(@timeline.locked, @tracker.may_fetch_by(@replace_by() + @timing.call_time))
+  }
+
   // The newest frames are gone, as if they'd never been queued, so the card hadn't fetched them.
   claim if succeeds and @is_trusted(old self) {
     @audio().is_prefix_of((old self).audio()) and @audio().size == (old self).audio().size - result
@@ -290,7 +303,10 @@ pub fn Driver.take_back(edit self, most: Size) -> Size fails Fault uses card.Car
 }
 
 fn Driver.rewritable(self) -> Size {
-  claim result <= @timeline.end - @timeline.locked
+  claim result == max(
+    @timeline.end - max(@timeline.locked, @tracker.may_fetch_by(@replace_by() + @timing.call_time)),
+    0,
+  )
   claim if result > 0 {
     @tracker.is_unfetched(
       @timeline.end - result,
@@ -314,6 +330,7 @@ pub fn Driver.poll(edit self) -> Status fails Fault uses card.Card {
     result.at == card.clock
       and result.position <= @frame_in(card.fetched)
       and (result.position - @frame_in(card.played())).abs() <= result.uncertainty
+      and result.rewritable <= result.queued - @frame_in(card.fetched)
   }
 
   // The totals cover all that it has fetched, and what it's about to.
@@ -337,6 +354,7 @@ pub fn Driver.poll(edit self) -> Status fails Fault uses card.Card {
   @refresh()
   proof hears_between(self, card)
   proof is_fetched_by(self, card)
+  proof is_unfetched_after(self, card.fetched)
   proof counts_gaps(self, @timeline.locked)
   earliest = @timeline.frame_at(@tracker.least_played())
   latest = @timeline.frame_at(@tracker.most_played())
@@ -402,7 +420,12 @@ pub fn Driver.restart(edit self) uses card.Card {
 }
 
 fn Driver.refresh(edit self) fails Fault {
-  claim @is_spared(old self)
+  claim @is_spared(old self) and @is_fairly_timed(old self)
+  claim if succeeds {
+    @tracker.may_fetch_by(@tracker.at + @timing.call_time) <= @timeline.locked
+      and @ready == @tracker.surely_fetched() + @ring.size
+  }
+
   claim if fails fault { @fault == fault } else { @fault is none }
   claim if old @fault is some(fault) { fails fault }
   claim if succeeds {
@@ -432,6 +455,7 @@ fn Driver.refresh(edit self) fails Fault {
 }
 
 fn Driver.observe(edit self, reading: Reading) fails Fault {
+  claim never fails :too_slow
   claim @tracker.is_past(old @tracker)
   claim if succeeds { @tracker.is_within(old @tracker) }
   claim if (old @tracker).knows_laps_until(reading.at) { never fails :lost_track }
@@ -471,6 +495,9 @@ fn Driver.catch_up(edit self) fails Fault {
       and (old self).settled().is_prefix_of(@settled())
   }
 
+  claim @is_fairly_timed(old self)
+  claim @tracker.may_fetch_by(call_end) <= @timeline.locked
+    and @ready == @tracker.surely_fetched() + @ring.size
   claim if (old self).is_fed_until(@tracker.at) { @timeline.keeps_totals(old @timeline) }
   claim if (old self).is_in_step() and (old self).is_quiet_until(@tracker.at) {
     @timeline.repeated == old @timeline.repeated
@@ -515,6 +542,7 @@ fn Driver.catch_up(edit self) fails Fault {
 // write by now, there's no knowing which of the old and the new frames it got.
 fn Driver.confirm_write(edit self, from: Int) fails Fault {
   spec was = old @device.truth
+  spec call_end = (old @tracker).at + (old @timing).call_time
 
   claim if fails fault { fault == :too_slow and @fault == fault } else { @fault == old @fault }
   claim if @device.is_honest { old @device.is_honest }
@@ -522,11 +550,19 @@ fn Driver.confirm_write(edit self, from: Int) fails Fault {
     was.fetched <= from and @tracker.follows(@device.truth)
   }
 
+  claim if fails
+      and @device.is_honest
+      and @tracker.follows(was)
+      and @tracker.may_fetch_by(call_end) <= from {
+    @device.truth.clock > call_end
+  }
+
   claim if succeeds and @device.is_honest and @ring.is_on(was) { @ring.is_on(@device.truth) }
 
   now = @device.now()
   proof tracker.keeps_following(@tracker, was, @device.truth)
   proof tape.continues_on(@device.truth.tape, was.tape, @ring.plan, @ring.size)
+  proof tracker.may_fetch_more(@tracker, now, call_end)
   if @tracker.most_fetched(now) > from { fail @halt(:too_slow) }
 }
 

@@ -112,6 +112,21 @@ proof fn is_fetched_by(driver: Driver, truth: Truth) {
   }
 }
 
+// The frames that aren't locked all come after any slot that is.
+proof fn is_unfetched_after(driver: Driver, slot: Int) {
+  spec timeline = driver.timeline
+  spec applies = driver.is_in_step() and 0 <= slot <= timeline.locked
+
+  claim if applies {
+    timeline.end - timeline.locked <= timeline.queued - driver.frame_in(slot)
+  }
+
+  if applies {
+    numbers_slot(driver, slot)
+    plan.numbers_rise(timeline, driver.ring.plan, slot, timeline.locked)
+  }
+}
+
 proof fn numbers_slot(driver: Driver, slot: Int) {
   spec tape = driver.device.truth.tape
 
@@ -167,6 +182,18 @@ spec fn Driver.is_spared(self, before: Driver) -> Bool {
   not applies
     or ((has_no_gaps or not before.is_fed_until(read_at))
       and ((has_no_repeats and @fault != :lost_track) or not before.is_safe_until(read_at)))
+}
+
+// Whether it's only found to be too slow if it has really taken more than `call_time`.
+spec fn Driver.is_fairly_timed(self, before: Driver) -> Bool {
+  is_accused =
+    before.is_right() and before.fault is none and @device.is_honest and @fault == :too_slow
+  not is_accused or @device.truth.clock > @tracker.at + @timing.call_time
+}
+
+// When the replacement has to be queued, after a `take_back`.
+spec fn Driver.replace_by(self) -> MonotonicTime {
+  @tracker.at + @timing.call_time + @timing.refill_time
 }
 
 // Each of the two times leaves `refill_time` to spare, unless it has already come.
