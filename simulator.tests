@@ -1,3 +1,9 @@
+import random { Rng }
+import ./core/tape { Slot, as_audio, silent_slots }
+import ./core/tracker { Motion }
+import ./core/truth { Truth }
+import ./tests/cards { any_quirks, any_specs, any_wait, wander_until }
+
 // One frame takes a millisecond.
 const small = Specs {
   rate: 1000,
@@ -99,6 +105,125 @@ test "an interrupt isn't stamped before its fetch, even behind a delayed burst" 
     for _ in 0..100 {
       Bench.sleep(1ms)
       if Card.read().interrupt is some(interrupt) { expect interrupt.at == Card.now() }
+    }
+  }
+}
+
+// All that core/truth.stet asks about a card.
+data Snapshot {
+  specs: Specs,
+  clock: MonotonicTime,
+  motion: Motion,
+  stopped_at: MonotonicTime,
+  progress: i128,
+  fetched: Int,
+  // What it has fetched, and then one lap of its buffer.
+  frames: List<Frame>,
+}
+
+fn SimulatedCard.snapshot(self, stopped_at: MonotonicTime) -> Snapshot {
+  offset = @fetch_count % @model.buffer
+  motion: Motion = if @is_running {
+    :running
+  } else if @fetch_count > 0 {
+    :stopped
+  } else {
+    :unstarted
+  }
+
+  frames = @recording + @memory[offset..] + @memory[..offset]
+  Snapshot {
+    specs: @model,
+    clock: @clock,
+    motion,
+    stopped_at,
+    progress: @progress,
+    fetched: @fetch_count,
+    frames,
+  }
+}
+
+// The test writes no frame twice, so one that's the same as a lap before is a repeat.
+spec fn Snapshot.slot(self, at: Int) -> Slot {
+  frame = @frames.get(at) else return :unknown
+  if frame == silent { return :silence }
+  if frame == noise { return :unknown }
+  if @frames.get(at - @specs.buffer) == frame { :repeat } else { :audio(frame) }
+}
+
+spec fn Snapshot.truth(self) -> Truth {
+  Truth {
+    specs: @specs,
+    clock: @clock,
+    motion: @motion,
+    stopped_at: @stopped_at,
+    phase: @progress * (1 << 32) / trillion,
+    fetched: @fetched,
+    tape: range_list(0, @frames.size).map(at => @slot(at)),
+  }
+}
+
+// A reading doesn't say which lap its interrupt is from.
+spec fn shows(truth: Truth, reading: Reading) -> Bool {
+  counter = reading.interrupt?.counter else 0
+  any lap in 0..=truth.fetched / truth.specs.buffer {
+    Truth { ..truth, fetched_at_interrupt: lap * truth.specs.buffer + counter }.may_show(reading)
+  }
+}
+
+// The proofs say nothing about a card that breaks those rules, so they mustn't be too strict.
+test "whatever it's asked to do, it keeps to the rules that the proofs assume" (seed: Int) {
+  var rng = random.new(seed)
+  specs = any_specs(edit rng)
+  quirks = Quirks { ..any_quirks(edit rng, specs), write_time: any_wait(edit rng, specs) / 4 }
+  with Card, Bench = SimulatedCard(specs, quirks) {
+    Bench.record()
+    var stopped_at = Card.now(), serial = 0
+    for _ in 0..24 {
+      before = Card.snapshot(stopped_at)
+      wander_until(edit rng, specs, Card.now() + any_wait(edit rng, specs) / 4)
+      offset = rng.below(specs.buffer)
+      count = rng.below(specs.buffer - offset + 1)
+      match rng.below(12) {
+        0 => {
+          Card.reset()
+          _ = Bench.take_recording()
+          stopped_at = Card.now()
+          after = Card.snapshot(stopped_at)
+          tested claim after.truth().is_reset(specs)
+        }
+        1..=4 => {
+          at = Card.start()
+          after = Card.snapshot(stopped_at)
+          tested claim before.truth().may_start_as(after.truth()) and after.clock == at
+        }
+        5 => {
+          running = Card.snapshot(stopped_at)
+          reading = Card.stop()
+          if running.motion == :running { stopped_at = Card.now() }
+          after = Card.snapshot(stopped_at)
+          tested claim before.truth().may_pass_to(running.truth())
+            and shows(running.truth(), reading)
+          tested claim after.truth() == running.truth().stopped()
+        }
+        6 => {
+          frames = List.filled_by(count, i => Frame { left: i16(serial + i + 1), right: 0 })
+          serial += count
+          Card.write(offset, frames)
+          after = Card.snapshot(stopped_at)
+          tested claim before.truth().may_write_to(after.truth(), offset, as_audio(frames))
+        }
+        7 => {
+          Card.write_silence(offset, count)
+          after = Card.snapshot(stopped_at)
+          tested claim before.truth().may_write_to(after.truth(), offset, silent_slots(count))
+        }
+        else => {
+          reading = Card.read()
+          after = Card.snapshot(stopped_at)
+          tested claim before.truth().may_pass_to(after.truth()) and shows(after.truth(), reading)
+        }
+      }
     }
   }
 }
