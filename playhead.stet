@@ -132,6 +132,7 @@ pub unique type Driver {
   claim every pub method except [restart] { @is_spared(old self) }
   // Only a call that has outlasted `call_time` is failed as too slow.
   claim every pub method except [restart] { @is_fairly_timed(old self) }
+  claim every pub method { Card.reset.calls.size == Device.reset.calls.size }
   // A fault is remembered, and stays until a restart.
   claim every pub method except [restart] {
     (if fails fault { @fault == fault }) and (if old @fault is some(fault) { fails fault })

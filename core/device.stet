@@ -44,7 +44,7 @@ pub fn Device.now(edit self) -> MonotonicTime {
 }
 
 pub fn Device.start(edit self) -> MonotonicTime {
-  claim Card.start returned result
+  claim Card.start returned result and Card.start.calls.size == 1
   claim @is_honest
     == (old @is_honest and (old @truth).may_start_as(@truth) and @truth.clock == result)
 
@@ -54,7 +54,7 @@ pub fn Device.start(edit self) -> MonotonicTime {
 }
 
 pub fn Device.stop(edit self) -> Reading {
-  claim Card.stop returned result
+  claim Card.stop returned result and Card.stop.calls.size == 1
   claim @truth == (old self).next().stopped()
   claim @is_honest == (old self).may_answer(result)
 
@@ -65,7 +65,7 @@ pub fn Device.stop(edit self) -> Reading {
 }
 
 pub fn Device.read(edit self) -> Reading {
-  claim Card.read returned result
+  claim Card.read returned result and Card.read.calls.size == 1
   claim @truth == (old self).next()
   claim @is_honest == (old self).may_answer(result)
 
@@ -75,7 +75,7 @@ pub fn Device.read(edit self) -> Reading {
 }
 
 pub fn Device.write(edit self, offset: Offset, frames: [Frame]) {
-  claim Card.write(offset, frames) called
+  claim Card.write(offset, frames) called and Card.write.calls.size == 1
   claim @is_honest
     == (old @is_honest and (old @truth).may_write_to(@truth, offset, as_audio(frames)))
 
@@ -84,7 +84,7 @@ pub fn Device.write(edit self, offset: Offset, frames: [Frame]) {
 }
 
 pub fn Device.write_silence(edit self, offset: Offset, count: Size) {
-  claim Card.write_silence(offset, count) called
+  claim Card.write_silence(offset, count) called and Card.write_silence.calls.size == 1
   claim @is_honest
     == (old @is_honest and (old @truth).may_write_to(@truth, offset, silent_slots(count)))
 
