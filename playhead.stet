@@ -229,7 +229,6 @@ pub fn Driver.queue(edit self, frames: [Frame]) -> Queued fails Fault uses card.
   count = min(frames.size, @ready - from)
   @ring.write(edit @device, from, frames[..count])
   proof tracker.keeps_following(@tracker, before.device.truth, @device.truth)
-  proof tracker.has_surely_fetched(@tracker, before.device.truth)
   if count > 0 { @confirm_write(from) }
   underrun = @timeline.append(count)
 
@@ -244,12 +243,7 @@ pub fn Driver.queue(edit self, frames: [Frame]) -> Queued fails Fault uses card.
   }
 
   prove if @is_trusted(old self) { before.is_in_step() }
-  prove if @is_trusted(old self) {
-    @ring.is_on(@device.truth) and @tracker.follows(@device.truth)
-  }
-
   prove if @is_trusted(old self) { @is_in_step() }
-  proof counts_gaps(self, @timeline.end)
 
   Queued { count, underrun }
 }
@@ -283,22 +277,13 @@ pub fn Driver.take_back(edit self, most: Size) -> Size fails Fault uses card.Car
   @timeline.take_back(count)
   @ring.erase(edit @device, @timeline.end, @timeline.end + count)
   proof tracker.keeps_following(@tracker, before.device.truth, @device.truth)
-  proof tracker.has_surely_fetched(@tracker, before.device.truth)
   if count > 0 { @confirm_write(@timeline.end) }
 
   proof if before.is_in_step() {
     plan.after_take_back(before.timeline, @timeline, before.ring.plan, before.ring.pattern(), count)
   }
 
-  prove if @is_trusted(old self) { before.is_in_step() }
-  prove if @is_trusted(old self) { before.audio() == (old self).audio() }
-  prove if @is_trusted(old self) {
-    @ring.plan == tape.overwritten(before.ring.plan, @timeline.end, tape.silent_slots(count))
-  }
-
   prove if @is_trusted(old self) { @tracker.follows(@device.truth) }
-  prove if @is_trusted(old self) { @ring.is_on(@device.truth) }
-  prove if @is_trusted(old self) { @is_in_step() }
 
   count
 }
@@ -562,7 +547,6 @@ fn Driver.confirm_write(edit self, from: Int) fails Fault {
 
   now = @device.now()
   proof tracker.keeps_following(@tracker, was, @device.truth)
-  proof tape.continues_on(@device.truth.tape, was.tape, @ring.plan, @ring.size)
   proof tracker.may_fetch_more(@tracker, now, call_end)
   if @tracker.most_fetched(now) > from { fail @halt(:too_slow) }
 }

@@ -52,7 +52,6 @@ pub proof fn gaps_are_settled(driver: Driver) {
   }
 
   counts_gaps(driver, timeline.locked)
-  unfold plan.settled(timeline, driver.ring.plan)
 }
 
 proof fn counts_gaps(driver: Driver, slot: Int) {
@@ -76,7 +75,6 @@ pub proof fn audio_is_played_in_order(driver: Driver) {
   }
 
   tape.adds_no_audio(truth.tape, driver.ring.plan, driver.ring.size)
-  tape.audio_splits(truth.tape, truth.fetched)
 }
 
 // The number of the first frame that the card fetches in this slot or later.
@@ -237,7 +235,6 @@ proof fn reaches_no_further(driver: Driver, before: Driver) {
   }
 
   tracker.reaches_no_further(driver.tracker, before.tracker, end)
-  pattern.rises(sound, reach, old_reach)
 }
 
 // The card finds no old sound until it's a lap past the oldest, if there is any.
@@ -253,7 +250,6 @@ proof fn finds_no_sound(driver: Driver, oldest: Int?, reach: Int) {
     if oldest is some(start) {
       pattern.stays_quiet(sound, driver.ready, start, reach)
     } else {
-      unfold plan.agrees(driver.timeline, driver.ring.plan)
       pattern.stays_silent(sound, driver.ring.plan, driver.timeline.end, reach)
       pattern.rises(sound, driver.ready - sound.size, driver.ready)
     }

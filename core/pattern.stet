@@ -92,17 +92,6 @@ pub proof fn starts_silent(specs: Specs, counts: [u32]) {
   require counts.size == specs.buffer / specs.burst, every count in counts { count == 0 }
 
   claim specs.buffer % specs.burst == 0 and pattern.matches(silent_slots(specs.buffer))
-
-  division_is_unique(
-    specs.buffer,
-    specs.burst,
-    specs.buffer / specs.counter_step * (specs.counter_step / specs.burst),
-    0,
-  )
-  prove every at in 0..specs.buffer { not pattern.has(at) } by {
-    unfold pattern.has(at)
-    unfold pattern.sounds_at(at % specs.buffer)
-  }
 }
 
 // A lap ends where a burst does.
@@ -112,9 +101,6 @@ pub proof fn ends_lap(pattern: Pattern, at: Int) {
   require pattern.size > 0, at >= 0
 
   claim end % pattern.size == 0 and if pattern.is_whole() { end % pattern.burst == 0 }
-
-  division_is_unique(end, pattern.size, at / pattern.size + 1, 0)
-  if pattern.is_whole() { in_burst(pattern, end) }
 }
 
 pub proof fn matches_overwritten(
@@ -140,19 +126,11 @@ pub proof fn matches_overwritten(
   unfold was.matches(plan)
   in_burst(was, from)
   in_burst(was, to)
-  in_burst(was, end)
   truth.same_lap(to, from, size)
-  if from > 0 { truth.same_lap(from - 1, from, size) }
-  prove start % was.burst == 0 or was.sounds_at(start - 1) by { unfold was.has(from - 1) }
-  prove end % was.burst == 0 or not was.sounds_at(end) by { unfold was.has(to) }
-  prove now.is_whole()
   prove every at in next.size - size..next.size {
     now.has(at) == if from <= at < to { is_sound } else { was.has(at) }
   } by {
-    truth.same_lap(at, from, size)
     paints(was, now, start, end, is_sound, at % size)
-    unfold now.has(at)
-    unfold was.has(at)
   }
 }
 
@@ -165,25 +143,6 @@ proof fn paints(was: Pattern, now: Pattern, start: Int, end: Int, is_sound: Bool
   require end % was.burst == 0 or not was.sounds_at(end)
   claim now.sounds_at(offset)
     == if start <= offset < end { is_sound } else { was.sounds_at(offset) }
-
-  spec burst = was.burst
-  in_order(offset, start, burst)
-  in_order(offset, end, burst)
-  in_order(start, end, burst)
-  quotient_bound(offset, burst, was.counts.size)
-  if start % burst > 0 {
-    division_is_unique(start - 1, burst, start / burst, start % burst - 1)
-  }
-
-  unfold now.sounds_at(offset)
-  unfold was.sounds_at(offset)
-  unfold was.sounds_at(start - 1)
-  unfold was.sounds_at(end)
-}
-
-proof fn in_order(a: Int, b: Int, burst: Int) {
-  require a >= 0, b >= 0, burst > 0
-  claim (a < b) == (a / burst < b / burst or (a / burst == b / burst and a % burst < b % burst))
 }
 
 // Taking off whole laps moves a slot by whole bursts.
@@ -193,11 +152,6 @@ pub proof fn in_burst(pattern: Pattern, at: Int) {
   require pattern.is_whole(), at >= 0
 
   claim at % size % burst == at % burst and at % size / burst == at / burst % pattern.counts.size
-
-  spec offset = at % size
-  quotient_bound(offset, burst, pattern.counts.size)
-  division_is_unique(at, burst, at / size * pattern.counts.size + offset / burst, offset % burst)
-  division_is_unique(at / burst, pattern.counts.size, at / size, offset / burst)
 }
 
 // The count for a burst is how much sound it has.
@@ -211,11 +165,7 @@ pub proof fn counts_burst(pattern: Pattern, index: Int, frames: Int) {
   if frames > 0 {
     spec at = index * pattern.burst + frames - 1
     counts_burst(pattern, index, frames - 1)
-    index_splits(index, frames - 1, pattern.burst)
     in_burst(pattern, at)
-    unfold pattern.before(at + 1)
-    unfold pattern.has(at)
-    unfold pattern.sounds_at(at % pattern.size)
   }
 }
 
@@ -233,8 +183,6 @@ proof fn counts_bursts(pattern: Pattern, count: Int) {
 proof fn repeats_each_lap(pattern: Pattern, at: Int) {
   require pattern.size > 0, at >= 0
   claim pattern.has(at + pattern.size) == pattern.has(at)
-
-  division_is_unique(at + pattern.size, pattern.size, at / pattern.size + 1, at % pattern.size)
 }
 
 proof fn counts_lap(pattern: Pattern, at: Int) {
@@ -242,10 +190,7 @@ proof fn counts_lap(pattern: Pattern, at: Int) {
   require pattern.is_whole(), at >= 0
   claim pattern.before(at + pattern.size) == pattern.before(at) + pattern.before(pattern.size)
 
-  if at > 0 {
-    counts_lap(pattern, at - 1)
-    repeats_each_lap(pattern, at - 1)
-  }
+  if at > 0 { counts_lap(pattern, at - 1) }
 }
 
 pub proof fn counts_laps(pattern: Pattern, at: Int, laps: Int) {
@@ -274,12 +219,8 @@ pub proof fn counts_repeats(pattern: Pattern, plan: [Slot], size: Int) {
   claim silence_in(longer) == silence_in(plan) + (size - plan.size - repeats)
 
   if size > plan.size {
-    spec shorter = looped(plan, pattern.size, size - 1)
     counts_repeats(pattern, plan, size - 1)
     repeats_each_lap(pattern, size - 1 - pattern.size)
-    unfold looped(plan, pattern.size, size)
-    unfold pattern.matches(shorter)
-    unfold pattern.before(size)
   }
 }
 
@@ -287,11 +228,7 @@ pub proof fn rises(pattern: Pattern, at: Int, later: Int) {
   decreases max(later - at, 0)
   claim if at <= later { pattern.before(at) <= pattern.before(later) }
 
-  if at < later {
-    rises(pattern, at, later - 1)
-    unfold pattern.before(later)
-    unfold pattern.before(later - 1)
-  }
+  if at < later { rises(pattern, at, later - 1) }
 }
 
 // If the last lap is silent as far as `quiet`, the next one is too.
@@ -303,8 +240,6 @@ pub proof fn stays_quiet(pattern: Pattern, size: Int, quiet: Int, reach: Int) {
   }
 
   counts_lap(pattern, quiet)
-  counts_lap(pattern, size - pattern.size)
-  rises(pattern, reach, quiet + pattern.size)
 }
 
 // If all of it is silent, so is every later one.
@@ -315,16 +250,10 @@ pub proof fn stays_silent(pattern: Pattern, plan: [Slot], end: Int, reach: Int) 
   require every at in end..plan.size { plan[at] == :silence }
   claim pattern.before(reach) <= pattern.before(plan.size - pattern.size)
 
-  if reach <= end {
-    rises(pattern, reach, end)
-  } else if reach <= plan.size {
-    stays_silent(pattern, plan, end, reach - 1)
-    unfold pattern.matches(plan)
-    unfold pattern.before(reach)
-  } else {
+  if end < reach <= plan.size { stays_silent(pattern, plan, end, reach - 1) }
+  if reach > plan.size {
     stays_silent(pattern, plan, end, reach - pattern.size)
     stays_silent(pattern, plan, end, plan.size)
     counts_lap(pattern, reach - pattern.size)
-    counts_lap(pattern, plan.size - pattern.size)
   }
 }

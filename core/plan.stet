@@ -31,11 +31,7 @@ pub proof fn counts_audio(timeline: Timeline, plan: [Slot], slot: Int) {
   require agrees(timeline, plan), 0 <= slot <= timeline.end
   claim timeline.frames()[slot] == timeline.frames()[0] + audio_in(plan[..slot]).size
 
-  unfold agrees(timeline, plan)
-  if slot > 0 {
-    counts_audio(timeline, plan, slot - 1)
-    tape.audio_splits(plan[..slot], slot - 1)
-  }
+  if slot > 0 { counts_audio(timeline, plan, slot - 1) }
 }
 
 pub proof fn numbers_rise(timeline: Timeline, plan: [Slot], first: Int, second: Int) {
@@ -45,7 +41,6 @@ pub proof fn numbers_rise(timeline: Timeline, plan: [Slot], first: Int, second: 
     timeline.frames()[first] <= timeline.frames()[second]
   }
 
-  unfold agrees(timeline, plan)
   if 0 <= first < second { numbers_rise(timeline, plan, first, second - 1) }
 }
 
@@ -76,7 +71,6 @@ pub proof fn counts_tape(timeline: Timeline, plan: [Slot], whole: [Slot], lap: I
   claim timeline.silence == silence_in(whole[..slot])
   claim timeline.repeated == repeats_in(whole[..slot])
 
-  unfold agrees(timeline, plan)
   prove plan[..timeline.end] == whole[..slot] + plan[slot..timeline.end]
 }
 
@@ -99,8 +93,6 @@ pub spec fn settled(timeline: Timeline, plan: [Slot]) -> [Slot] {
 pub proof fn starts_silent(timeline: Timeline, size: Int) {
   require timeline.end == 0, timeline.silence == 0, timeline.repeated == 0
   claim agrees(timeline, silent_slots(size)) and audio_in(silent_slots(size)).is_empty()
-
-  tape.same_audio(silent_slots(size), [])
 }
 
 pub proof fn after_append(
@@ -121,7 +113,6 @@ pub proof fn after_append(
   claim audio_in(next) == audio_in(plan) + frames
 
   unfold agrees(before, plan)
-  prove next[..after.end] == plan[..before.end] + as_audio(frames)
   tape.same_audio(plan, plan[..before.end])
   tape.same_audio(next, next[..after.end])
   tape.more_audio(plan[..before.end], frames)
@@ -146,9 +137,7 @@ pub proof fn after_take_back(
   unfold agrees(before, plan)
   tape.same_audio(plan, plan[..before.end])
   tape.same_audio(next, plan[..after.end])
-  prove next[..after.end] == plan[..after.end]
   prove plan[..before.end] == plan[..after.end] + plan[after.end..before.end]
-  prove plan[..before.end][..after.end] == plan[..after.end]
   tape.less_audio(plan[..before.end], after.end)
 }
 

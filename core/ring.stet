@@ -74,7 +74,6 @@ pub fn Ring.write(edit self, edit device: Device, from: Int, frames: [Frame]) {
 
   spec first = device.truth
   split = min(frames.size, @size - from % @size)
-  proof pattern.ends_lap(@pattern(), from)
   if split > 0 { @write_piece(edit device, from, frames[..split]) }
   spec second = device.truth
   if split < frames.size { @write_piece(edit device, from + split, frames[split..]) }
@@ -201,14 +200,7 @@ pub fn Ring.first_sound(self, from: Int, to: Int) -> Int? {
   claim if result is some(start) { start >= 0 }
   claim if is_aligned { sound.before(result else to) <= sound.before(from) }
 
-  proof if is_aligned {
-    pattern.rises(sound, to, from)
-    pattern.rises(sound, to, to.ceil_div(@burst) * @burst)
-  }
-
   for burst in from / @burst..to.ceil_div(@burst) {
-    invariant if is_aligned { sound.before(burst * @burst) == sound.before(from) }
-
     proof if is_aligned { pattern.counts_burst(sound, burst, @burst) }
     if @sound[burst % @sound.size] > 0 { return burst * @burst }
   }

@@ -106,8 +106,6 @@ pub proof fn same_audio(longer: [Slot], tape: [Slot]) {
 
 pub proof fn adds_no_audio(longer: [Slot], tape: [Slot], lap: Int) {
   claim if continues(longer, tape, lap) { audio_in(longer) == audio_in(tape) }
-
-  same_audio(longer, tape)
 }
 
 pub proof fn more_audio(tape: [Slot], frames: [Frame]) {

@@ -146,9 +146,7 @@ pub fn Timeline.frame_at(self, slot: Int) -> Int {
   require slot <= @end
   claim if slot >= @forgotten { result == @frames()[slot] }
 
-  for i, gap in @gaps {
-    invariant slot < @forgotten or slot >= after_gaps(@gaps.items(), i, @forgotten)
-
+  for gap in @gaps {
     if slot < gap.end { return gap.next_frame - max(gap.start - slot, 0) }
   }
 

@@ -60,7 +60,7 @@ pub fn Tracker.new(specs: Specs, at: MonotonicTime) -> Tracker {
 
 pub fn Tracker.start(edit self, at: MonotonicTime) {
   require @motion != :running
-  claim @is_past(old self) by { stays_past(self, old self) }
+  claim @is_past(old self)
 
   // A card starts from 0, or from wherever it stopped.
   claim every truth: Truth {
@@ -79,7 +79,7 @@ pub fn Tracker.start(edit self, at: MonotonicTime) {
 pub fn Tracker.stop(edit self) {
   require @motion == :running
   claim @motion == :stopped and @is_within(old self)
-  claim @is_past(old self) by { stays_past(self, old self) }
+  claim @is_past(old self)
   claim every truth: Truth { @allows(truth, @at) == (old self).allows(truth, @at) }
   claim every truth: Truth {
     if (old self).follows(truth) and truth.clock == @at { @follows(truth.stopped()) }
@@ -191,7 +191,6 @@ fn Tracker.unwrap(self, counter: Offset) -> Int fails Doubt {
   is_possible = counter < @specs.buffer and counter % @specs.counter_step == 0
   if not is_possible or first > most { fail :impossible }
   if first + @specs.buffer <= most { fail :ambiguous }
-  proof is_whole_bursts(@specs, first)
   first
 }
 

@@ -65,8 +65,6 @@ pub proof fn fetches_no_more(tracker: Tracker, truth: Truth, time: MonotonicTime
   claim if tracker.follows(truth) and truth.clock <= time {
     truth.fetched <= tracker.may_fetch_by(time)
   }
-
-  may_fetch_more(tracker, truth.clock, time)
 }
 
 pub proof fn may_fetch_more(tracker: Tracker, time: MonotonicTime, later: MonotonicTime) {
@@ -92,8 +90,6 @@ pub proof fn reaches_no_further(tracker: Tracker, earlier: Tracker, time: Monoto
   spec (gone, left) = ((tracker.at - earlier.at).micros(), (time - tracker.at).micros())
   prove earlier.fastest * (time - earlier.at).micros()
     == earlier.fastest * gone + earlier.fastest * left
-  unfold tracker.may_fetch_by(time)
-  unfold earlier.may_fetch_by(time)
 }
 
 // Whether the range stays too narrow, until then, for a counter to fit two laps.
@@ -132,6 +128,17 @@ pub proof fn has_surely_fetched(tracker: Tracker, truth: Truth) {
 // A tracker stays right for as long as the card is left to itself.
 pub proof fn keeps_following(tracker: Tracker, truth: Truth, next: Truth) {
   claim if tracker.follows(truth) and truth.may_move_to(next) { tracker.follows(next) }
+
+  // The range's ends move at the card's slowest and fastest speeds, and the counter never goes
+  // back.
+  spec (gone, more) = ((truth.clock - tracker.at).micros(), (next.clock - truth.clock).micros())
+  prove tracker.slowest * (next.clock - tracker.at).micros()
+    == tracker.slowest * gone + tracker.slowest * more
+  prove tracker.fastest * (next.clock - tracker.at).micros()
+    == tracker.fastest * gone + tracker.fastest * more
+  prove if next.specs == truth.specs and next.fetched >= truth.fetched {
+    next.count() >= truth.count()
+  }
 }
 
 // The counter trails the fetching by at most a step less a burst, and always shows whole steps.
@@ -146,18 +153,6 @@ proof fn counter_trails(truth: Truth) {
   if truth.fetched >= 0 and truth.fetched % specs.burst == 0 {
     remainder_of_multiples(truth.fetched, specs.counter_step, specs.burst)
   }
-}
-
-proof fn is_whole_bursts(specs: Specs, count: Int) {
-  spec steps = count / specs.buffer * (specs.buffer / specs.counter_step)
-    + count % specs.buffer / specs.counter_step
-
-  require count >= 0, count % specs.buffer % specs.counter_step == 0
-
-  claim count % specs.burst == 0
-
-  division_is_unique(count, specs.counter_step, steps, 0)
-  division_is_unique(count, specs.burst, steps * (specs.counter_step / specs.burst), 0)
 }
 
 proof fn remainder_of_multiples(n: Int, divisor: Int, unit: Int) {

@@ -168,9 +168,9 @@ pub proof fn write_lands(truth: Truth, next: Truth, plan: [Slot], from: Int, slo
       and from + slots.size <= truth.tape.size {
     continues(next.tape, overwritten(plan, from, slots), lap)
   } by {
+    // No other slot that the card fetches meanwhile, or has in its buffer, shares their memory.
     prove every at in truth.fetched..next.tape.size {
       (0 <= at % lap - from % lap < slots.size) == (from <= at < from + slots.size)
-        and (not (from <= at < from + slots.size) or at % lap - from % lap == at - from)
     } by {
       same_lap(at, from, lap)
     }
