@@ -132,6 +132,11 @@ pub unique type Driver {
   claim every pub method except [restart] { @is_spared(old self) }
   // Only a call that has outlasted `call_time` is failed as too slow.
   claim every pub method except [restart] { @is_fairly_timed(old self) }
+  // Only these three start or stop a card that has no fault.
+  claim every pub method except [play, pause, restart] {
+    if @is_trusted(old self) { @device.truth.motion == old @device.truth.motion }
+  }
+  // The proofs know of each reset, but for the one when it's dropped.
   claim every pub method { Card.reset.calls.size == Device.reset.calls.size }
   // A fault is remembered, and stays until a restart.
   claim every pub method except [restart] {
@@ -145,7 +150,10 @@ pub fn Driver.open(timing: Timing = Timing {}) -> Driver fails BufferTooSmall us
 
 // This is proved for every Life, and which one it gets makes no difference to what runs.
 fn open_for(timing: Timing, life: Life) -> Driver fails BufferTooSmall {
-  claim if succeeds { result.is_right() }
+  claim if succeeds {
+    result.is_right() and result.fault is none and result.tracker.motion == :unstarted
+  }
+
   claim if succeeds { result.audio().is_empty() and result.timeline.queued == 0 }
   claim if succeeds {
     result.timeline.told_silence() == 0 and result.timeline.told_repeated() == 0
@@ -173,6 +181,8 @@ fn buffer_needed(specs: Specs, timing: Timing) -> Int {
 
 // Starts or resumes playing.
 pub fn Driver.play(edit self) fails Fault uses card.Card {
+  claim if @is_trusted(old self) { @device.truth.motion == :running }
+
   if @fault is some(fault) { fail fault }
   if @tracker.motion != :running { @tracker.start(@device.start()) }
   proof tape.continues_on(@device.truth.tape, old @device.truth.tape, @ring.plan, @ring.size)
@@ -180,6 +190,8 @@ pub fn Driver.play(edit self) fails Fault uses card.Card {
 
 // Stops at once, and keeps all that's queued. A pause isn't an underrun.
 pub fn Driver.pause(edit self) fails Fault uses card.Card {
+  claim if @is_trusted(old self) { @device.truth.motion != :running }
+
   if @fault is some(fault) { fail fault }
   if @tracker.motion != :running { return }
   proof tracker.keeps_following(@tracker, @device.truth, @device.next())
@@ -326,6 +338,10 @@ pub fn Driver.poll(edit self) -> Status fails Fault uses card.Card {
   }
 
   claim if succeeds { result.underrun == @timeline.underrun }
+  claim if succeeds {
+    @timeline.end + result.room == @tracker.surely_fetched() + @ring.size
+  }
+
   claim if succeeds and @is_trusted(old self) {
     if result.wake is some(wake) { @can_sleep(wake) } else { @device.truth.motion != :running }
   }
@@ -391,7 +407,7 @@ fn Driver.wake(self) -> Wake? {
 // Resets the card, as `open` does, and clears any fault. What was queued is dropped, and the next
 // frame to be queued gets the number `position`. The totals of underruns start again from 0.
 pub fn Driver.restart(edit self) uses card.Card {
-  claim @is_right() and @fault is none
+  claim @is_right() and @fault is none and @tracker.motion == :unstarted
   claim @audio().is_empty() and @timeline.queued == @position == old @position
   claim @timeline.told_silence() == 0 and @timeline.told_repeated() == 0
 
@@ -407,6 +423,7 @@ pub fn Driver.restart(edit self) uses card.Card {
 
 fn Driver.refresh(edit self) fails Fault {
   claim @is_spared(old self) and @is_fairly_timed(old self)
+  claim if @is_trusted(old self) { @device.truth.motion == old @device.truth.motion }
   claim if succeeds {
     @tracker.may_fetch_by(@tracker.at + @timing.call_time) <= @timeline.locked
       and @ready == @tracker.surely_fetched() + @ring.size
