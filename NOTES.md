@@ -18,5 +18,6 @@
 - The driver doesn't know where a stream ends, so the silence after its last frame counts as an underrun. So does playing before anything is queued.
 - If all the audio after an underrun is taken back and the card runs dry again, that's a second underrun before the same frame.
 - An interrupt may be stamped or arrive after a pause or a restart that follows its fetch. So one that's stamped no more than `interrupt_latency` after either is ignored.
+- While the card plays, `take_back` leaves enough audio for its own `call_time`, then `refill_time`, and then the `call_time` of the `queue` that replaces it.
 - Queuing no frames doesn't end an underrun.
 - `play` while playing and `pause` while paused do nothing.

@@ -60,15 +60,25 @@ card.stet is the card's data sheet, and declares the `Card` port. simulator.stet
 bench/main.stet times it. On the default card, whose counter steps by 512 frames, the position is typically known to within 7. A day of audio takes about 1.4 s in the driver, at three refills a second, and a small refill with its poll takes about 0.3 µs.
 
 ## What's proved
-The position never moves backward, whatever the card does.
+The position never moves backward, whatever the card does. Once a call has failed, all calls fail the same way until `restart`.
 
-The rest assumes a card that keeps to its data sheet, as core/truth.stet words it. It also assumes that the driver tells the tracker of each start and stop, which is only tested.
-- Each reading either keeps the card's true position in the range, or fails as too late to count the laps. It never blames the card.
-- The estimate never passes what the card has fetched. That's in the card's own count, and turning it into your frame number is only tested.
-- What `poll` offers for rewriting, and what `take_back` removes, can't have been fetched. If the card is playing, it won't be within your `Timing` either.
-- `queue` puts frames at positions that the card can't reach within `call_time`, and at most a lap ahead of what it has fetched. The writes that carry out a `queue` or a `take_back` are only tested.
+The rest assumes a card that keeps to its data sheet, and that nothing else uses it. It holds for any sequence of calls and sleeps, however the crystal wanders within its tolerance, and however late the interrupts come. It's about what the card really fetches, from `open` or `restart` until a fault.
+- **Position.** The `position` that you get never passes the frames of yours that the card has fetched. The frame that was being heard when `poll` read the card is within `uncertainty` of it.
+- **Audio.** The card fetches what you queue and don't take back, in order, with nothing lost. It only fetches a frame again as a counted repeat. `queue` takes all that fits, as far as the card is known to have fetched.
+- **Rewriting.** What `poll` offers and what `take_back` removes haven't been fetched. What's removed never will be, and if you queue its replacement within your `Timing`, there's no gap before it.
+- **Silence.** The totals from `poll` are exactly the silent and the repeated frames that the card has fetched or is about to. The underruns that `queue` has reported add up to exactly the gaps before the frames that it has just queued.
+- **Waking.** If your next call reads the card within `refill_time` of `wake.to_refill`, or earlier, it finds no new underrun. If it does so for `wake.to_poll`, it finds no new repeats and doesn't lose track. A time that has already come, and so equals `status.at`, promises nothing.
+- **Faults.** The card is never blamed, and a call only fails as `too_slow` if it has outlasted `call_time`.
+- **Pausing.** `play` starts the card and `pause` stops it, and `queue`, `take_back` and `poll` do neither.
+
+The claims are on `Driver` and its methods in playhead.stet, and promises.stet says what their terms mean. Two things aren't proved, and have to be read: core/truth.stet and core/tape.stet word the data sheet, and core/device.stet applies it to each call of the port.
 
 ## What's only tested or checked
-Tests run random sessions on random cards, and compare what the driver said with every frame that the card fetched. They show that audio is played in order, that what's taken back is never heard, that silence and repeats are counted exactly, that the true position is within `uncertainty`, and that waking when told to avoids underruns, repeats and lost laps.
+Tests run random sessions on random cards, with restarts, stalled writes, late interrupts and a wandering crystal, and compare what the driver said with every frame that the card fetched. They cover the rules above again, and these, which aren't proved:
+- The simulated card keeps to core/truth.stet, so those rules aren't too strict for it.
+- `uncertainty` is small, and the wake times are as late as is safe.
+- `open` refuses a `Timing` that can't keep up.
+- A fault stops the card, and so does dropping the driver.
+- A card that's far out of its specs is noticed. One that's only a little out may not be, and then the position still never moves backward, but may be wrong.
 
-That a write landed in time is checked on every call that writes. Some indexes and sums are checked at run time, and not proved.
+That a write landed in time is checked on every call that writes, and the call fails if it can't be sure. The proofs don't rule out a panic: some indexes, sums and `require` lines are checked at run time.
