@@ -155,6 +155,15 @@ test "a card that runs too fast is stopped, and every later call fails" {
   }
 }
 
+test "a card that has died doesn't pass for one that has played a lap" {
+  var (driver, app) = playing(16_384)
+  Bench.sleep(100ms)
+  _ = app.queue(edit driver, 16_384)
+  Bench.set_drift(-1_000_000)
+  Bench.sleep_until(wake_of(edit driver).to_refill + 10ms)
+  expect driver.poll() fails :card_out_of_spec
+}
+
 type Call = queue | take_back | poll
 
 test "a call whose write the card may have overtaken fails, and stops the card" {
