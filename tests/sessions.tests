@@ -1,7 +1,7 @@
 // Random sessions on random cards. The Listener checks the rules at each step.
 
 import random { Rng }
-import ../card { Card, Specs }
+import ../card { Card, Frame, Specs }
 import ../playhead { Driver, Timing }
 import ../simulator { Bench, Quirks, SimulatedCard }
 import ./cards { any_quirks, any_specs, any_wait, pick, time_of, wander_until }
@@ -164,4 +164,40 @@ fn slowest_accepted(specs: Specs, refill_time: Duration) -> Timing {
   }
 
   panic("every card here has room for a call that takes no time")
+}
+
+// The counter is too coarse to show a delay of less than a step.
+test "a card that falls behind can't deceive an application that wakes in time" (seed: Int) {
+  var rng = random.new(seed)
+  (specs, quirks, timing) = any_setup(edit rng)
+  audio = List.filled(specs.buffer, Frame { left: 1, right: 1 })
+  speed_ppm = each(0, rng.below(20_000), rng.below(900_000))
+  breaks_at = rng.below(5)
+  with Card, Bench = SimulatedCard(specs, quirks) {
+    var driver = Driver.open(timing)
+    _ = driver.queue(audio)
+    driver.play()
+    for round in 0..200 {
+      {
+        _ = driver.queue(audio[rng.below(2) * rng.below(specs.buffer)..])
+        status = driver.poll()
+        expect status.position <= Bench.fetched() + specs.counter_step
+        wake = status.wake else panic("the card is playing")
+
+        told = if rng.chance(0.5) { wake.to_refill } else { wake.to_poll }
+        end = told + timing.refill_time * rng.below(2)
+        if round == breaks_at {
+          Bench.sleep(max(end - Card.now(), 0s) * rng.below(3) / 2)
+          Bench.set_drift(speed_ppm - 1_000_000)
+        }
+
+        Bench.sleep_until(end)
+      } catch fault {
+        expect fault == :card_out_of_spec and round >= breaks_at
+        return
+      }
+    }
+
+    expect speed_ppm > 0
+  }
 }
