@@ -19,5 +19,6 @@
 - If all the audio after an underrun is taken back and the card runs dry again, that's a second underrun before the same frame.
 - An interrupt may be stamped or arrive after a pause or a restart that follows its fetch. So one that's stamped no more than `interrupt_latency` after either is ignored.
 - While the card plays, `take_back` leaves enough audio for its own `call_time`, then `refill_time`, and then the `call_time` of the `queue` that replaces it.
+- While there's sound in the buffer, both wake times come before the counter could be back where it was last read, so that a dead card can't pass for one that has played a lap. That shortens a sleep by up to about a counter step.
 - Queuing no frames doesn't end an underrun.
 - `play` while playing and `pause` while paused do nothing.

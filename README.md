@@ -79,6 +79,8 @@ Tests run random sessions on random cards, with restarts, stalled writes, late i
 - `uncertainty` is small, and the wake times are as late as is safe.
 - `open` refuses a `Timing` that can't keep up.
 - A fault stops the card, and so does dropping the driver.
-- A card that's far out of its specs is noticed. One that's only a little out may not be, and then the position still never moves backward, but may be wrong.
+- If the card slows down or dies with audio to play, and you wake when you're told, the position stays within a counter step of the fetch until a call fails. A card that stays at least 10% slow does make one fail.
+
+A card that's out of its specs isn't always noticed. It may be only a little out, or out by whole laps, which its counter can't show. The position then still never moves backward, but may be wrong.
 
 That a write landed in time is checked on every call that writes, and the call fails if it can't be sure. The proofs don't rule out a panic: some indexes, sums and `require` lines are checked at run time.

@@ -64,7 +64,8 @@ pub data Status {
 pub data Wake {
   // Wake by then and queue more, and there's no underrun. In an underrun, it has already come.
   to_refill: MonotonicTime,
-  // With nothing to queue, wake by then and poll. No old audio is repeated, and no lap is lost.
+  // With nothing to queue, wake by then and poll. No old audio is repeated, no lap is lost, and a
+  // card that dies with audio to play is noticed.
   to_poll: MonotonicTime,
 }
 
@@ -385,7 +386,10 @@ fn Driver.wake(self) -> Wake? {
   oldest = @ring.first_sound(@ready - @ring.size, @timeline.end)
   if oldest is some(start) {
     comes_round = @tracker.unfetched_until(start + @ring.size)
-    must_poll = min(must_poll, comes_round)
+
+    // The notice allows for a call's writes, but this limit is only on when it reads the card.
+    must_read = @tracker.within_lap_until()
+    must_poll = min(must_poll, min(comes_round, must_read + @timing.call_time))
     proof tracker.may_fetch_more(@tracker, must_poll, comes_round)
   }
 

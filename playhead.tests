@@ -3,8 +3,8 @@ import ./tests/listener { Listener }
 
 with Card, Bench = SimulatedCard()
 
-fn playing(frames: Size) -> (Driver, Listener) {
-  var driver = Driver.open(), app = Listener.new()
+fn playing(frames: Size, timing: Timing = Timing {}) -> (Driver, Listener) {
+  var driver = Driver.open(timing), app = Listener.new()
   _ = app.queue(edit driver, frames)
   driver.play()
   (driver, app)
@@ -125,11 +125,24 @@ test "the time to refill is the last microsecond that's safe" {
   expect (app.queue(edit driver, 1).underrun is none) == (lateness == 0us)
 }
 
-test "the time to poll is the last microsecond that's safe" {
-  var (driver, app) = playing(10_000)
+test "the time to poll is the last microsecond that's safe from repeats" {
+  // With quicker calls, the limit in the next test would come first.
+  var (driver, app) = playing(10_000, Timing { call_time: 10ms })
   lateness = each(0us, 1us)
   Bench.sleep_until(wake_of(edit driver).to_poll + 10ms + lateness)
   expect (app.poll(edit driver).repeated == 0) == (lateness == 0us)
+}
+
+test "the time to poll is the last microsecond at which a dead card shows" {
+  var (driver, _) = playing(10_000)
+  Bench.set_drift(-1_000_000)
+  lateness = each(0us, 1us)
+  Bench.sleep_until(wake_of(edit driver).to_poll + 10ms + lateness)
+  if lateness == 0us {
+    expect driver.poll() fails :card_out_of_spec
+  } else {
+    expect driver.poll() succeeds
+  }
 }
 
 test "a silent buffer can be left for 25 minutes, and a paused one forever" {

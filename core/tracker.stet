@@ -256,6 +256,12 @@ pub fn Tracker.laps_known_until(self) -> MonotonicTime {
   @at + Int((widest - (@high - @low)) / (@fastest - @slowest)) * 1us
 }
 
+// Until this time, the counter can't have come round to where it was last read. After that, a card
+// that has stopped could pass for one that has played a lap.
+pub fn Tracker.within_lap_until(self) -> MonotonicTime {
+  @unfetched_until(@counter + @specs.buffer - 1)
+}
+
 // The most frames that a card can finish in this time.
 pub fn most_frames_in(specs: Specs, time: Duration) -> Int {
   whole_frames(fastest_speed(specs) * time.micros()) + 1

@@ -7,7 +7,7 @@ test "the player's story" {
   expect stdout.out.utf8_lossy().trim_end() == """
     played 10s on 31 refills         frame 480027 ± 5
       the card is really at frame 480028
-    took back 11904 frames           frame 480027 ± 5
+    took back 11712 frames           frame 480027 ± 5
     played 2s on 7 refills           frame 576035 ± 6
     paused for a minute              frame 576035 ± 6
     had no audio for 2s              frame 591872 ± 0

@@ -198,6 +198,6 @@ test "a card that falls behind can't deceive an application that wakes in time" 
       }
     }
 
-    expect speed_ppm > 0
+    panic("the card was never blamed")
   }
 }
