@@ -137,6 +137,11 @@ pub unique type Driver {
   claim every pub method except [play, pause, restart] {
     if @is_trusted(old self) { @device.truth.motion == old @device.truth.motion }
   }
+  // The claims go on being about the card and the Timing that it was opened with.
+  claim every method {
+    @timing == old @timing and @tracker.specs == old @tracker.specs
+  }
+  claim every method { Device.new never called }
   // The proofs know of each reset, but for the one when it's dropped.
   claim every pub method { Card.reset.calls.size == Device.reset.calls.size }
   // A fault is remembered, and stays until a restart.
@@ -146,6 +151,14 @@ pub unique type Driver {
 
 // Resets and silences the card. It stays paused until `play`, so that audio can be queued first.
 pub fn Driver.open(timing: Timing = Timing {}) -> Driver fails BufferTooSmall uses card.Card {
+  // The other claims are about the caller's Timing and this card's specs, and only apply once the
+  // card has been reset.
+  claim if succeeds {
+    result.timing == timing and Card.specs returned result.tracker.specs
+  }
+
+  claim succeeds == (Card.reset called)
+
   open_for(timing, proof_only([]))
 }
 
@@ -411,6 +424,7 @@ fn Driver.wake(self) -> Wake? {
 // Resets the card, as `open` does, and clears any fault. What was queued is dropped, and the next
 // frame to be queued gets the number `position`. The totals of underruns start again from 0.
 pub fn Driver.restart(edit self) uses card.Card {
+  claim Card.reset called
   claim @is_right() and @fault is none and @tracker.motion == :unstarted
   claim @audio().is_empty() and @timeline.queued == @position == old @position
   claim @timeline.told_silence() == 0 and @timeline.told_repeated() == 0

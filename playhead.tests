@@ -231,6 +231,18 @@ test "after losing track, a restart goes on from the last position" {
   }
 }
 
+test "opening a card that was left playing stops it, and starts from the top" {
+  _ = Card.start()
+  Bench.sleep(100ms)
+  var driver = Driver.open(), app = Listener.new()
+  expect is_stopped()
+
+  _ = app.queue(edit driver, 1000)
+  driver.play()
+  Bench.sleep(100ms)
+  expect app.poll(edit driver).position == 1000 and app.fetched == 1000
+}
+
 test "dropping the driver stops the card" {
   _ = playing(1000)
   expect is_stopped()
