@@ -60,7 +60,7 @@ card.stet is the card's data sheet, and declares the `Card` port. simulator.stet
 bench/main.stet times it. On the default card, whose counter steps by 512 frames, the position is typically known to within 7. A day of audio takes about 1.4 s in the driver, at three refills a second, and a small refill with its poll takes about 0.3 µs.
 
 ## What's proved
-The position never moves backward, whatever the card does. `open` and `restart` reset the card, and the driver always goes by that card's specs and your `Timing`. Once a call has failed, all calls fail the same way until `restart`.
+The position never moves backward, whatever the card does. `open` and `restart` reset the card, and the driver always goes by that card's specs and your `Timing`. A call that finds a fault stops the card and fails. The card then stays stopped, and all calls fail the same way until `restart`.
 
 The rest assumes a card that keeps to its data sheet, and that nothing else uses it. It holds for any sequence of calls and sleeps, however the crystal wanders within its tolerance, and however late the interrupts come. It's about what the card really fetches, from `open` or `restart` until a fault.
 - **Position.** The `position` that you get never passes the frames of yours that the card has fetched. The frame that was being heard when `poll` read the card is within `uncertainty` of it.
@@ -78,7 +78,7 @@ Tests run random sessions on random cards, with restarts, stalled writes, late i
 - The simulated card keeps to core/truth.stet, so those rules aren't too strict for it.
 - `uncertainty` is small, and the wake times are as late as is safe.
 - `open` refuses a `Timing` that can't keep up.
-- A fault stops the card, and so does dropping the driver.
+- Dropping the driver stops the card.
 - If the card slows down or dies with audio to play, and you wake when you're told, the position stays within a counter step of the fetch until a call fails. A card that stays at least 10% slow does make one fail.
 
 A card that's out of its specs isn't always noticed. It may be only a little out, or out by whole laps, which its counter can't show. The position then still never moves backward, but may be wrong.

@@ -144,9 +144,16 @@ pub unique type Driver {
   claim every method { Device.new never called }
   // The proofs know of each reset, but for the one when it's dropped.
   claim every pub method { Card.reset.calls.size == Device.reset.calls.size }
-  // A fault is remembered, and stays until a restart.
+  // A fault is reported at once, is remembered, and stays until a restart.
   claim every pub method except [restart] {
-    (if fails fault { @fault == fault }) and (if old @fault is some(fault) { fails fault })
+    (if fails fault { @fault == fault } else { @fault is none })
+      and (if old @fault is some(fault) { fails fault })
+  }
+  // It stops the card, which would otherwise loop its old audio, and nothing starts it again.
+  claim every pub method except [restart] {
+    if fails {
+      Card.start never called and (old @fault is not none or Card.stop called)
+    }
   }
 
 // Resets and silences the card. It stays paused until `play`, so that audio can be queued first.

@@ -215,6 +215,7 @@ test "after losing track, a restart goes on from the last position" {
     position = driver.poll().position
     Bench.sleep(1m)
     expect driver.poll() fails :lost_track
+    expect is_stopped()
 
     driver.restart()
     status = driver.poll()
