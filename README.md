@@ -38,7 +38,7 @@ demo/main.stet also rewrites, pauses and runs dry. Build and run it with `stet b
 | `queue(frames)` | Queues what fits. Returns how many frames that was, and the underrun that they ended, if any. |
 | `play()`, `pause()` | Start and stop at once. A pause loses nothing and inserts nothing. |
 | `poll()` | Returns the position and its uncertainty, the free room, how much can be taken back, the counts of silence, and when to wake. |
-| `take_back(most)` | Removes up to `most` of the newest frames, and returns how many. Queue their replacement next. |
+| `take_back(most)` | Removes up to `most` of the newest frames, and returns how many. Queue their replacement next, and in a pause, before `play`. |
 | `restart()` | Clears a fault, drops what's queued and leaves the card paused. Numbering goes on from the last position. |
 
 The driver never waits, so you do the sleeping: until `wake.to_refill` if you have audio, or else until `wake.to_poll`. Both allow for your `Timing`, which says how long a call may take (1 ms by default) and how long you need to wake and refill (10 ms).
@@ -65,7 +65,7 @@ The position never moves backward, whatever the card does. `open` and `restart` 
 The rest assumes a card that keeps to its data sheet, and that nothing else uses it. It holds for any sequence of calls and sleeps, however the crystal wanders within its tolerance, and however late the interrupts come. It's about what the card really fetches, from `open` or `restart` until a fault.
 - **Position.** The `position` that you get never passes the frames of yours that the card has fetched. The frame that was being heard when `poll` read the card is within `uncertainty` of it.
 - **Audio.** The card fetches what you queue and don't take back, in order, with nothing lost. It only fetches a frame again as a counted repeat. `queue` takes all that fits, as far as the card is known to have fetched.
-- **Rewriting.** What `poll` offers and what `take_back` removes haven't been fetched. What's removed never will be, and if you queue its replacement within your `Timing`, there's no gap before it.
+- **Rewriting.** What `poll` offers and what `take_back` removes haven't been fetched. What's removed never will be, and if your next call queues its replacement within your `Timing`, there's no gap before it. Both give all that this allows, as far as the card's position is known.
 - **Silence.** The totals from `poll` are exactly the silent and the repeated frames that the card has fetched or is about to. The underruns that `queue` has reported add up to exactly the gaps before the frames that it has just queued.
 - **Waking.** If your next call reads the card within `refill_time` of `wake.to_refill`, or earlier, it finds no new underrun. If it does so for `wake.to_poll`, it finds no new repeats and doesn't lose track. A time that has already come, and so equals `status.at`, promises nothing.
 - **Faults.** The card is never blamed, and a call only fails as `too_slow` if it has outlasted `call_time`.

@@ -283,7 +283,8 @@ pub fn Driver.queue(edit self, frames: [Frame]) -> Queued fails Fault uses card.
 
 // Takes back up to `most` of the newest frames, and returns how many. They'll never be heard, and
 // the next frames to be queued get their numbers. While the card plays, enough is left to cover
-// this call and then `refill_time`, so that a replacement can follow without a gap.
+// this call and then `refill_time`, so that a replacement can follow without a gap. While it's
+// paused, only what it may hold is left, so queue the replacement before `play`.
 pub fn Driver.take_back(edit self, most: Size) -> Size fails Fault uses card.Card {
   claim if succeeds and result > 0 {
     @tracker.is_unfetched(@timeline.end, @tracker.at + (@timing.refill_time + @timing.call_time))
@@ -295,9 +296,7 @@ pub fn Driver.take_back(edit self, most: Size) -> Size fails Fault uses card.Car
 
   // It leaves time for a replacement, and takes all that was asked for unless that's in the way.
   claim if succeeds and result > 0 { @is_fed_until(@replace_by()) }
-  claim if succeeds and result < most {
-    @timeline.end <= max(@timeline.locked, @tracker.may_fetch_by(@replace_by() + @timing.call_time))
-  }
+  claim if succeeds and result < most { @timeline.end <= @must_keep() }
 
   // The newest frames are gone, as if they'd never been queued, so the card hadn't fetched them.
   claim if succeeds and @is_trusted(old self) {
@@ -322,10 +321,7 @@ pub fn Driver.take_back(edit self, most: Size) -> Size fails Fault uses card.Car
 }
 
 fn Driver.rewritable(self) -> Size {
-  claim result == max(
-    @timeline.end - max(@timeline.locked, @tracker.may_fetch_by(@replace_by() + @timing.call_time)),
-    0,
-  )
+  claim result == max(@timeline.end - @must_keep(), 0)
   claim if result > 0 {
     @tracker.is_unfetched(
       @timeline.end - result,
@@ -373,6 +369,9 @@ pub fn Driver.poll(edit self) -> Status fails Fault uses card.Card {
       result.at + (@timing.refill_time + @timing.call_time),
     )
   }
+
+  // It offers all that `take_back` would give.
+  claim if succeeds { @timeline.end - result.rewritable <= @must_keep() }
 
   @refresh()
   proof hears_between(self, card)

@@ -115,7 +115,19 @@ test "all can be taken back before the start, but a paused card keeps its FIFO" 
   _ = app.queue(edit driver, 1000)
   driver.play()
   driver.pause()
+  expect app.poll(edit driver).rewritable == 1000 - 256
   expect app.take_back(edit driver, 5000) == 1000 - 256
+}
+
+test "what's taken back in a pause has to be replaced before playing" {
+  var (driver, app) = playing(10_000)
+  driver.pause()
+  _ = app.take_back(edit driver, 10_000)
+
+  plays_first = each(false, true)
+  if plays_first { driver.play() }
+  Bench.sleep(5ms)
+  expect (app.queue(edit driver, 1000).underrun is none) == not plays_first
 }
 
 test "the time to refill is the last microsecond that's safe" {

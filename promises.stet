@@ -194,6 +194,11 @@ spec fn Driver.replace_by(self) -> MonotonicTime {
   @tracker.at + @timing.call_time + @timing.refill_time
 }
 
+// The slots before this one are final, or may be fetched before a replacement could be written.
+spec fn Driver.must_keep(self) -> Int {
+  max(@timeline.locked, @tracker.may_fetch_by(@replace_by() + @timing.call_time))
+}
+
 // Each of the two times leaves `refill_time` to spare, unless it has already come.
 spec fn Driver.can_sleep(self, wake: Wake) -> Bool {
   last_poll = wake.to_poll + @timing.refill_time
