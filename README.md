@@ -83,4 +83,4 @@ Tests run random sessions on random cards, with restarts, stalled writes, late i
 
 A card that's out of its specs isn't always noticed. It may be only a little out, or out by whole laps, which its counter can't show. The position then still never moves backward, but may be wrong.
 
-That a write landed in time is checked on every call that writes, and the call fails if it can't be sure. The proofs don't rule out a panic: some indexes, sums and `require` lines are checked at run time.
+That a write landed in time is checked on every call that writes, and the call fails if it can't be sure. The proofs don't rule out a panic: some indexes, sums and `require` lines are checked at run time. Random sessions on a card that lies about its counter and its timestamps find none.
