@@ -1,6 +1,7 @@
 # Notes
 
 ## Open questions
+- **Must the driver work with a card that starts, stops or is read between ticks of the microsecond clock?** We say no, and card.stet rules it out. If such a card's crystal is at the very edge of its `drift_ppm`, or that is 0, it can be blamed as `card_out_of_spec`. The alternative is to allow a microsecond of doubt in each timestamp, which changes the tracker, its proofs and the simulator.
 - **What if the driver itself isn't called for a whole lap of the buffer?** The card then plays old audio again, and no driver could supply silence in time. We recover as from any underrun, and count those frames exactly, apart from the silence.
 - **Does the position include inserted silence?** We say no. It numbers the application's own frames, and stands still during an underrun.
 

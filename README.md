@@ -50,7 +50,7 @@ When the driver can't know what was played, it stops the card, and calls fail un
 - `too_slow`: a call outlasted `call_time`, and the card may have overtaken its write.
 - `card_out_of_spec`: the card's readings contradict its specs.
 
-card.stet is the card's data sheet, and declares the `Card` port. simulator.stet provides that port, or you can provide it yourself.
+card.stet is the card's data sheet, and declares the `Card` port. simulator.stet provides that port, or you can provide it yourself. If you do, its timestamps have to be exact (see NOTES.md).
 
 ## How it works
 - core/tracker.stet keeps a range that holds the true position. Time widens it, and each counter and interrupt narrows it. Its middle is the estimate, and its ends decide what's safe.

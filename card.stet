@@ -3,6 +3,9 @@
 // The card loops through a buffer of frames, and plays whatever is there. It fetches them in bursts
 // into a FIFO, so it holds each frame for a while before it's heard. Its counter follows the
 // fetching and not the playing, moves in coarse steps, and starts again on each lap.
+//
+// Each call takes effect on a tick of the clock, which counts microseconds. So the time that it
+// returns is exact, and not rounded. Only fetches fall between ticks.
 
 pub module
 

@@ -1,5 +1,6 @@
-// A card in software, on a clock of its own. It takes every liberty that card.stet allows, and
-// tells a test or a demo the truth that a driver can only estimate.
+// A card in software, on a clock of its own. It drifts, fetches late and merges or delays its
+// interrupts, as card.stet allows, and tells a test or a demo the truth that a driver can only
+// estimate. Only its writes take time, and each lands all at once.
 
 pub module
 
