@@ -4,6 +4,7 @@
 - **Must the driver work with a card that starts, stops or is read between ticks of the microsecond clock?** We say no, and card.stet rules it out. If such a card's crystal is at the very edge of its `drift_ppm`, or that is 0, it can be blamed as `card_out_of_spec`. The alternative is to allow a microsecond of doubt in each timestamp, which changes the tracker, its proofs and the simulator.
 - **What if the driver itself isn't called for a whole lap of the buffer?** The card then plays old audio again, and no driver could supply silence in time. We recover as from any underrun, and count those frames exactly, apart from the silence.
 - **Does the position include inserted silence?** We say no. It numbers the application's own frames, and stands still during an underrun.
+- **Should `open` accept every `Timing` that could keep up?** We keep a margin. It asks for room for the FIFO and for a counter step, where the larger of the two, plus a burst, seems to do. On the default card, that refuses about the last 4 ms of 325.
 
 ## Rules that must always hold
 1. The position never moves backward.
