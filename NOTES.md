@@ -2,9 +2,6 @@
 
 ## Open questions
 - **Must the driver work with a card that starts, stops or is read between ticks of the microsecond clock?** We say no, and card.stet rules it out. If such a card's crystal is at the very edge of its `drift_ppm`, or that is 0, it can be blamed as `card_out_of_spec`. The alternative is to allow a microsecond of doubt in each timestamp, which changes the tracker, its proofs and the simulator.
-- **What if the driver itself isn't called for a whole lap of the buffer?** The card then plays old audio again, and no driver could supply silence in time. We recover as from any underrun, and count those frames exactly, apart from the silence.
-- **Does the position include inserted silence?** We say no. It numbers the application's own frames, and stands still during an underrun.
-- **Should `open` accept every `Timing` that could keep up?** We keep a margin. It asks for room for the FIFO and for a counter step, where the larger of the two, plus a burst, seems to do. On the default card, that refuses about the last 4 ms of 325.
 
 ## Rules that must always hold
 1. The position never moves backward.
@@ -16,6 +13,9 @@
 7. If the driver can't know what the card did, it says so and doesn't guess.
 
 ## Other rules
+- If the driver isn't called for a whole lap of the buffer, the card plays old audio again. The driver recovers as from any underrun, and counts those frames exactly, apart from the silence.
+- The position leaves out inserted silence. It numbers the application's own frames, and stands still during an underrun.
+- `open` keeps a margin, so it refuses a few `Timing`s that could keep up. It asks for room for both the FIFO and a counter step. On the default card, that refuses about the last 4 ms of 325.
 - After an underrun, audio resumes at the first burst that the card can't reach within `call_time`. So audio that comes less than `call_time` before it's needed counts as late.
 - The driver doesn't know where a stream ends, so the silence after its last frame counts as an underrun. So does playing before anything is queued.
 - If all the audio after an underrun is taken back and the card runs dry again, that's a second underrun before the same frame.
