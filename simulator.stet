@@ -24,6 +24,9 @@ pub data Quirks {
   delivery_time: Delay = 0s,
   // How long each write takes to land, while the card plays on.
   write_time: Delay = 0s,
+  // Whether calls fall between ticks of the clock, which then rounds down. Each sleep or write ends
+  // at a random moment within its last microsecond, so the card may play even in one of 0s.
+  rounds_time: Bool = false,
 }
 
 // The test bench that the card sits on. Time passes only in a sleep or a write.
@@ -54,9 +57,11 @@ pub type SimulatedCard {
   rng: random.Rng,
   memory: List<Frame>,
   clock: MonotonicTime,
+  // How far the true time is ahead of the clock.
+  nanos: Int = 0,
   is_running: Bool = false,
   drift_ppm: Drift,
-  // How far it has played, in trillionths of a frame.
+  // How far it has played, in quadrillionths of a frame.
   progress: i128 = 0,
   fetch_count: Int = 0,
   // How many frames will have been played when the next burst is fetched.
@@ -92,7 +97,7 @@ pub SimulatedCard is Card {
 
   fn start(edit self) -> MonotonicTime {
     @is_running = true
-    @run_for(0s)
+    @fetch_due_bursts()
     @clock
   }
 
@@ -125,12 +130,12 @@ pub SimulatedCard is Bench {
   fn take_recording(edit self) -> List<Frame> { replace(edit @recording, []) }
 }
 
-const trillion = 1_000_000_000_000
+const quadrillion = 1_000_000_000_000_000
 
-// The frames that are played in a trillion microseconds, which is a whole number.
+// The frames that are played in a quadrillion nanoseconds, which is a whole number.
 fn SimulatedCard.speed(self) -> i128 { i128(@model.rate) * (1_000_000 + @drift_ppm) }
 
-fn SimulatedCard.play_count(self) -> Int { Int(@progress / trillion) }
+fn SimulatedCard.play_count(self) -> Int { Int(@progress / quadrillion) }
 
 fn SimulatedCard.latch(edit self) -> Reading {
   counter = @fetch_count / @model.counter_step * @model.counter_step % @model.buffer
@@ -147,15 +152,26 @@ fn SimulatedCard.take_arrived(edit self) -> Interrupt? {
 
 fn SimulatedCard.delay_write(edit self) {
   time = @quirks.write_time + replace(edit @stall, 0s)
-  if time > 0s { @run_for(time) }
+  if time > 0s or @quirks.rounds_time { @run_for(time) }
 }
 
 fn SimulatedCard.run_for(edit self, time: Duration) {
+  nanos_before = @nanos
   @clock += time
-  if not @is_running { return }
-  @progress += @speed() * time.micros()
-  played = @play_count()
+  if @quirks.rounds_time {
+    // Rounding does the most harm at the two ends of a microsecond, so those come up often.
+    moments = [0, 999, @rng.below(1000)]
+    nanos = moments[@rng.below(moments.size)]
+    if time > 0s or nanos > @nanos { @nanos = nanos }
+  }
 
+  if not @is_running { return }
+  @progress += @speed() * (i128(time.micros()) * 1000 + @nanos - nanos_before)
+  @fetch_due_bursts()
+}
+
+fn SimulatedCard.fetch_due_bursts(edit self) {
+  played = @play_count()
   while @next_due <= played {
     due = @next_due
     offset = @fetch_count % @model.buffer
@@ -173,11 +189,21 @@ fn SimulatedCard.run_for(edit self, time: Duration) {
 fn SimulatedCard.raise_interrupt(edit self, played: Int) {
   if @rng.below(100) < @quirks.merged_percent { return }
 
-  age = Int((@progress - i128(played) * trillion) / @speed()) * 1us
   latency = @rng.below(@model.interrupt_latency.micros() + 1) * 1us
-  at = @clock - age + latency
+  at = @tick_of(played) + latency
 
   // One that has arrived hides those before it, so a long sleep needn't keep them.
   if at + @quirks.delivery_time <= @clock { _ = @take_arrived() }
   @pending.push(Interrupt { counter: @fetch_count % @model.buffer, at })
 }
+
+// When the play count reached `played`. A card that does everything on ticks waits for the next
+// one.
+fn SimulatedCard.tick_of(self, played: Int) -> MonotonicTime {
+  past_tick = i128(played) * quadrillion - @progress_at_tick()
+  per_tick = @speed() * 1000
+  tick = @clock + Int(past_tick.floor_div(per_tick)) * 1us
+  if @quirks.rounds_time or past_tick % per_tick == 0 { tick } else { tick + 1us }
+}
+
+fn SimulatedCard.progress_at_tick(self) -> i128 { @progress - @speed() * @nanos }

@@ -109,6 +109,42 @@ test "an interrupt isn't stamped before its fetch, even behind a delayed burst" 
   }
 }
 
+// It plays 0.768 frames in a microsecond, and each frame raises an interrupt.
+fn fast_card(seed: Int, rounds_time: Bool) -> SimulatedCard {
+  specs = Specs { ..small, rate: 768_000, burst: 1, counter_step: 1 }
+  SimulatedCard(specs, Quirks { seed, steps_per_interrupt: 1, merged_percent: 0, rounds_time })
+}
+
+test "only when it's asked to, it plays between calls that give the same time" (seed: Int) {
+  rounds_time = each(false, true)
+  with Card, Bench = fast_card(seed, rounds_time) {
+    started = Card.start()
+    var has_played_unseen = false
+    for micros in 1..=500 {
+      Bench.sleep(1us)
+      played = Bench.played()
+      Bench.sleep(0s)
+      expect Card.read().at == started + micros * 1us
+      expect micros * 768 / 1000 <= played <= Bench.played() <= (micros + 1) * 768 / 1000
+      if Bench.played() > played { has_played_unseen = true }
+    }
+
+    expect has_played_unseen == rounds_time
+  }
+}
+
+test "only when it's asked to, it rounds an interrupt's timestamp down" (seed: Int) {
+  rounds_time = each(false, true)
+  with Card, Bench = fast_card(seed, rounds_time) {
+    started = Card.start()
+
+    // The third frame ends at 3.9 µs, and the fourth at 5.2.
+    Bench.sleep(4us)
+    at = started + if rounds_time { 3us } else { 4us }
+    expect Card.read().interrupt == Interrupt { counter: 11, at }
+  }
+}
+
 // All that core/truth.stet asks about a card.
 data Snapshot {
   specs: Specs,
@@ -157,7 +193,7 @@ spec fn Snapshot.truth(self) -> Truth {
     clock: @clock,
     motion: @motion,
     stopped_at: @stopped_at,
-    phase: @progress * (1 << 32) / trillion,
+    phase: @progress * (1 << 32) / quadrillion,
     fetched: @fetched,
     tape: range_list(0, @frames.size).map(at => @slot(at)),
   }
