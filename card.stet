@@ -4,8 +4,9 @@
 // into a FIFO, so it holds each frame for a while before it's heard. Its counter follows the
 // fetching and not the playing, moves in coarse steps, and starts again on each lap.
 //
-// Each call takes effect on a tick of the clock, which counts microseconds. So the time that it
-// returns is exact, and not rounded. Only fetches fall between ticks.
+// A call may take effect at any moment. The clock ticks once a microsecond, and every time that the
+// card gives, even an interrupt's, is the true time rounded down to a tick. So two calls may give
+// the same time, though the card has played between them.
 
 pub module
 
@@ -34,7 +35,7 @@ pub data Specs {
   // Once the FIFO has room for a burst, up to this many frames may play before it's fetched.
   fetch_delay: Offset = 8,
   counter_step: Length = 512,
-  // An interrupt's timestamp may be this much later than the fetch that raised it.
+  // An interrupt may be stamped this much later than the fetch that raised it.
   interrupt_latency: Delay = 100us,
 }
   where burst + fetch_delay <= fifo <= buffer

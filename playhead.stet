@@ -26,7 +26,7 @@ claim never uses Card.write_silence except [Device.write_silence]
 
 pub type Underrun = timeline.Underrun
 
-// What the application promises about its own speed.
+// What the application promises about its own speed, as the card's clock measures it.
 pub data Timing {
   // The longest that one call of the driver takes. The driver writes this far ahead of the card.
   call_time: Delay = 1ms,

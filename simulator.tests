@@ -152,6 +152,7 @@ data Snapshot {
   motion: Motion,
   stopped_at: MonotonicTime,
   progress: i128,
+  progress_at_tick: i128,
   fetched: Int,
   // What it has fetched, and then one lap of its buffer.
   frames: List<Frame>,
@@ -174,6 +175,7 @@ fn SimulatedCard.snapshot(self, stopped_at: MonotonicTime) -> Snapshot {
     motion,
     stopped_at,
     progress: @progress,
+    progress_at_tick: @progress_at_tick(),
     fetched: @fetch_count,
     frames,
   }
@@ -194,6 +196,7 @@ spec fn Snapshot.truth(self) -> Truth {
     motion: @motion,
     stopped_at: @stopped_at,
     phase: @progress * (1 << 32) / quadrillion,
+    phase_at_tick: (@progress_at_tick * (1 << 32)).floor_div(quadrillion),
     fetched: @fetched,
     tape: range_list(0, @frames.size).map(at => @slot(at)),
   }

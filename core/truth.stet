@@ -10,12 +10,16 @@ import ./tracker { Motion }
 // What the card has really done since its reset, as of one moment.
 pub spec data Truth {
   specs: Specs,
+  // The clock's last tick. The moment itself may be up to a microsecond later.
   clock: MonotonicTime,
   motion: Motion = :unstarted,
   // When it was last stopped or reset.
   stopped_at: MonotonicTime,
   // How far it has played, in units of 2^-32 frames.
   phase: Int = 0,
+  // While it runs, its phase at that tick. If it has started since, this is where it would have had
+  // to be then to get here without a stop, which may be before 0.
+  phase_at_tick: Int = 0,
   fetched: Int = 0,
   // How many frames it had fetched when it raised the interrupt that a reading reports.
   fetched_at_interrupt: Int = 0,
@@ -47,6 +51,11 @@ pub spec fn Truth.keeps_fifo_rule(self) -> Bool {
   @fetched % @specs.burst == 0 and is_full_enough and held <= @specs.fifo
 }
 
+// Whether it has played for no more than a microsecond since the clock's last tick.
+pub spec fn Truth.is_within_tick(self) -> Bool {
+  @phase_at_tick <= @phase <= @phase_at_tick + most_speed(@specs)
+}
+
 // Stands in for the card's state until there is one.
 pub spec fn blank(specs: Specs) -> Truth {
   Truth { specs, clock: MonotonicTime.distant_past(), stopped_at: MonotonicTime.distant_past() }
@@ -71,10 +80,14 @@ pub spec fn Truth.leaves_buffer_to(self, next: Truth) -> Bool {
   next.tape.size == next.fetched + @specs.buffer and continues(next.tape, @tape, @specs.buffer)
 }
 
-// Any time may pass, and its speed may change as it goes.
+// Any time may pass, and its speed may change as it goes. The speed is measured from tick to tick,
+// so the rounding doesn't add up over many calls.
 pub spec fn Truth.may_move_to(self, next: Truth) -> Bool {
   micros = (next.clock - @clock).micros()
-  plays = least_speed(@specs) * micros <= next.phase - @phase <= most_speed(@specs) * micros
+  tick_to_tick = next.phase_at_tick - @phase_at_tick
+  plays = least_speed(@specs) * micros <= tick_to_tick <= most_speed(@specs) * micros
+    and next.is_within_tick()
+    and next.phase >= @phase
     and next.fetched >= @fetched
     and next.keeps_fifo_rule()
   stands_still = next.phase == @phase and next.fetched == @fetched
@@ -95,6 +108,7 @@ pub spec fn Truth.may_start_as(self, next: Truth) -> Bool {
     and next.motion == :running
     and next.stopped_at == @stopped_at
     and next.phase == @phase
+    and next.is_within_tick()
     and next.fetched >= @fetched
     and next.keeps_fifo_rule()
     and @leaves_buffer_to(next)
@@ -130,8 +144,12 @@ pub spec fn Truth.may_show(self, reading: Reading) -> Bool {
 
 pub spec fn Truth.may_report(self, interrupt: Interrupt) -> Bool {
   age = (@clock - interrupt.at).micros()
+  since_room = @phase_at_tick - (@fetched_at_interrupt - @specs.fifo) * one_frame
+
+  // The fetch may be up to a microsecond after a timestamp that's rounded down. On a card that does
+  // everything on ticks, the latency may not begin until the tick after the fetch.
+  least_since_room = least_speed(@specs) * age - most_speed(@specs)
   most_age = age + @specs.interrupt_latency.micros() + 1
-  since_room = @phase - (@fetched_at_interrupt - @specs.fifo) * one_frame
   most_since_room = @specs.fetch_delay * one_frame + most_speed(@specs) * most_age
 
   // Nothing is assumed of an interrupt whose fetch came before the last stop or reset.
@@ -139,7 +157,7 @@ pub spec fn Truth.may_report(self, interrupt: Interrupt) -> Bool {
   is_from_this_run = @motion == :running
     and 0 <= @fetched_at_interrupt <= @count()
     and interrupt.counter == @fetched_at_interrupt % @specs.buffer
-    and least_speed(@specs) * age <= since_room <= most_since_room
+    and least_since_room <= since_room <= most_since_room
   age >= 0 and (is_from_earlier_run or is_from_this_run)
 }
 
@@ -148,7 +166,7 @@ pub spec fn Truth.may_report(self, interrupt: Interrupt) -> Bool {
 pub spec fn Truth.is_possible(self) -> Bool {
   @fetched >= 0
     and @tape.size == @fetched + @specs.buffer
-    and (@motion != :running or @keeps_fifo_rule())
+    and (@motion != :running or (@keeps_fifo_rule() and @is_within_tick()))
 }
 
 pub proof fn moves_on(first: Truth, second: Truth, third: Truth) {

@@ -34,6 +34,7 @@ pub fn any_quirks(edit rng: Rng, specs: Specs) -> Quirks {
     steps_per_interrupt: pick(edit rng, [1, 3, 50]),
     merged_percent: pick(edit rng, [0, 50, 95, 100]),
     delivery_time: time_of(specs, pick(edit rng, [0, 0, 3, specs.buffer])),
+    rounds_time: rng.chance(0.5),
   }
 }
 

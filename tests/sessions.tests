@@ -54,6 +54,29 @@ test "whatever an application does, what it's told is what the card plays" (seed
   }
 }
 
+// The runs are so short that the clock's rounding is much of their length.
+test "however often an application pauses, what it's told is what the card plays" (seed: Int) {
+  var rng = random.new(seed)
+  (specs, quirks, timing) = any_setup(edit rng)
+  longest_run = pick(edit rng, [0, 1, 3, 100])
+  with Card, Bench = SimulatedCard(specs, Quirks { ..quirks, rounds_time: true }) {
+    var driver = Driver.open(timing), listener = Listener.new()
+    for _ in 0..500 {
+      _ = listener.queue(edit driver, rng.below(specs.buffer))
+      for _ in 0..=rng.below(3) {
+        Bench.sleep(rng.below(3) * 1us)
+        driver.play()
+        Bench.sleep(rng.below(longest_run + 1) * 1us)
+        driver.pause()
+      }
+
+      _ = listener.take_back(edit driver, listener.poll(edit driver).rewritable)
+    }
+
+    expect_all_is_played(edit listener, edit driver)
+  }
+}
+
 test "after a stall or a long sleep, a call is right or fails, and a restart recovers" (seed: Int) {
   var rng = random.new(seed)
   (specs, quirks, timing) = any_setup(edit rng)
