@@ -194,9 +194,10 @@ fn open_for(timing: Timing, life: Life) -> Driver fails BufferTooSmall {
 }
 
 // A lap has to outlast the first fetch, the doubt that a reading leaves, and one round of the
-// caller's loop, from the start of a `queue`, through a `poll`, to the end of the next `queue`.
+// caller's loop, from the start of a `queue`, through a `poll`, to the end of the next `queue`. The
+// clock's rounding adds a microsecond at each end.
 fn buffer_needed(specs: Specs, timing: Timing) -> Int {
-  delays = tracker.most_frames_in(specs, timing.call_time * 3 + timing.refill_time)
+  delays = tracker.most_frames_in(specs, timing.call_time * 3 + timing.refill_time + 2us)
   specs.fifo + specs.counter_step + specs.fetch_delay + delays
 }
 
@@ -485,6 +486,7 @@ fn Driver.observe(edit self, reading: Reading) fails Fault {
   claim never fails :too_slow
   claim @tracker.is_past(old @tracker)
   claim if succeeds { @tracker.is_within(old @tracker) }
+  claim if succeeds and @tracker.motion == :running { @tracker.fits_counter() }
   claim if (old @tracker).knows_laps_until(reading.at) { never fails :lost_track }
   claim if fails fault {
     @fault == fault and (old @device.is_honest or not @device.is_honest)
@@ -492,7 +494,7 @@ fn Driver.observe(edit self, reading: Reading) fails Fault {
 
   claim every truth: Truth {
     if (old @tracker).follows(truth) and truth.may_show(reading) {
-      fails :lost_track or (succeeds and @tracker.at == reading.at and @tracker.follows(truth))
+      fails :lost_track or (succeeds and @tracker.has_just_read(truth))
     }
   }
 

@@ -36,6 +36,22 @@ test "a pause holds the position, and inserts no silence" {
   expect (status.position - 9600).abs() <= 1 and status.silence == 0
 }
 
+test "a pause adds a fraction of a frame of doubt, until readings narrow it" (seed: Int) {
+  with Card, Bench = SimulatedCard(quirks: Quirks { seed, merged_percent: 0, rounds_time: true }) {
+    var (driver, app) = playing(3000)
+    for _ in 0..400 {
+      Bench.sleep(10us)
+      driver.pause()
+      driver.play()
+    }
+
+    // The card plays a twentieth of a frame in a microsecond.
+    expect app.poll(edit driver).uncertainty <= 20
+    Bench.sleep(40ms)
+    expect app.poll(edit driver).uncertainty <= 7
+  }
+}
+
 test "an interrupt that's stamped after a pause doesn't get the card blamed" {
   started = Card.now()
   var (driver, _) = playing(10_000)

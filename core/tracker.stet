@@ -4,6 +4,10 @@
 // the slowest and the fastest speed that the specs allow, and each reading cuts it down to what
 // fits that reading. Whatever has to be safe uses an end of the range, and never the estimate.
 //
+// The range is of where the card was on a tick of the clock, and a call may come up to a
+// microsecond later. Allowing for that costs the same however often the card is read. Only a start
+// or a stop adds doubt that lasts.
+//
 // Positions here count all the frames since the card's reset, and don't wrap.
 
 part tracker_terms
@@ -29,16 +33,20 @@ pub type Tracker {
   slowest: Phase,
   fastest: Phase,
   pub readonly motion: Motion = :unstarted,
-  // At this time, the card was between `low` and `high`, inclusive.
+  // At this tick, the card was between `low` and `high`, inclusive. If it has started since, they
+  // say where it would have been had it run all along, and if it has stopped, where it stopped.
   pub readonly at: MonotonicTime,
   low: Phase = 0,
   high: Phase = 0,
+  // It had got at least this far when it was last started.
+  started_from: Phase = 0,
   // The last counter that was read, with its laps added back.
   counter: Int = 0,
   // When the card was last stopped or reset.
   pub readonly stopped_at: MonotonicTime,
 }
-  claim 0 <= @slowest < @fastest and 0 <= @low <= @high and @counter >= 0
+  claim 0 <= @slowest < @fastest and @low <= @high and @counter >= 0
+  claim 0 <= @started_from <= @low + if @motion == :running { @fastest } else { 0 }
   claim @slowest == least_speed(@specs) and @fastest == most_speed(@specs)
   claim @counter % @specs.burst == 0
   claim if @motion == :unstarted { @high == 0 and @counter == 0 }
@@ -73,18 +81,31 @@ pub fn Tracker.start(edit self, at: MonotonicTime) {
 
   @motion = :running
   @at = at
+  @started_from = @low
+  @low -= @fastest
 }
 
-// Notes that the card stopped at the last reading.
+// Notes that the card stopped at the last reading, which may have been at any moment of its tick.
 pub fn Tracker.stop(edit self) {
   require @motion == :running
+  proved require @fits_counter()
   claim @motion == :stopped and @is_within(old self)
-  claim @is_past(old self)
-  claim every truth: Truth { @allows(truth, @at) == (old self).allows(truth, @at) }
+  claim @is_past(old self) and @lowest() >= (old self).lowest()
   claim every truth: Truth {
-    if (old self).follows(truth) and truth.clock == @at { @follows(truth.stopped()) }
+    if (old self).has_just_read(truth) { @follows(truth.stopped()) }
   }
 
+  // The counter was latched just as the card stopped, so rounding doesn't blur what it says.
+  prove every truth: Truth {
+    if @has_just_read(truth) { @counter_low() <= truth.phase <= @counter_high() }
+  } by {
+    counter_trails(truth)
+  }
+
+  low = max(@least_phase(), @counter_low())
+  high = min(@most_phase(@at), @counter_high())
+  @low = low
+  @high = high
   @motion = :stopped
   @stopped_at = @at
 }
@@ -94,11 +115,12 @@ pub fn Tracker.observe(edit self, reading: Reading) fails Doubt {
 
   claim if (old self).knows_laps_until(reading.at) { never fails :ambiguous }
   claim if succeeds { @at == reading.at and @is_within(old self) }
+  claim if succeeds and @motion == :running { @fits_counter() }
 
   // An honest card is never blamed, and never slips out of the range.
   claim every truth: Truth {
     if (old self).follows(truth) and truth.may_show(reading) {
-      fails :ambiguous or (succeeds and @at == reading.at and @follows(truth))
+      fails :ambiguous or (succeeds and @has_just_read(truth))
     }
   }
 
@@ -115,8 +137,15 @@ pub fn Tracker.observe(edit self, reading: Reading) fails Doubt {
   @advance(reading.at)
   if @motion == :unstarted { return }
 
+  // The true count is among those that `unwrap` chooses from.
+  prove every truth: Truth {
+    if (old self).follows(truth) and truth.clock == reading.at {
+      @least_played() - @counter_lag() <= truth.count() <= @most_played() + @specs.fifo
+    }
+  }
+
   @counter = @unwrap(reading.counter)
-  @narrow(phase_of(@counter - @specs.fifo), phase_of(@counter + @counter_lag() + 1) - 1)
+  @narrow(@counter_low() - @most_since_tick(), @counter_high())
   if reading.interrupt is some(interrupt) { @observe_interrupt(interrupt) }
 }
 
@@ -124,10 +153,7 @@ pub fn Tracker.observe(edit self, reading: Reading) fails Doubt {
 fn Tracker.observe_interrupt(edit self, interrupt: Interrupt) fails Doubt {
   claim @high <= old @high and not fails :ambiguous
   claim every truth: Truth {
-    if (old self).follows(truth)
-        and truth.clock == @at
-        and @counter == truth.count()
-        and truth.may_report(interrupt) {
+    if (old self).has_just_read(truth) and truth.may_report(interrupt) {
       succeeds and @follows(truth)
     }
   }
@@ -139,17 +165,26 @@ fn Tracker.observe_interrupt(edit self, interrupt: Interrupt) fails Doubt {
   if interrupt.at - @stopped_at <= @specs.interrupt_latency { return }
   if @motion != :running { fail :impossible }
 
-  // The fetch fell between two ticks of the clock, which adds up to a microsecond.
-  least_age = (@at - interrupt.at).micros()
-  most_age = least_age + @specs.interrupt_latency.micros() + 1
+  // The fetch fell between two ticks of the clock, which adds up to a microsecond either way.
+  age = (@at - interrupt.at).micros()
+  least_since = @slowest * age - @fastest
+  most_age = age + @specs.interrupt_latency.micros() + 1
   most_since = phase_of(@specs.fetch_delay) + @fastest * most_age
 
   // The ones after it may have been merged away for a whole lap, and then its own lap is unknown.
-  if most_since >= phase_of(@specs.buffer) { return }
+  if most_since + @most_since_tick() >= phase_of(@specs.buffer) { return }
 
   fetched = @counter - (@counter - interrupt.counter).floor_mod(@specs.buffer)
+
+  // Less than a lap has passed, so this is the very fetch that raised it.
+  prove every truth: Truth {
+    if @has_just_read(truth) and truth.may_report(interrupt) {
+      fetched == truth.fetched_at_interrupt
+    }
+  }
+
   due = phase_of(fetched - @specs.fifo)
-  @narrow(due + @slowest * least_age, due + most_since)
+  @narrow(due + least_since, due + most_since)
 }
 
 fn Tracker.advance(edit self, to: MonotonicTime) {
@@ -164,6 +199,23 @@ fn Tracker.advance(edit self, to: MonotonicTime) {
 fn Tracker.running_micros(self, until: MonotonicTime) -> Int {
   if @motion == :running { (until - @at).micros() } else { 0 }
 }
+
+// How far the card may have played between a tick and a call that gives its time.
+fn Tracker.most_since_tick(self) -> Phase {
+  if @motion == :running { @fastest } else { 0 }
+}
+
+// The card had got at least this far by the last reading.
+fn Tracker.least_phase(self) -> Phase { max(@low, @started_from) }
+
+// It gets no further than this for as long as the clock reads that time.
+fn Tracker.most_phase(self, time: MonotonicTime) -> Phase {
+  @high + @fastest * @running_micros(time) + @most_since_tick()
+}
+
+// The first and the last position at which the card could show the last counter.
+fn Tracker.counter_low(self) -> Phase { phase_of(@counter - @specs.fifo) }
+fn Tracker.counter_high(self) -> Phase { phase_of(@counter + @counter_lag() + 1) - 1 }
 
 // The most that the counter can trail the playing position by. It's negative if the FIFO is so
 // deep that the counter always leads.
@@ -200,17 +252,17 @@ fn Tracker.narrow(edit self, low: Phase, high: Phase) fails Doubt {
   @high = min(@high, high)
 }
 
-pub fn Tracker.least_played(self) -> Int { whole_frames(@low) }
-pub fn Tracker.most_played(self) -> Int { whole_frames(@high) }
+pub fn Tracker.least_played(self) -> Int { whole_frames(@least_phase()) }
+pub fn Tracker.most_played(self) -> Int { whole_frames(@most_phase(@at)) }
 
 // The best guess at how many frames have been played. A new reading may lower it.
 pub fn Tracker.estimate(self) -> Int {
-  claim @low / one_frame <= result <= @high / one_frame and result <= @surely_fetched()
+  claim @surely_played() <= result <= @may_have_played() and result <= @surely_fetched()
   claim every truth: Truth {
     if @allows(truth, @at) { result <= truth.fetched }
   }
 
-  min(whole_frames((@low + @high) / 2), @least_fetched())
+  min(whole_frames((@least_phase() + @most_phase(@at)) / 2), @least_fetched())
 }
 
 // The card has certainly fetched every frame before this one.
@@ -233,7 +285,7 @@ pub fn Tracker.most_fetched(self, time: MonotonicTime) -> Int {
   claim result == @may_fetch_by(time)
 
   if @motion == :unstarted { return 0 }
-  played = whole_frames(@high + @fastest * @running_micros(time))
+  played = whole_frames(@most_phase(time))
   (played + @specs.fifo) / @specs.burst * @specs.burst
 }
 
@@ -244,7 +296,7 @@ pub fn Tracker.unfetched_until(self, frame: Int) -> MonotonicTime {
   claim result == @at or @may_fetch_by(result) <= frame
 
   burst_end = frame / @specs.burst * @specs.burst + @specs.burst
-  distance = phase_of(burst_end - @specs.fifo) - 1 - @high
+  distance = phase_of(burst_end - @specs.fifo) - 1 - @most_phase(@at)
   @at + Int(max(distance, 0) / @fastest) * 1us
 }
 
@@ -253,7 +305,7 @@ pub fn Tracker.laps_known_until(self) -> MonotonicTime {
   claim result <= @at or @knows_laps_until(result)
 
   widest = phase_of(@specs.buffer - @specs.fifo - @counter_lag() - 1)
-  @at + Int((widest - (@high - @low)) / (@fastest - @slowest)) * 1us
+  @at + Int((widest - (@most_phase(@at) - @low)) / (@fastest - @slowest)) * 1us
 }
 
 // Until this time, the counter can't have come round to where it was last read. After that, a card

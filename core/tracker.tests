@@ -43,6 +43,18 @@ test "frequent readings beat the counter's step, with no interrupts at all" {
   }
 }
 
+test "the clock's rounding doesn't add up, however often the card is read" (seed: Int) {
+  with Card, Bench = SimulatedCard(Specs { drift_ppm: 0 }, Quirks { seed, rounds_time: true }) {
+    var tracker = started()
+    for _ in 0..1000 {
+      Bench.sleep(100us)
+      tracker.observe(Card.read())
+      expect tracker.least_played() <= Bench.played() <= tracker.most_played()
+      expect tracker.most_played() - tracker.least_played() <= 1
+    }
+  }
+}
+
 test "laps are counted after 20 minutes, but not guessed after two hours" {
   with Card, Bench = SimulatedCard(Specs { burst: 512, fifo: 1024 }) {
     var tracker = started()

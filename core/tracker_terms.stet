@@ -11,13 +11,28 @@ pub spec fn Tracker.follows(self, truth: Truth) -> Bool {
     and if @motion == :unstarted { is_fresh } else { @allows(truth, truth.clock) }
 }
 
-// Whether a card that the tracker allows for could have got this far at that time.
+// Whether it is, and its last reading is one that this card could give now.
+pub spec fn Tracker.has_just_read(self, truth: Truth) -> Bool {
+  @follows(truth) and truth.clock == @at and truth.count() == @counter
+}
+
+// Whether the card could show the last counter from somewhere in its range.
+pub spec fn Tracker.fits_counter(self) -> Bool {
+  due = @counter - @specs.fifo
+  due <= @may_have_played() and @surely_played() < due + @specs.counter_step + @specs.fetch_delay
+}
+
+// Whether a card that the tracker allows for could have got this far while the clock reads that
+// time.
 pub spec fn Tracker.allows(self, truth: Truth, time: MonotonicTime) -> Bool {
   micros = if @motion == :running { (time - @at).micros() } else { 0 }
+  phase = if @motion == :running { truth.phase_at_tick } else { truth.phase }
   @motion != :unstarted
     and truth.specs == @specs
     and time >= @at
-    and @low + @slowest * micros <= truth.phase <= @high + @fastest * micros
+    and @low + @slowest * micros <= phase <= @high + @fastest * micros
+    and (@motion != :running or truth.is_within_tick())
+    and @started_from <= truth.phase
     and @counter <= truth.count()
     and truth.keeps_fifo_rule()
 }
@@ -36,10 +51,17 @@ pub spec fn Tracker.has_fetched_before(self, frame: Int) -> Bool {
   }
 }
 
-// How many frames the card has played and fetched, at the least.
-pub spec fn Tracker.surely_played(self) -> Int { @low / one_frame }
+// The ends of the range, from the last reading until the clock has passed that time.
+spec fn Tracker.lowest(self) -> Int { max(@low, @started_from) }
 
-pub spec fn Tracker.may_have_played(self) -> Int { @high / one_frame }
+spec fn Tracker.highest_by(self, time: MonotonicTime) -> Int {
+  if @motion == :running { @high + @fastest * (time - @at).micros() + @fastest } else { @high }
+}
+
+// How many frames the card has played and fetched, at the least.
+pub spec fn Tracker.surely_played(self) -> Int { @lowest() / one_frame }
+
+pub spec fn Tracker.may_have_played(self) -> Int { @highest_by(@at) / one_frame }
 
 pub spec fn Tracker.surely_fetched(self) -> Int {
   opaque
@@ -57,8 +79,7 @@ pub spec fn Tracker.may_fetch_by(self, time: MonotonicTime) -> Int {
   claim result % @specs.burst == 0
 
   if @motion == :unstarted { return 0 }
-  micros = if @motion == :running { (time - @at).micros() } else { 0 }
-  ((@high + @fastest * micros) / one_frame + @specs.fifo) / @specs.burst * @specs.burst
+  (@highest_by(time) / one_frame + @specs.fifo) / @specs.burst * @specs.burst
 }
 
 pub proof fn fetches_no_more(tracker: Tracker, truth: Truth, time: MonotonicTime) {
@@ -75,10 +96,9 @@ pub proof fn may_fetch_more(tracker: Tracker, time: MonotonicTime, later: Monoto
 
 // Whether it allows the card to be no further ahead than `earlier` did.
 pub spec fn Tracker.is_within(self, earlier: Tracker) -> Bool {
-  micros = if earlier.motion == :running { (@at - earlier.at).micros() } else { 0 }
   @specs == earlier.specs
     and @at >= earlier.at
-    and @high <= earlier.high + earlier.fastest * micros
+    and @highest_by(@at) <= earlier.highest_by(@at)
     and (@motion == earlier.motion or (@motion == :stopped and earlier.motion == :running))
 }
 
@@ -95,7 +115,7 @@ pub proof fn reaches_no_further(tracker: Tracker, earlier: Tracker, time: Monoto
 // Whether the range stays too narrow, until then, for a counter to fit two laps.
 pub spec fn Tracker.knows_laps_until(self, time: MonotonicTime) -> Bool {
   micros = if @motion == :running { (time - @at).micros() } else { 0 }
-  width = @high - @low + (@fastest - @slowest) * micros
+  width = @highest_by(@at) - @low + (@fastest - @slowest) * micros
   width <= (@specs.buffer - @specs.counter_step - @specs.fetch_delay) * one_frame
 }
 
@@ -114,7 +134,7 @@ pub spec fn Tracker.is_past(self, earlier: Tracker) -> Bool {
 
 proof fn stays_past(tracker: Tracker, earlier: Tracker) {
   claim if tracker.specs == earlier.specs
-      and tracker.low >= earlier.low
+      and tracker.lowest() >= earlier.lowest()
       and tracker.counter >= earlier.counter
       and (tracker.motion != :unstarted or earlier.motion == :unstarted) {
     tracker.is_past(earlier)

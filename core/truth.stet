@@ -171,6 +171,12 @@ pub spec fn Truth.is_possible(self) -> Bool {
 
 pub proof fn moves_on(first: Truth, second: Truth, third: Truth) {
   claim if first.may_move_to(second) and second.may_move_to(third) { first.may_move_to(third) }
+
+  // The two legs add up, at the slowest speed and at the fastest.
+  spec (gone, more) = ((second.clock - first.clock).micros(), (third.clock - second.clock).micros())
+  spec (least, most) = (least_speed(first.specs), most_speed(first.specs))
+  prove least * (third.clock - first.clock).micros() == least * gone + least * more
+  prove most * (third.clock - first.clock).micros() == most * gone + most * more
 }
 
 // If a write is over before the card gets to it, and the lap before has been fetched, it changes
