@@ -36,7 +36,7 @@ demo/main.stet also rewrites, pauses and runs dry. Build and run it with `stet b
 |-|-|
 | `Driver.open(timing)` | Resets and silences the card, and leaves it paused. Use one driver for each card. Dropping it stops the card. |
 | `queue(frames)` | Queues what fits. Returns how many frames that was, and the underrun that they ended, if any. |
-| `play()`, `pause()` | Start and stop at once. A pause loses nothing and inserts nothing. |
+| `play()`, `pause()` | Start and stop at once. A pause loses nothing and inserts nothing. It adds a fraction of a frame to the uncertainty, until readings narrow it again. |
 | `poll()` | Returns the position and its uncertainty, the free room, how much can be taken back, the counts of silence, and when to wake. |
 | `take_back(most)` | Removes up to `most` of the newest frames, and returns how many. Queue their replacement next, and in a pause, before `play`. |
 | `restart()` | Clears a fault, drops what's queued and leaves the card paused. Numbering goes on from the last position. |
@@ -50,19 +50,19 @@ When the driver can't know what was played, it stops the card, and calls fail un
 - `too_slow`: a call outlasted `call_time`, and the card may have overtaken its write.
 - `card_out_of_spec`: the card's readings contradict its specs.
 
-card.stet is the card's data sheet, and declares the `Card` port. simulator.stet provides that port, or you can provide it yourself. If you do, its timestamps have to be exact (see NOTES.md).
+card.stet is the card's data sheet, and declares the `Card` port. simulator.stet provides that port, or you can provide it yourself. A call of the card may take effect at any moment, and each time that it gives is rounded down to a microsecond. Your `Timing` and the wake times go by what that clock reads. The simulated card's calls fall exactly on ticks, unless you ask for `SimulatedCard(quirks: Quirks { rounds_time: true })`.
 
 ## How it works
-- core/tracker.stet keeps a range that holds the true position. Time widens it, and each counter and interrupt narrows it. Its middle is the estimate, and its ends decide what's safe.
+- core/tracker.stet keeps a range that holds the true position. Time widens it, and each counter and interrupt narrows it. Its middle is the estimate, and its ends decide what's safe. They allow for a call at any moment between two ticks of the clock.
 - core/ring.stet writes the buffer. The driver erases behind the card, so silence is in place before it's needed.
 - core/timeline.stet maps the card's frames to yours. The driver chooses where each gap ends, ahead of the card, which is why the count is exact.
 
-bench/main.stet times it. On the default card, whose counter steps by 512 frames, the position is typically known to within 7. A day of audio takes about 1.4 s in the driver, at three refills a second, and a small refill with its poll takes about 0.3 µs.
+bench/main.stet times it. On the default card, whose counter steps by 512 frames, the position is typically known to within 7. A day of audio takes about 1.4 s in the driver, at three refills a second, and a small refill with its poll takes about 0.4 µs.
 
 ## What's proved
 The position never moves backward, whatever the card does. `open` and `restart` reset the card, and the driver always goes by that card's specs and your `Timing`. A call that finds a fault stops the card and fails. The card then stays stopped, and all calls fail the same way until `restart`.
 
-The rest assumes a card that keeps to its data sheet, and that nothing else uses it. It holds for any sequence of calls and sleeps, however the crystal wanders within its tolerance, and however late the interrupts come. It's about what the card really fetches, from `open` or `restart` until a fault.
+The rest assumes a card that keeps to its data sheet, and that nothing else uses it. It holds for any sequence of calls, pauses and sleeps, wherever between two ticks the calls fall, however the crystal wanders within its tolerance, and however late the interrupts come. It's about what the card really fetches, from `open` or `restart` until a fault.
 - **Position.** The `position` that you get never passes the frames of yours that the card has fetched. The frame that was being heard when `poll` read the card is within `uncertainty` of it.
 - **Audio.** The card fetches what you queue and don't take back, in order, with nothing lost. It only fetches a frame again as a counted repeat. `queue` takes all that fits, as far as the card is known to have fetched.
 - **Rewriting.** What `poll` offers and what `take_back` removes haven't been fetched. What's removed never will be, and if your next call queues its replacement within your `Timing`, there's no gap before it. Both give all that this allows, as far as the card's position is known.
@@ -74,13 +74,13 @@ The rest assumes a card that keeps to its data sheet, and that nothing else uses
 The claims are on `Driver` and its methods in playhead.stet, and promises.stet says what their terms mean. Two things aren't proved, and have to be read: core/truth.stet and core/tape.stet word the data sheet, and core/device.stet applies it to each call of the port.
 
 ## What's only tested or checked
-Tests run random sessions on random cards, with restarts, stalled writes, late interrupts and a wandering crystal, and compare what the driver said with every frame that the card fetched. They cover the rules above again, and these, which aren't proved:
+Tests run random sessions on random cards, with restarts, stalled writes, late interrupts, a clock that rounds and a wandering crystal, and compare what the driver said with every frame that the card fetched. They cover the rules above again, and these, which aren't proved:
 - The simulated card keeps to core/truth.stet, so those rules aren't too strict for it.
-- `uncertainty` is small, and the wake times are as late as is safe.
+- `uncertainty` is small, and a pause adds little to it. The wake times are as late as is safe.
 - `open` refuses a `Timing` that can't keep up.
 - Dropping the driver stops the card.
 - If the card slows down or dies with audio to play, and you wake when you're told, the position stays within a counter step of the fetch until a call fails. A card that stays at least 10% slow does make one fail.
 
-A card that's out of its specs isn't always noticed. It may be only a little out, or out by whole laps, which its counter can't show. The position then still never moves backward, but may be wrong.
+A card that's out of its specs isn't always noticed. It may be only a little out, or out by whole laps, which its counter can't show. Each pause can also hide a microsecond. The position then still never moves backward, but may be wrong.
 
 That a write landed in time is checked on every call that writes, and the call fails if it can't be sure. The proofs don't rule out a panic: some indexes, sums and `require` lines are checked at run time. Random sessions on a card that lies about its counter and its timestamps find none.
