@@ -213,20 +213,12 @@ pub proof fn waking_earlier_does_no_harm(
   time: MonotonicTime,
   later: MonotonicTime,
 ) {
-  spec (end, later_end) = (time + driver.timing.call_time, later + driver.timing.call_time)
-
   claim if driver.tracker.at <= time <= later {
     (driver.is_fed_until(time) or not driver.is_fed_until(later))
       and (driver.is_safe_until(time) or not driver.is_safe_until(later))
   }
 
-  tracker.may_fetch_more(driver.tracker, end, later_end)
   tracker.knows_laps_earlier(driver.tracker, time, later)
-  pattern.rises(
-    driver.ring.pattern(),
-    driver.tracker.may_fetch_by(end),
-    driver.tracker.may_fetch_by(later_end),
-  )
 }
 
 // A new reading never brings more slots into reach.

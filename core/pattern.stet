@@ -123,7 +123,6 @@ pub proof fn matches_overwritten(
   spec start = from % size
   spec end = start + slots.size
   spec next = overwritten(plan, from, slots)
-  unfold was.matches(plan)
   in_burst(was, from)
   in_burst(was, to)
   truth.same_lap(to, from, size)

@@ -149,13 +149,14 @@ pub proof fn has_surely_fetched(tracker: Tracker, truth: Truth) {
 pub proof fn keeps_following(tracker: Tracker, truth: Truth, next: Truth) {
   claim if tracker.follows(truth) and truth.may_move_to(next) { tracker.follows(next) }
 
-  // The range's ends move at the card's slowest and fastest speeds, and the counter never goes
-  // back.
+  // The range's ends move at the card's slowest and fastest speeds.
   spec (gone, more) = ((truth.clock - tracker.at).micros(), (next.clock - truth.clock).micros())
   prove tracker.slowest * (next.clock - tracker.at).micros()
     == tracker.slowest * gone + tracker.slowest * more
   prove tracker.fastest * (next.clock - tracker.at).micros()
     == tracker.fastest * gone + tracker.fastest * more
+
+  // The counter never goes back.
   prove if next.specs == truth.specs and next.fetched >= truth.fetched {
     next.count() >= truth.count()
   }

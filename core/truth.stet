@@ -172,10 +172,13 @@ pub spec fn Truth.is_possible(self) -> Bool {
 pub proof fn moves_on(first: Truth, second: Truth, third: Truth) {
   claim if first.may_move_to(second) and second.may_move_to(third) { first.may_move_to(third) }
 
-  // The two legs add up, at the slowest speed and at the fastest.
   spec (gone, more) = ((second.clock - first.clock).micros(), (third.clock - second.clock).micros())
   spec (least, most) = (least_speed(first.specs), most_speed(first.specs))
+
+  // The two legs add up at the slowest speed.
   prove least * (third.clock - first.clock).micros() == least * gone + least * more
+
+  // So they do at the fastest.
   prove most * (third.clock - first.clock).micros() == most * gone + most * more
 }
 
@@ -195,8 +198,6 @@ pub proof fn write_lands(truth: Truth, next: Truth, plan: [Slot], from: Int, slo
     // No other slot that the card fetches meanwhile, or has in its buffer, shares their memory.
     prove every at in truth.fetched..next.tape.size {
       (0 <= at % lap - from % lap < slots.size) == (from <= at < from + slots.size)
-    } by {
-      same_lap(at, from, lap)
     }
   }
 }
