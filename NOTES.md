@@ -1,7 +1,7 @@
 # Notes
 
 ## Open questions
-- **May `wake.to_poll` pay more than a few microseconds for the clock's rounding, when the buffer is silent?** We say yes. That sleep ends just before drift could hide a lap, and on the default card 2 µs of doubt is as much as 10 ms of drift. So it ends 10 ms sooner, in about 28 minutes, and sooner still after pauses or with a smaller `drift_ppm`. Otherwise a caller who woke when told could get `lost_track` from a good card.
+None.
 
 ## Rules that must always hold
 1. The position never moves backward.
@@ -13,18 +13,29 @@
 7. If the driver can't know what the card did, it says so and doesn't guess.
 8. A card that keeps to its data sheet is never blamed for the rounding of its clock.
 9. The frame that's being heard is within `uncertainty` of `position`, however many times I've paused.
+10. I'm never told that a stream is drained before its last frame has been played in full.
+11. Every frame that the card fetches is counted exactly once: as my audio, `silence`, `repeated` or `idle`.
+12. A frame begins between the two times that I was given for it, unless I pause, restart or take it back, or there's a fault.
 
 ## Other rules
 - If the driver isn't called for a whole lap of the buffer, the card plays old audio again. The driver recovers as from any underrun, and counts those frames exactly, apart from the silence.
 - The position leaves out inserted silence. It numbers the application's own frames, and stands still during an underrun.
 - `open` keeps a margin, so it refuses a few `Timing`s that could keep up. It asks for room for both the FIFO and a counter step. On the default card, that refuses about the last 4 ms of 325.
 - After an underrun, audio resumes at the first burst that the card can't reach within `call_time`. So audio that comes less than `call_time` before it's needed counts as late.
-- The driver doesn't know where a stream ends, so the silence after its last frame counts as an underrun. So does playing before anything is queued.
+- A stream is finished while there's an end with no frame queued after it. Silence is then `idle`. Any other silence is an underrun, even before anything is queued.
+- What a poll at the moment of `finish` would count as an underrun stays one. `poll` goes on showing it until the next frame is queued, and that `queue` reports it.
+- Old audio that comes round after an end is an underrun's `repeated`, and doesn't keep the stream from being drained.
+- No total goes down, except at `restart`.
+- An end stays until a frame before it is taken back, or until `restart`. Any number may be waiting, and a second at the same place changes nothing.
+- A finished stream with nothing left to play is drained at once, even while the card is paused.
+- `when_heard` reads the card as `poll` does, and answers as of that reading. A fault comes before any of its reasons. A card that hasn't been started counts as paused.
+- After `restart`, the numbers from `position` on belong to the new frames, and `when_heard` answers for those.
 - If all the audio after an underrun is taken back and the card runs dry again, that's a second underrun before the same frame.
 - An interrupt may be stamped or arrive after a pause or a restart that follows its fetch. So one that's stamped no more than `interrupt_latency` after either is ignored.
 - While the card plays, `take_back` leaves enough audio for its own `call_time`, then `refill_time`, and then the `call_time` of the `queue` that replaces it.
 - While there's sound in the buffer, both wake times come before the counter could be back where it was last read, so that a dead card can't pass for one that has played a lap. That shortens a sleep by up to about a counter step.
+- Over a silent buffer, `wake.to_poll` comes just before drift could hide a lap, and that allows for the clock's rounding. On the default card, that costs 10 ms in about 28 minutes, and more after pauses or with a smaller `drift_ppm`.
 - Where the clock's rounding leaves a burst in doubt, it's kept from `take_back`, isn't counted as free room, and isn't used to end an underrun. `open` asks for 2 µs of buffer to cover the rounding.
 - On the default card with no pauses, the rounding adds at most a frame to `uncertainty`.
-- Queuing no frames doesn't end an underrun.
+- Queuing no frames doesn't end an underrun, or begin a stream.
 - `play` while playing and `pause` while paused do nothing.
