@@ -55,6 +55,9 @@ pub data Status {
   // The totals of all underruns, including what the card is about to play.
   silence: Int,
   repeated: Int,
+  // The total of the silence that has followed an end, which is no underrun. It also includes what
+  // the card is about to play.
+  idle: Int,
   // How long the application may sleep. It's none while the card is paused, since there's no limit.
   wake: Wake?,
 }
@@ -282,6 +285,15 @@ pub fn Driver.queue(edit self, frames: [Frame]) -> Queued fails Fault uses card.
   Queued { count, underrun }
 }
 
+// Ends the stream after the last frame that's queued, so that the silence from here on isn't an
+// underrun. Frames that are queued later begin the next stream. The end stays until a frame before
+// it is taken back.
+pub fn Driver.finish(edit self) fails Fault uses card.Card {
+  // This comes first, so that it's still an underrun if the stream has already run dry.
+  @refresh()
+  @timeline.finish()
+}
+
 // Takes back up to `most` of the newest frames, and returns how many. They'll never be heard, and
 // the next frames to be queued get their numbers. While the card plays, enough is left to cover
 // this call and then `refill_time`, so that a replacement can follow without a gap. While it's
@@ -391,6 +403,7 @@ pub fn Driver.poll(edit self) -> Status fails Fault uses card.Card {
     underrun: @timeline.underrun,
     silence: @timeline.silence,
     repeated: @timeline.repeated,
+    idle: @timeline.idle,
     wake: @wake(),
   }
 }
@@ -428,8 +441,8 @@ fn Driver.wake(self) -> Wake? {
   }
 }
 
-// Resets the card, as `open` does, and clears any fault. What was queued is dropped, and the next
-// frame to be queued gets the number `position`. The totals of underruns start again from 0.
+// Resets the card, as `open` does, and clears any fault. What was queued is dropped, with every
+// end, and the next frame to be queued gets the number `position`. The totals start again from 0.
 pub fn Driver.restart(edit self) uses card.Card {
   claim Card.reset called
   claim @is_right() and @fault is none and @tracker.motion == :unstarted

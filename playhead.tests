@@ -192,6 +192,7 @@ test "a card that runs too fast is stopped, and every later call fails" {
     expect driver.pause() fails :card_out_of_spec
     expect driver.queue([]) fails :card_out_of_spec
     expect driver.take_back(1) fails :card_out_of_spec
+    expect driver.finish() fails :card_out_of_spec
     expect is_stopped()
   }
 }
@@ -205,7 +206,7 @@ test "a card that has died doesn't pass for one that has played a lap" {
   expect driver.poll() fails :card_out_of_spec
 }
 
-type Call = queue | take_back | poll
+type Call = queue | take_back | poll | finish
 
 test "a call whose write the card may have overtaken fails, and stops the card" {
   var (driver, _) = playing(1000)
@@ -222,6 +223,10 @@ test "a call whose write the card may have overtaken fails, and stops the card" 
     :poll => {
       Bench.stall_next_write(400ms)
       expect driver.poll() fails :too_slow
+    }
+    :finish => {
+      Bench.stall_next_write(400ms)
+      expect driver.finish() fails :too_slow
     }
   }
 

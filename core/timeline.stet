@@ -1,7 +1,7 @@
 // Lines the application's frames up with the card's.
 //
 // A "slot" counts everything that the card plays, and a "frame" only the application's audio. The
-// two move apart at each underrun, which fills some slots with something else.
+// two move apart at each gap, which is an underrun or the idle time after a stream's end.
 //
 //     slots:   | audio | gap | audio        | audio that can be taken back |
 //                                         locked                          end
@@ -27,6 +27,10 @@ pub type Timeline {
   pub readonly silence: Int = 0,
   pub readonly repeated: Int = 0,
   pub readonly underrun: Underrun? = none,
+  // The total of the silence that has followed an end.
+  pub readonly idle: Int = 0,
+  // Where streams end, oldest first. Each is the number of the frame that follows it.
+  stream_ends: Deque<Int> = Deque(),
   // The gaps that may not have been played to their end, oldest first.
   gaps: Deque<Gap> = Deque(),
   // What `frame_at` should say of each slot up to the end, and the first that it still knows.
@@ -56,10 +60,13 @@ pub type Timeline {
   claim if @underrun is some(underrun) { underrun.frame == @queued and @locked == @end }
   // Whatever is added to the totals is added to that underrun, until `append` reports it.
   claim every method except [append] { @has_told_as_much(old self) }
-  // Each slot is counted once, as audio, silence or a repeat, and a locked one stays locked.
+  // Each slot is counted once, as audio, silence, a repeat or idle, and a locked one stays locked.
   claim every method {
     @end - old @end
-      == (@queued - old @queued) + (@silence - old @silence) + (@repeated - old @repeated)
+      == (@queued - old @queued)
+        + (@silence - old @silence)
+        + (@repeated - old @repeated)
+        + (@idle - old @idle)
   }
   claim every method { @locked >= old @locked }
 
@@ -100,6 +107,25 @@ pub fn Timeline.append(edit self, count: Size) -> Underrun? {
   if count > 0 { @underrun.take() } else { none }
 }
 
+// Puts an end after the last frame.
+pub fn Timeline.finish(edit self) {
+  if @is_finished() { return }
+
+  // An end that has a locked frame after it can never be the last again.
+  while @stream_ends.first() is some(frame) and frame < @first_unlocked() {
+    @stream_ends.pop_front()
+  }
+
+  @stream_ends.push_back(@queued)
+}
+
+// Whether there's an end with no frame after it.
+pub fn Timeline.is_finished(self) -> Bool { @stream_ends.last() == @queued }
+
+// No frame before this one can be taken back.
+pub fn Timeline.first_unlocked(self) -> Int { @queued - (@end - @locked) }
+
+// Removes the newest frames, and each end that comes after one of them.
 pub fn Timeline.take_back(edit self, count: Size) {
   require count <= @end - @locked
   claim @is_taken_back(old self, count)
@@ -107,10 +133,11 @@ pub fn Timeline.take_back(edit self, count: Size) {
   @end -= count
   @queued -= count
   @numbers = proof_only(Numbers { frames: @numbers.frames[..=@end] })
+  while @stream_ends.last() is some(frame) and frame > @queued { @stream_ends.pop_back() }
 }
 
 // Gives up the slots before `slot` to the card. Those that have no audio become a gap, of which
-// `repeated` hold old sound.
+// `repeated` hold old sound. The rest are idle if the stream is finished.
 //
 // This is why the count of silence is exact, though the card's position isn't. We don't measure
 // where a gap ends, but choose it, far enough ahead that the card can't have got there.
@@ -119,13 +146,18 @@ pub fn Timeline.lock(edit self, slot: Int, repeated: Int) {
   claim @is_locked(old self, slot, repeated)
 
   if slot > @end {
-    silence = slot - @end - repeated
-    var underrun = @underrun else Underrun { frame: @queued }
-    underrun.silence += silence
-    underrun.repeated += repeated
-    @underrun = underrun
+    quiet = slot - @end - repeated
+    (silence, idle) = if @is_finished() { (0, quiet) } else { (quiet, 0) }
+    if silence + repeated > 0 {
+      var underrun = @underrun else Underrun { frame: @queued }
+      underrun.silence += silence
+      underrun.repeated += repeated
+      @underrun = underrun
+    }
+
     @silence += silence
     @repeated += repeated
+    @idle += idle
 
     if edit @gaps.last() is some(gap) and gap.end == @end {
       gap.end = slot
@@ -185,12 +217,12 @@ pub spec fn Timeline.is_locked(self, before: Timeline, slot: Int, repeated: Int)
     and @locked == max(before.locked, slot)
     and @keeps_frames(before)
     and @repeated == before.repeated + repeated
-    and @silence == before.silence + (@end - before.end - repeated)
+    and @silence + @idle == before.silence + before.idle + (@end - before.end - repeated)
     and every at in before.end..=@end { @frames()[at] == before.queued }
 }
 
 pub spec fn Timeline.keeps_totals(self, before: Timeline) -> Bool {
-  @silence == before.silence and @repeated == before.repeated
+  @silence == before.silence and @repeated == before.repeated and @idle == before.idle
 }
 
 pub spec fn Timeline.keeps_frames(self, before: Timeline) -> Bool {

@@ -3,12 +3,12 @@
 import ../card { Card, Frame, Offset, Reading, Specs }
 import ../playhead { Driver }
 
-port TrueTime {
+pub port TrueTime {
   advance_to(nanos: Int)
 }
 
 // Its crystal is perfect, its calls take no time and it raises no interrupts.
-type RoundingCard {
+pub type RoundingCard {
   model: Specs = Specs {},
   // How many frames play between there being room for a burst and its fetch.
   fetch_delay: Int = 0,
@@ -20,14 +20,16 @@ type RoundingCard {
   is_running: Bool = false,
 }
 
-RoundingCard is TrueTime {
+pub fn RoundingCard.new() -> RoundingCard { RoundingCard {} }
+
+pub RoundingCard is TrueTime {
   fn advance_to(edit self, nanos: Int) {
     if @is_running and not @is_dead { @nanos_played += nanos - @nanos }
     @nanos = nanos
   }
 }
 
-RoundingCard is Card {
+pub RoundingCard is Card {
   fn specs(self) -> Specs { @model }
   fn now(self) -> MonotonicTime { @clock() }
 

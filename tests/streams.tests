@@ -1,0 +1,119 @@
+// Streams that end, on a card with a perfect crystal, prompt fetches and no interrupts.
+
+import ../card { Card, Frame }
+import ../playhead { Driver, Status, Underrun }
+import ./rounding { RoundingCard, TrueTime }
+
+with Card, TrueTime = RoundingCard()
+
+fn advance_to(micros: Int) { TrueTime.advance_to(micros * 1000) }
+
+fn poll_at(edit driver: Driver, micros: Int) -> Status {
+  advance_to(micros)
+  driver.poll()
+}
+
+fn audio(count: Size) -> List<Frame> { List.filled(count, Frame { left: 1, right: 1 }) }
+
+// Plays songs of these lengths, each with an end after it.
+fn playing(songs: [Size]) -> Driver {
+  var driver = Driver.open()
+  for length in songs {
+    expect driver.queue(audio(length)).count == length
+    driver.finish()
+  }
+
+  driver.play()
+  driver
+}
+
+test "the silence after a song is idle" {
+  var driver = playing([4800])
+  status = poll_at(edit driver, 100_020)
+  expect status.position == 4800 and status.underrun is none
+  expect (status.silence, status.idle) == (0, 256)
+}
+
+test "running dry in the next stream is an underrun again" {
+  var driver = playing([4800])
+  for micros in [0, 99_990, 100_020] { _ = poll_at(edit driver, micros) }
+  advance_to(200_000)
+  expect driver.queue(audio(480)).underrun is none
+  resumed = driver.poll()
+  expect resumed.idle == 5056
+
+  dry = poll_at(edit driver, 300_000)
+  expect dry.idle == 5056
+  expect dry.underrun == Underrun { frame: 5280, silence: 4320 }
+}
+
+test "an underrun from before the end stays one" {
+  var driver = Driver.open()
+  _ = driver.queue(audio(4800))
+  driver.play()
+  advance_to(200_000)
+  driver.finish()
+
+  status = poll_at(edit driver, 300_000)
+  expect (status.silence, status.idle) == (5056, 4800)
+  expect driver.queue(audio(1)).underrun == Underrun { frame: 4800, silence: 5056 }
+}
+
+test "a song that's queued in time follows an end with no gap" {
+  var driver = playing([4800, 4800])
+  during = poll_at(edit driver, 150_000)
+  expect during.idle == 0
+
+  status = poll_at(edit driver, 300_000)
+  expect (status.position, status.silence, status.idle) == (9600, 0, 5056)
+}
+
+test "taking back just the next song leaves the one before finished" {
+  var driver = playing([4800, 4800])
+  advance_to(50_000)
+  expect driver.take_back(4800) == 4800
+  status = poll_at(edit driver, 200_000)
+  expect (status.silence, status.idle) == (0, 5056)
+}
+
+test "taking back a frame before an end removes it" {
+  var driver = playing([4800, 4800])
+  advance_to(50_000)
+  expect driver.take_back(4801) == 4801
+  status = poll_at(edit driver, 200_000)
+  expect (status.silence, status.idle) == (5057, 0)
+}
+
+test "old audio that comes round after an end is still an underrun" {
+  var driver = playing([4800])
+  status = poll_at(edit driver, 500_000)
+  expect status.idle == 14_656
+  expect status.underrun == Underrun { frame: 4800, silence: 0, repeated: 4800 }
+}
+
+test "an empty stream can end, and a restart drops the end" {
+  var driver = Driver.open()
+  driver.finish()
+  driver.finish()
+  driver.play()
+  status = poll_at(edit driver, 100_020)
+  expect status.underrun is none and status.idle == 5056
+
+  driver.restart()
+  restarted = driver.poll()
+  expect restarted.idle == 0
+  driver.play()
+  expect driver.poll().silence == 256
+}
+
+test "queuing no frames doesn't begin a stream" {
+  var driver = playing([4800])
+  _ = driver.queue([])
+  expect poll_at(edit driver, 200_000).idle == 5056
+}
+
+test "there can be an end after every frame in the buffer" {
+  var driver = playing(List.filled(16_384, Size(1)))
+  expect driver.take_back(16_384 - 4800) == 16_384 - 4800
+  expect poll_at(edit driver, 200_000).idle == 5056
+}
