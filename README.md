@@ -11,19 +11,18 @@ import audio/playhead/simulator { Bench, SimulatedCard }
 fn main() {
   song = List.filled(48_000, Frame { left: 1000, right: 1000 })
   with Card, Bench = SimulatedCard() {
-    var driver = Driver.open()
-    var sent = driver.queue(song).count
-    driver.play()
-
+    var driver = Driver.open(), sent = 0
     loop {
+      sent += driver.queue(song[sent..]).count
+      if sent == song.size { driver.finish() }
+      driver.play()  // This does nothing if it's already playing.
+
       status = driver.poll()
       Console.print("hearing frame {status.position} ± {status.uncertainty}")
-      if status.position == song.size { break }
+      if status.drained { break }
 
       wake = status.wake else panic("the card is playing")
-      song_ends = status.at + 1s * (song.size - status.position) / 48_000 + 1ms
-      Bench.sleep_until(if sent < song.size { wake.to_refill } else { min(wake.to_poll, song_ends) })
-      sent += driver.queue(song[sent..]).count
+      Bench.sleep_until(wake.to_refill)
     }
   }
 }

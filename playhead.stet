@@ -58,14 +58,18 @@ pub data Status {
   // The total of the silence that has followed an end, which is no underrun. It also includes what
   // the card is about to play.
   idle: Int,
+  // Whether the stream is finished, and the card has certainly played all of its last frame.
+  drained: Bool,
   // How long the application may sleep. It's none while the card is paused, since there's no limit.
   wake: Wake?,
 }
 
-// Both times allow for the Timing. Poll again after `play`, `queue` or `take_back`, which move
-// them.
+// Both times allow for the Timing. Poll again after `play`, `queue`, `finish` or `take_back`, which
+// move them.
 pub data Wake {
   // Wake by then and queue more, and there's no underrun. In an underrun, it has already come.
+  // A finished stream needs no more, so then this is when `poll` is first sure to say `drained`. If
+  // it's drained already, or `to_poll` is sooner, this equals `to_poll`.
   to_refill: MonotonicTime,
   // With nothing to queue, wake by then and poll. No old audio is repeated, no lap is lost, and a
   // card that dies with audio to play is noticed.
@@ -404,8 +408,13 @@ pub fn Driver.poll(edit self) -> Status fails Fault uses card.Card {
     silence: @timeline.silence,
     repeated: @timeline.repeated,
     idle: @timeline.idle,
+    drained: @is_drained(),
     wake: @wake(),
   }
+}
+
+fn Driver.is_drained(self) -> Bool {
+  @timeline.is_finished() and @timeline.frame_at(@tracker.least_played()) == @timeline.queued
 }
 
 fn Driver.wake(self) -> Wake? {
@@ -426,19 +435,25 @@ fn Driver.wake(self) -> Wake? {
     proof tracker.may_fetch_more(@tracker, must_poll, comes_round)
   }
 
-  runs_dry = @tracker.unfetched_until(@timeline.end)
-  must_refill = min(must_poll, runs_dry)
   proof {
-    tracker.may_fetch_more(@tracker, must_refill, runs_dry)
     tracker.knows_laps_earlier(@tracker, must_poll - @timing.call_time, laps_known)
     finds_no_sound(self, oldest, @tracker.may_fetch_by(must_poll))
   }
 
   prove if @is_in_step() { (@ready - @ring.size) % @ring.burst == 0 }
-  Wake {
-    to_refill: max(must_refill - @timing.notice(), @tracker.at),
-    to_poll: max(must_poll - @timing.notice(), @tracker.at),
+  to_poll = max(must_poll - @timing.notice(), @tracker.at)
+  Wake { to_refill: @to_refill(to_poll), to_poll }
+}
+
+fn Driver.to_refill(self, to_poll: MonotonicTime) -> MonotonicTime {
+  if @is_drained() { return to_poll }
+  if @timeline.is_finished() {
+    last_slot = @timeline.slot_of(@timeline.queued - 1)
+    return min(@tracker.surely_played_at(last_slot + 1), to_poll)
   }
+
+  runs_dry = @tracker.unfetched_until(@timeline.end)
+  min(max(runs_dry - @timing.notice(), @tracker.at), to_poll)
 }
 
 // Resets the card, as `open` does, and clears any fault. What was queued is dropped, with every

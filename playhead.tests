@@ -181,6 +181,26 @@ test "a silent buffer can be left for 25 minutes, and a paused one forever" {
   expect driver.poll().wake is none
 }
 
+test "the README's loop plays a song to its end, with no underrun and no spinning" {
+  song = List.filled(each(0, 1, 16_384, 48_000), Frame { left: 1000, right: 1000 })
+  var driver = Driver.open(), sent = 0, sleeps = 0
+  loop {
+    sent += driver.queue(song[sent..]).count
+    if sent == song.size { driver.finish() }
+    driver.play()
+
+    status = driver.poll()
+    expect status.silence == 0 and status.repeated == 0 and sleeps <= 4
+    if status.drained { break }
+
+    wake = status.wake else panic("the card is playing")
+    Bench.sleep_until(wake.to_refill)
+    sleeps += 1
+  }
+
+  expect song.size <= Bench.played() <= song.size + 7
+}
+
 fn wake_of(edit driver: Driver) -> Wake { driver.poll().wake else panic("the card is playing") }
 
 test "a card that runs too fast is stopped, and every later call fails" {

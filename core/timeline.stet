@@ -185,6 +185,17 @@ pub fn Timeline.frame_at(self, slot: Int) -> Int {
   @queued - (@end - slot)
 }
 
+// The slot that a frame is played in. The frame mustn't come before a gap that's been forgotten.
+pub fn Timeline.slot_of(self, frame: Int) -> Int {
+  require frame < @queued
+
+  for gap in @gaps {
+    if frame < gap.next_frame { return gap.start - (gap.next_frame - frame) }
+  }
+
+  @end - (@queued - frame)
+}
+
 // Promises that `frame_at` won't be asked about an earlier slot again.
 pub fn Timeline.forget_before(edit self, slot: Int) {
   claim identical(self, Timeline { ..old self, gaps: @gaps, forgotten: @forgotten })

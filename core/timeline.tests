@@ -38,6 +38,7 @@ test "it agrees with a list that says which slots have audio" (steps: List<Step>
     expect timeline.silence == has_audio.count(is_audio => not is_audio) - idle
     for slot in forgotten..=has_audio.size {
       expect timeline.frame_at(slot) == has_audio[..slot].count(is_audio => is_audio)
+      if has_audio.get(slot) == true { expect timeline.slot_of(timeline.frame_at(slot)) == slot }
     }
   }
 }

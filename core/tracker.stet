@@ -300,6 +300,13 @@ pub fn Tracker.unfetched_until(self, frame: Int) -> MonotonicTime {
   @at + Int(max(distance, 0) / @fastest) * 1us
 }
 
+// The first time at which a running card has certainly played this many frames.
+pub fn Tracker.surely_played_at(self, count: Int) -> MonotonicTime {
+  require count > @least_played()
+
+  @at + time_to_cover(phase_of(count) - @low, @slowest)
+}
+
 // Until this time, the range stays narrow enough for a running card's counter to fit just one lap.
 pub fn Tracker.laps_known_until(self) -> MonotonicTime {
   claim result <= @at or @knows_laps_until(result)
@@ -325,6 +332,11 @@ fn slowest_speed(specs: Specs) -> Phase {
 
 fn fastest_speed(specs: Specs) -> Phase {
   one_frame * specs.rate * (1_000_000 + specs.drift_ppm) / trillion + 1
+}
+
+// This is rounded up to a whole tick.
+fn time_to_cover(distance: Phase, speed: Phase) -> Duration {
+  Int((distance + speed - 1) / speed) * 1us
 }
 
 fn phase_of(frames: Int) -> Phase { one_frame * frames }

@@ -1,7 +1,7 @@
 // Streams that end, on a card with a perfect crystal, prompt fetches and no interrupts.
 
 import ../card { Card, Frame }
-import ../playhead { Driver, Status, Underrun }
+import ../playhead { Driver, Status, Underrun, Wake }
 import ./rounding { RoundingCard, TrueTime }
 
 with Card, TrueTime = RoundingCard()
@@ -12,6 +12,8 @@ fn poll_at(edit driver: Driver, micros: Int) -> Status {
   advance_to(micros)
   driver.poll()
 }
+
+fn wake_in(status: Status) -> Wake { status.wake else panic("the card is playing") }
 
 fn audio(count: Size) -> List<Frame> { List.filled(count, Frame { left: 1, right: 1 }) }
 
@@ -27,11 +29,42 @@ fn playing(songs: [Size]) -> Driver {
   driver
 }
 
-test "the silence after a song is idle" {
+test "a song drains once it has been played, and the silence after it is idle" {
   var driver = playing([4800])
+  first = driver.poll()
+  expect not first.drained and 100_011us <= wake_in(first).to_refill - first.at <= 100_020us
+  expect not poll_at(edit driver, 99_990).drained
+
   status = poll_at(edit driver, 100_020)
-  expect status.position == 4800 and status.underrun is none
+  expect status.drained and status.position == 4800 and status.underrun is none
   expect (status.silence, status.idle) == (0, 256)
+  expect wake_in(status).to_refill == wake_in(status).to_poll
+}
+
+test "the time to refill a finished stream is the first microsecond at which it's drained" {
+  var driver = playing([each(1, 4800, 15_000)])
+  earliness = each(0, 1)
+  first = driver.poll()
+  told = (wake_in(first).to_refill - first.at).micros()
+  expect poll_at(edit driver, told - earliness).drained == (earliness == 0)
+}
+
+test "a finished stream that fills the buffer has to be polled before it's drained" {
+  var driver = playing([16_384])
+  first = driver.poll()
+  wake = wake_in(first)
+  expect wake.to_refill == wake.to_poll
+  expect not poll_at(edit driver, (wake.to_poll - first.at).micros()).drained
+}
+
+test "a stream that's been fetched but not played isn't drained" {
+  var driver = playing([4800])
+  advance_to(99_000)
+  driver.pause()
+  expect not poll_at(edit driver, 500_000).drained
+
+  driver.play()
+  expect poll_at(edit driver, 501_100).drained
 }
 
 test "running dry in the next stream is an underrun again" {
@@ -40,10 +73,10 @@ test "running dry in the next stream is an underrun again" {
   advance_to(200_000)
   expect driver.queue(audio(480)).underrun is none
   resumed = driver.poll()
-  expect resumed.idle == 5056
+  expect not resumed.drained and resumed.idle == 5056
 
   dry = poll_at(edit driver, 300_000)
-  expect dry.idle == 5056
+  expect not dry.drained and dry.idle == 5056
   expect dry.underrun == Underrun { frame: 5280, silence: 4320 }
 }
 
@@ -55,17 +88,17 @@ test "an underrun from before the end stays one" {
   driver.finish()
 
   status = poll_at(edit driver, 300_000)
-  expect (status.silence, status.idle) == (5056, 4800)
+  expect status.drained and (status.silence, status.idle) == (5056, 4800)
   expect driver.queue(audio(1)).underrun == Underrun { frame: 4800, silence: 5056 }
 }
 
 test "a song that's queued in time follows an end with no gap" {
   var driver = playing([4800, 4800])
   during = poll_at(edit driver, 150_000)
-  expect during.idle == 0
+  expect not during.drained and during.idle == 0
 
   status = poll_at(edit driver, 300_000)
-  expect (status.position, status.silence, status.idle) == (9600, 0, 5056)
+  expect status.drained and (status.position, status.silence, status.idle) == (9600, 0, 5056)
 }
 
 test "taking back just the next song leaves the one before finished" {
@@ -73,7 +106,7 @@ test "taking back just the next song leaves the one before finished" {
   advance_to(50_000)
   expect driver.take_back(4800) == 4800
   status = poll_at(edit driver, 200_000)
-  expect (status.silence, status.idle) == (0, 5056)
+  expect status.drained and (status.silence, status.idle) == (0, 5056)
 }
 
 test "taking back a frame before an end removes it" {
@@ -81,13 +114,13 @@ test "taking back a frame before an end removes it" {
   advance_to(50_000)
   expect driver.take_back(4801) == 4801
   status = poll_at(edit driver, 200_000)
-  expect (status.silence, status.idle) == (5057, 0)
+  expect not status.drained and (status.silence, status.idle) == (5057, 0)
 }
 
 test "old audio that comes round after an end is still an underrun" {
   var driver = playing([4800])
   status = poll_at(edit driver, 500_000)
-  expect status.idle == 14_656
+  expect status.drained and status.idle == 14_656
   expect status.underrun == Underrun { frame: 4800, silence: 0, repeated: 4800 }
 }
 
@@ -95,13 +128,14 @@ test "an empty stream can end, and a restart drops the end" {
   var driver = Driver.open()
   driver.finish()
   driver.finish()
+  if each(false, true) { expect driver.poll().drained }
   driver.play()
   status = poll_at(edit driver, 100_020)
-  expect status.underrun is none and status.idle == 5056
+  expect status.drained and status.underrun is none and status.idle == 5056
 
   driver.restart()
   restarted = driver.poll()
-  expect restarted.idle == 0
+  expect not restarted.drained and restarted.idle == 0
   driver.play()
   expect driver.poll().silence == 256
 }
