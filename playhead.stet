@@ -83,6 +83,13 @@ pub data Queued {
   underrun: Underrun?,
 }
 
+// When a frame will begin, or else the first of these reasons that there's no saying.
+pub type Heard = between(Onset) | not_queued | paused | may_have_begun
+
+// The frame hasn't begun while the card's clock reads less than `earliest`, and has begun once it
+// reads `latest`.
+pub data Onset { earliest: MonotonicTime, latest: MonotonicTime }
+
 // The card's buffer is too short for the Timing that was asked for.
 pub data BufferTooSmall { needed: Int }
 
@@ -454,6 +461,23 @@ fn Driver.to_refill(self, to_poll: MonotonicTime) -> MonotonicTime {
 
   runs_dry = @tracker.unfetched_until(@timeline.end)
   min(max(runs_dry - @timing.notice(), @tracker.at), to_poll)
+}
+
+// Says when a queued frame will begin to be heard. The times hold until a pause, a restart or a
+// fault, unless the frame is taken back.
+pub fn Driver.when_heard(edit self, frame: Int) -> Heard fails Fault uses card.Card {
+  @refresh()
+  if frame >= @timeline.queued { return :not_queued }
+  if @tracker.motion != :running { return :paused }
+  if frame < @timeline.frame_at(@tracker.most_played()) { return :may_have_begun }
+
+  // The frame that's next after a gap hasn't begun, so it's the slot that decides.
+  slot = @timeline.slot_of(frame)
+  if slot <= @tracker.most_played() { return :may_have_begun }
+
+  earliest = @tracker.may_have_played_at(slot)
+  latest = @tracker.surely_played_at(slot)
+  :between(Onset { earliest, latest })
 }
 
 // Resets the card, as `open` does, and clears any fault. What was queued is dropped, with every

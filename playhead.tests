@@ -213,6 +213,7 @@ test "a card that runs too fast is stopped, and every later call fails" {
     expect driver.queue([]) fails :card_out_of_spec
     expect driver.take_back(1) fails :card_out_of_spec
     expect driver.finish() fails :card_out_of_spec
+    expect driver.when_heard(each(-1, 15_999, 16_000)) fails :card_out_of_spec
     expect is_stopped()
   }
 }
@@ -226,7 +227,7 @@ test "a card that has died doesn't pass for one that has played a lap" {
   expect driver.poll() fails :card_out_of_spec
 }
 
-type Call = queue | take_back | poll | finish
+type Call = queue | take_back | poll | finish | when_heard
 
 test "a call whose write the card may have overtaken fails, and stops the card" {
   var (driver, _) = playing(1000)
@@ -247,6 +248,10 @@ test "a call whose write the card may have overtaken fails, and stops the card" 
     :finish => {
       Bench.stall_next_write(400ms)
       expect driver.finish() fails :too_slow
+    }
+    :when_heard => {
+      Bench.stall_next_write(400ms)
+      expect driver.when_heard(999) fails :too_slow
     }
   }
 

@@ -300,6 +300,13 @@ pub fn Tracker.unfetched_until(self, frame: Int) -> MonotonicTime {
   @at + Int(max(distance, 0) / @fastest) * 1us
 }
 
+// The first time at which a running card may have played this many frames.
+pub fn Tracker.may_have_played_at(self, count: Int) -> MonotonicTime {
+  require count > @most_played()
+
+  @at + time_to_cover(phase_of(count) - @most_phase(@at), @fastest)
+}
+
 // The first time at which a running card has certainly played this many frames.
 pub fn Tracker.surely_played_at(self, count: Int) -> MonotonicTime {
   require count > @least_played()

@@ -1,4 +1,5 @@
-// Streams that end, on a card with a perfect crystal, prompt fetches and no interrupts.
+// Streams that end and frames that are timed, on a card with a perfect crystal, prompt fetches and
+// no interrupts.
 
 import ../card { Card, Frame }
 import ../playhead { Driver, Status, Underrun, Wake }
@@ -14,6 +15,14 @@ fn poll_at(edit driver: Driver, micros: Int) -> Status {
 }
 
 fn wake_in(status: Status) -> Wake { status.wake else panic("the card is playing") }
+
+// The two times for a frame, in microseconds. It's asked for at `micros`.
+fn onset_at(edit driver: Driver, micros: Int, frame: Int) -> (Int, Int) {
+  advance_to(micros)
+  zero = Card.now() - micros * 1us
+  :between(onset) = driver.when_heard(frame) else panic("the frame is still to come")
+  ((onset.earliest - zero).micros(), (onset.latest - zero).micros())
+}
 
 fn audio(count: Size) -> List<Frame> { List.filled(count, Frame { left: 1, right: 1 }) }
 
@@ -62,8 +71,10 @@ test "a stream that's been fetched but not played isn't drained" {
   advance_to(99_000)
   driver.pause()
   expect not poll_at(edit driver, 500_000).drained
+  expect driver.when_heard(4800) == :not_queued and driver.when_heard(4799) == :paused
 
   driver.play()
+  expect driver.when_heard(0) == :may_have_begun
   expect poll_at(edit driver, 501_100).drained
 }
 
@@ -74,6 +85,8 @@ test "running dry in the next stream is an underrun again" {
   expect driver.queue(audio(480)).underrun is none
   resumed = driver.poll()
   expect not resumed.drained and resumed.idle == 5056
+  (earliest, latest) = onset_at(edit driver, 200_000, frame: 4800)
+  expect 205_300 <= earliest <= 205_333 and 205_334 <= latest <= 205_370
 
   dry = poll_at(edit driver, 300_000)
   expect not dry.drained and dry.idle == 5056
@@ -94,6 +107,9 @@ test "an underrun from before the end stays one" {
 
 test "a song that's queued in time follows an end with no gap" {
   var driver = playing([4800, 4800])
+  (earliest, latest) = onset_at(edit driver, 50_000, frame: 4800)
+  expect 99_980 <= earliest < 100_000 < latest <= 100_020
+
   during = poll_at(edit driver, 150_000)
   expect not during.drained and during.idle == 0
 
@@ -150,4 +166,38 @@ test "there can be an end after every frame in the buffer" {
   var driver = playing(List.filled(16_384, Size(1)))
   expect driver.take_back(16_384 - 4800) == 16_384 - 4800
   expect poll_at(edit driver, 200_000).idle == 5056
+}
+
+test "a frame's times allow for the gaps before it, and not for those after it" {
+  var driver = Driver.open()
+  driver.play()
+  _ = driver.queue(audio(1))
+  advance_to(2000)
+  _ = driver.queue(audio(1))
+
+  // The frames are in slots 256 and 384, which begin at 5,333.3 and 8,000 µs.
+  expect onset_at(edit driver, 4000, frame: 0) == (5332, 5335)
+  expect onset_at(edit driver, 4000, frame: 1) == (7999, 8002)
+}
+
+test "a frame may have begun from just its earliest time on" {
+  var driver = playing([4800])
+  (earliest, _) = onset_at(edit driver, 0, frame: 1000)
+  expect onset_at(edit driver, earliest - 1, frame: 1000).0 == earliest
+  advance_to(earliest)
+  expect driver.when_heard(1000) == :may_have_begun
+}
+
+test "a number below 0 or from before a restart may have begun, unless the card is paused" {
+  var driver = playing([4800])
+  position = poll_at(edit driver, 50_000).position
+  driver.restart()
+  _ = driver.queue(audio(100))
+  frame = each(Int.min_value(), -1, 0, position - 1, position)
+  expect driver.when_heard(frame) == :paused
+
+  driver.play()
+  expect driver.when_heard(frame) == :may_have_begun
+  expect onset_at(edit driver, 50_000, frame: position + 48) == (50_999, 51_002)
+  expect driver.when_heard(each(position + 100, Int.max_value())) == :not_queued
 }
