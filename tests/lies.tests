@@ -57,18 +57,24 @@ test "whatever the card says, nothing panics and the status makes sense" (seed: 
   with Card, Bench = SimulatedCard(specs, any_quirks(edit rng, specs)) {
     with Card = Liar { rng: random.new(rng.below(1 << 30)) } {
       var driver = Driver.open(timing)
-      for _ in 0..300 {
+      for _ in 0..360 {
         {
-          match rng.below(10) {
+          match rng.below(12) {
             0 | 1 => driver.play()
             2 => driver.pause()
             3 | 4 => _ = driver.queue(audio[rng.below(audio.size)..])
             5 => _ = driver.take_back(rng.below(audio.size))
             6 | 7 => Bench.sleep(any_wait(edit rng, specs))
+            8 => driver.finish()
+            9 => if driver.when_heard(driver.position + rng.below(audio.size) - 5)
+                is :between(onset) {
+              expect onset.earliest <= onset.latest
+            }
             else => {
               status = driver.poll()
               expect 0 <= status.position <= status.queued - status.rewritable
               expect 0 <= status.room <= specs.buffer and status.uncertainty >= 0
+              if status.drained { expect status.position == status.queued }
             }
           }
         } catch _ {

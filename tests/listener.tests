@@ -1,8 +1,8 @@
 // An application that gives every frame a serial number, and then looks at what the card really
 // fetched. It knows nothing of how the driver works.
 
-import ../card { Frame, silent }
-import ../playhead { Driver, Queued, Status }
+import ../card { Card, Frame, silent }
+import ../playhead { Driver, Heard, Onset, Queued, Status }
 import ../simulator { Bench }
 
 pub type Listener {
@@ -21,6 +21,15 @@ pub type Listener {
   told_silence: Map<Int, Int> = Map(),
   told_repeated: Map<Int, Int> = Map(),
   last_position: Int = 0,
+  // The places in the stream that have an end, and those that have ever had one.
+  ends: Set<Int> = Set(),
+  past_ends: Set<Int> = Set(),
+  // The silence that was in no underrun, up to the last frame of the stream that has been fetched.
+  idle: Int = 0,
+  // What the driver said that total would be at some frames, and when it said that some would
+  // begin.
+  told_idle: Map<Int, Int> = Map(),
+  told_onsets: List<(Int, Onset)> = [],
 }
 
 pub fn Listener.new() -> Listener {
@@ -47,7 +56,30 @@ pub fn Listener.take_back(edit self, edit driver: Driver, most: Size) -> Size {
   @listen()
   expect count <= most and count <= @stream.size - @fetched
   @stream.truncate(@stream.size - count)
+  size = @stream.size
+  @ends.retain(index => index <= size)
+  @told_idle.retain((index, _) => index < size)
+  @told_onsets.retain(((index, _)) => index < size)
   count
+}
+
+pub fn Listener.finish(edit self, edit driver: Driver) {
+  driver.finish()
+  @ends.add(@stream.size)
+  @past_ends.add(@stream.size)
+}
+
+pub fn Listener.pause(edit self, edit driver: Driver) {
+  @told_onsets.clear()
+  driver.pause()
+}
+
+pub fn Listener.when_heard(edit self, edit driver: Driver, frame: Int) -> Heard {
+  heard = driver.when_heard(frame)
+  expect (heard == :not_queued) == (frame >= @first + @stream.size)
+  if heard is :between(onset) { @told_onsets.push((frame - @first, onset)) }
+  @listen()
+  heard
 }
 
 // From here on, any frame from before the restart is a stranger, and fails the test if it's heard.
@@ -69,17 +101,25 @@ pub fn Listener.poll(edit self, edit driver: Driver) -> Status {
   expect @last_position <= status.position <= @first + @fetched
   @last_position = status.position
 
-  truth = if played < @positions.size { @positions[played] } else { @fetched }
+  truth = @position_in(played)
+  if status.drained { expect @ends.has(@stream.size) and truth == @stream.size }
   expect (status.position - @first - truth).abs() <= status.uncertainty
   expect status.queued == @first + @stream.size
   expect status.rewritable <= @stream.size - @fetched
   expect status.silence == @told_silence.values().sum() + (status.underrun?.silence else 0)
   expect status.repeated == @told_repeated.values().sum() + (status.underrun?.repeated else 0)
-  expect status.silence >= @silence.values().sum() and status.repeated >= @repeated.values().sum()
+  expect status.silence + status.idle >= @silence.values().sum()
+  expect status.repeated >= @repeated.values().sum()
+  if @past_ends.is_empty() { expect status.idle == 0 }
+
+  // A frame that can be taken back comes after every gap.
+  if status.rewritable > 0 { @told_idle[@stream.size - status.rewritable] = status.idle }
   status
 }
 
-// Checks the frames that the card has fetched since the last call.
+fn Listener.position_in(self, slot: Int) -> Int { @positions.get(slot) else @fetched }
+
+// Checks the frames that the card has fetched since the last call, and those that have begun.
 pub fn Listener.listen(edit self) {
   for frame in Bench.take_recording() {
     @positions.push(@fetched)
@@ -89,10 +129,18 @@ pub fn Listener.listen(edit self) {
       @repeated.increment(@fetched)
     } else {
       expect @stream.get(@fetched) == frame
-      expect (@silence.get(@fetched) else 0) == (@told_silence.get(@fetched) else 0)
+      untold = (@silence.get(@fetched) else 0) - (@told_silence.get(@fetched) else 0)
+      expect untold == 0 or (untold > 0 and @past_ends.has(@fetched))
+      @idle += untold
+      if @told_idle.get(@fetched) is some(told) { expect told == @idle }
       expect (@repeated.get(@fetched) else 0) == (@told_repeated.get(@fetched) else 0)
       @seen.add(frame)
       @fetched += 1
     }
+  }
+
+  begun = @position_in(Bench.played() + 1)
+  for (index, onset) in @told_onsets {
+    expect if index < begun { Card.now() >= onset.earliest } else { Card.now() < onset.latest }
   }
 }

@@ -2,7 +2,7 @@
 
 import random { Rng }
 import ../card { Card, Frame, Specs }
-import ../playhead { Driver, Timing }
+import ../playhead { Driver, Status, Timing }
 import ../simulator { Bench, Quirks, SimulatedCard }
 import ./cards { any_quirks, any_specs, any_wait, pick, time_of, wander_until }
 import ./listener { Listener }
@@ -21,7 +21,7 @@ fn any_step(edit rng: Rng, edit listener: Listener, edit driver: Driver) {
   specs = Card.specs()
   match rng.below(14) {
     0 | 1 => driver.play()
-    2 => driver.pause()
+    2 => listener.pause(edit driver)
     3 | 4 => _ = listener.queue(edit driver, rng.below(5))
     5 => _ = listener.queue(edit driver, rng.below(specs.buffer * 2))
     6 | 7 | 8 => _ = listener.poll(edit driver)
@@ -51,6 +51,114 @@ test "whatever an application does, what it's told is what the card plays" (seed
     }
 
     expect_all_is_played(edit listener, edit driver)
+  }
+}
+
+test "so it is when the application also ends streams and times frames" (seed: Int) {
+  var rng = random.new(seed)
+  (specs, quirks, timing) = any_setup(edit rng)
+  with Card, Bench = SimulatedCard(specs, quirks) {
+    var driver = Driver.open(timing), listener = Listener.new()
+    for _ in 0..250 {
+      match rng.below(50) {
+        0 => listener.restart(edit driver)
+        1..=5 => listener.finish(edit driver)
+        6..=15 => wait_for_any_frame(edit rng, edit listener, edit driver)
+        else => any_step(edit rng, edit listener, edit driver)
+      }
+
+      listener.listen()
+    }
+
+    expect_all_is_played(edit listener, edit driver)
+  }
+}
+
+// Times a frame, and may sleep until the last tick before it can begin, or the first when it must
+// have.
+fn wait_for_any_frame(edit rng: Rng, edit listener: Listener, edit driver: Driver) {
+  specs = Card.specs()
+  frame = listener.first + listener.stream.size - rng.below(pick(edit rng, [5, specs.buffer]))
+  :between(onset) = listener.when_heard(edit driver, frame) else return
+  times = [Card.now(), onset.earliest - 1us, onset.latest]
+  wander_until(edit rng, specs, times[rng.below(times.size)])
+}
+
+test "an end changes nothing that's played, and makes just the silence after it idle" (seed: Int) {
+  (plain, plain_recording) = session(seed, has_ends: false)
+  (ended, recording) = session(seed, has_ends: true)
+  expect recording == plain_recording
+
+  var ends = Set<Int>(), was_finished = false, silence = 0, idle = 0
+  for step, (is_end, status) in ended {
+    expected = plain[step].1
+    if was_finished { idle = expected.silence - silence } else { silence = expected.silence - idle }
+    expect (status.silence, status.idle, status.repeated) == (silence, idle, expected.repeated)
+    expect (status.position, status.room) == (expected.position, expected.room)
+    expect status.wake?.to_poll == expected.wake?.to_poll
+
+    if is_end { ends.add(status.queued) }
+    ends.retain(frame => frame <= status.queued)
+    was_finished = ends.has(status.queued)
+    if not was_finished { expect status.wake == expected.wake and not status.drained }
+  }
+}
+
+// Returns whether each step was an end and the status after it, and all that the card fetched.
+// Without `has_ends`, a poll takes the place of each end.
+fn session(seed: Int, has_ends: Bool) -> (List<(Bool, Status)>, List<Frame>) {
+  var rng = random.new(seed)
+  (specs, quirks, timing) = any_setup(edit rng)
+  audio = List.filled_by(specs.buffer, i => Frame { left: i16(i), right: 1 })
+
+  // Calls take no time here, so each poll tells of the step before it and no more.
+  with Card, Bench = SimulatedCard(specs, Quirks { ..quirks, write_time: 0s }) {
+    var driver = Driver.open(timing), steps = List<(Bool, Status)>()
+    Bench.record()
+    for _ in 0..200 {
+      choice = rng.below(12)
+      count = pick(edit rng, [0, 1, 1, 2, specs.buffer / 2])
+      if rng.chance(0.3) { Bench.sleep(any_wait(edit rng, specs)) }
+      match choice {
+        0..=2 if has_ends => driver.finish()
+        3 => driver.pause()
+        4 | 5 => driver.play()
+        6..=8 => _ = driver.queue(audio[..count])
+        9 | 10 => _ = driver.take_back(count)
+        else => _ = driver.poll()
+      }
+
+      steps.push((choice <= 2, driver.poll()))
+    }
+
+    (steps, Bench.take_recording())
+  }
+}
+
+test "an application that sleeps as it's told after an end finds the stream drained" (seed: Int) {
+  var rng = random.new(seed)
+  (specs, quirks, timing) = any_setup(edit rng)
+  with Card, Bench = SimulatedCard(specs, quirks) {
+    var driver = Driver.open(timing), listener = Listener.new(), is_due = false
+    listener.finish(edit driver)
+    driver.play()
+    for _ in 0..30 {
+      status = listener.poll(edit driver)
+      wake = status.wake else panic("the card is playing")
+      expect status.silence == 0 and status.repeated == 0 and wake.to_refill > status.at
+      if is_due { expect status.drained }
+
+      is_due = wake.to_refill < wake.to_poll
+      if status.drained {
+        expect wake.to_refill == wake.to_poll
+        listener.pause(edit driver)
+        _ = listener.queue(edit driver, rng.below(specs.buffer * 2))
+        listener.finish(edit driver)
+        driver.play()
+      } else {
+        wander_until(edit rng, specs, wake.to_refill + timing.refill_time * rng.below(2))
+      }
+    }
   }
 }
 
