@@ -143,6 +143,12 @@ pub unique type Driver {
     if @is_trusted(old self) { (old self).settled().is_prefix_of(@settled()) }
   }
   claim every pub method except [queue, restart] { @timeline.has_told_as_much(old @timeline) }
+  // The silence that a call finds is idle just if the stream was finished, and no total goes down.
+  claim every pub method except [restart] { @timeline.counts_on_from(old @timeline) }
+  // Only these three add or remove an end.
+  claim every pub method except [finish, take_back, restart] {
+    @timeline.ends() == (old @timeline).ends()
+  }
   // A call that comes when `poll` said finds no underrun, no repeats and no lost lap.
   claim every pub method except [restart] { @is_spared(old self) }
   // Only a call that has outlasted `call_time` is failed as too slow.
@@ -192,6 +198,10 @@ fn open_for(timing: Timing, life: Life) -> Driver fails BufferTooSmall {
   claim if succeeds { result.audio().is_empty() and result.timeline.queued == 0 }
   claim if succeeds {
     result.timeline.told_silence() == 0 and result.timeline.told_repeated() == 0
+  }
+
+  claim if succeeds {
+    result.timeline.idle == 0 and result.timeline.ends().is_empty()
   }
 
   specs = Card.specs()
@@ -259,7 +269,8 @@ pub fn Driver.queue(edit self, frames: [Frame]) -> Queued fails Fault uses card.
     result.count <= frames.size and @audio() == (old self).audio() + frames[..result.count]
   }
 
-  // The underruns that have been reported, with this one, add up to just the gaps before them.
+  // The underruns that have been reported, with this one and the idle time, add up to just the gaps
+  // before them.
   claim if succeeds {
     @timeline.told_silence() == (old @timeline).told_silence() + (result.underrun?.silence else 0)
       and @timeline.told_repeated()
@@ -268,7 +279,7 @@ pub fn Driver.queue(edit self, frames: [Frame]) -> Queued fails Fault uses card.
   }
 
   claim if succeeds and @is_trusted(old self) and result.count > 0 {
-    @has_gaps(@timeline.end, @timeline.told_silence(), @timeline.told_repeated())
+    @has_gaps(@timeline.end, @timeline.told_silence(), @timeline.told_repeated(), @timeline.idle)
   }
 
   @refresh()
@@ -300,6 +311,15 @@ pub fn Driver.queue(edit self, frames: [Frame]) -> Queued fails Fault uses card.
 // underrun. Frames that are queued later begin the next stream. The end stays until a frame before
 // it is taken back.
 pub fn Driver.finish(edit self) fails Fault uses card.Card {
+  // It adds that one end, and keeps each other that taking frames back could make the last again.
+  claim if succeeds {
+    @timeline.is_finished() and every frame: Int {
+      if frame >= @timeline.first_unlocked() {
+        @timeline.has_end(frame) == (frame == @timeline.queued or (old @timeline).has_end(frame))
+      }
+    }
+  }
+
   // This comes first, so that it's still an underrun if the stream has already run dry.
   @refresh()
   @timeline.finish()
@@ -316,6 +336,13 @@ pub fn Driver.take_back(edit self, most: Size) -> Size fails Fault uses card.Car
 
   claim if succeeds {
     result <= most and @timeline.queued == old @timeline.queued - result
+  }
+
+  // An end stays until a frame before it is taken back.
+  claim if succeeds {
+    every frame: Int {
+      @timeline.has_end(frame) == (frame <= @timeline.queued and (old @timeline).has_end(frame))
+    }
   }
 
   // It leaves time for a replacement, and takes all that was asked for unless that's in the way.
@@ -375,10 +402,14 @@ pub fn Driver.poll(edit self) -> Status fails Fault uses card.Card {
   // The totals cover all that it has fetched, and what it's about to.
   claim if succeeds and @is_trusted(old self) {
     card.fetched <= @timeline.locked
-      and @has_gaps(@timeline.locked, result.silence, result.repeated)
+      and @has_gaps(@timeline.locked, result.silence, result.repeated, result.idle)
+      and @counts_once(@timeline.locked, result)
   }
 
-  claim if succeeds { result.underrun == @timeline.underrun }
+  claim if succeeds {
+    result.underrun == @timeline.underrun and result.idle == @timeline.idle
+  }
+
   claim if succeeds {
     @timeline.end + result.room == @tracker.surely_fetched() + @ring.size
   }
@@ -402,6 +433,7 @@ pub fn Driver.poll(edit self) -> Status fails Fault uses card.Card {
   proof is_fetched_by(self, card)
   proof is_unfetched_after(self, card.fetched)
   proof counts_gaps(self, @timeline.locked)
+  proof counts_locked_audio(self)
   earliest = @timeline.frame_at(@tracker.least_played())
   latest = @timeline.frame_at(@tracker.most_played())
   Status {
@@ -453,6 +485,12 @@ fn Driver.wake(self) -> Wake? {
 }
 
 fn Driver.to_refill(self, to_poll: MonotonicTime) -> MonotonicTime {
+  proved require to_poll >= @tracker.at
+  claim @tracker.at <= result <= to_poll
+  claim result == @tracker.at
+    or @timeline.is_finished()
+    or @is_fed_until(result + @timing.refill_time)
+
   if @is_drained() { return to_poll }
   if @timeline.is_finished() {
     last_slot = @timeline.slot_of(@timeline.queued - 1)
@@ -460,7 +498,9 @@ fn Driver.to_refill(self, to_poll: MonotonicTime) -> MonotonicTime {
   }
 
   runs_dry = @tracker.unfetched_until(@timeline.end)
-  min(max(runs_dry - @timing.notice(), @tracker.at), to_poll)
+  time = min(max(runs_dry - @timing.notice(), @tracker.at), to_poll)
+  proof tracker.may_fetch_more(@tracker, time + @timing.refill_time + @timing.call_time, runs_dry)
+  time
 }
 
 // Says when a queued frame will begin to be heard. The times hold until a pause, a restart or a
@@ -487,6 +527,7 @@ pub fn Driver.restart(edit self) uses card.Card {
   claim @is_right() and @fault is none and @tracker.motion == :unstarted
   claim @audio().is_empty() and @timeline.queued == @position == old @position
   claim @timeline.told_silence() == 0 and @timeline.told_repeated() == 0
+  claim @timeline.idle == 0 and @timeline.ends().is_empty()
 
   specs = @tracker.specs
   @device.reset(specs)
@@ -500,6 +541,7 @@ pub fn Driver.restart(edit self) uses card.Card {
 
 fn Driver.refresh(edit self) fails Fault {
   claim @is_spared(old self) and @is_fairly_timed(old self)
+  claim @timeline.counts_on_from(old @timeline)
   claim if @is_trusted(old self) { @device.truth.motion == old @device.truth.motion }
   claim if succeeds {
     @tracker.may_fetch_by(@tracker.at + @timing.call_time) <= @timeline.locked
@@ -577,6 +619,7 @@ fn Driver.catch_up(edit self) fails Fault {
   }
 
   claim @is_fairly_timed(old self)
+  claim @timeline.counts_on_from(old @timeline)
   claim @tracker.may_fetch_by(call_end) <= @timeline.locked
     and @ready == @tracker.surely_fetched() + @ring.size
   claim if (old self).is_fed_until(@tracker.at) { @timeline.keeps_totals(old @timeline) }

@@ -35,10 +35,10 @@ spec fn Driver.audio(self) -> [Frame] { audio_in(@ring.plan) }
 spec fn Driver.settled(self) -> [Slot] { plan.settled(@timeline, @ring.plan) }
 
 // Whether these are the totals of all the gaps that the card plays before this slot.
-spec fn Driver.has_gaps(self, slot: Int, silence: Int, repeated: Int) -> Bool {
+spec fn Driver.has_gaps(self, slot: Int, silence: Int, repeated: Int, idle: Int) -> Bool {
   tape = @device.truth.tape
   0 <= slot <= tape.size
-    and silence_in(tape[..slot]) == silence
+    and silence_in(tape[..slot]) == silence + idle
     and repeats_in(tape[..slot]) == repeated
 }
 
@@ -48,7 +48,7 @@ pub proof fn gaps_are_settled(driver: Driver) {
 
   claim if driver.is_trusted(driver) {
     driver.settled().is_prefix_of(driver.device.truth.tape)
-      and driver.has_gaps(driver.settled().size, timeline.silence, timeline.repeated)
+      and driver.has_gaps(driver.settled().size, timeline.silence, timeline.repeated, timeline.idle)
   }
 
   counts_gaps(driver, timeline.locked)
@@ -58,10 +58,33 @@ proof fn counts_gaps(driver: Driver, slot: Int) {
   spec timeline = driver.timeline
   spec applies = driver.is_in_step() and timeline.locked <= slot <= timeline.end
 
-  claim if applies { driver.has_gaps(slot, timeline.silence, timeline.repeated) }
+  claim if applies {
+    driver.has_gaps(slot, timeline.silence, timeline.repeated, timeline.idle)
+  }
 
   if applies {
     plan.counts_tape(timeline, driver.ring.plan, driver.device.truth.tape, driver.ring.size, slot)
+  }
+}
+
+// Whether each slot before this one is either audio or in just one of these totals.
+spec fn Driver.counts_once(self, slot: Int, status: Status) -> Bool {
+  tape = @device.truth.tape
+  0 <= slot <= tape.size
+    and audio_in(tape[..slot]).size + status.silence + status.repeated + status.idle == slot
+}
+
+proof fn counts_locked_audio(driver: Driver) {
+  spec timeline = driver.timeline
+
+  claim if driver.is_in_step() {
+    audio_in(driver.device.truth.tape[..timeline.locked]).size
+      == timeline.first_unlocked() - timeline.frames()[0]
+  }
+
+  if driver.is_in_step() {
+    plan.counts_audio(timeline, driver.ring.plan, timeline.locked)
+    prove driver.device.truth.tape[..timeline.locked] == driver.ring.plan[..timeline.locked]
   }
 }
 
@@ -176,7 +199,7 @@ spec fn Driver.is_spared(self, before: Driver) -> Bool {
   read_at = before.device.next().clock
   applies = before.is_right() and before.fault is none and @device.is_honest
   has_no_repeats = @timeline.repeated == before.timeline.repeated
-  has_no_gaps = has_no_repeats and @timeline.silence == before.timeline.silence
+  has_no_gaps = @timeline.keeps_totals(before.timeline)
   not applies
     or ((has_no_gaps or not before.is_fed_until(read_at))
       and ((has_no_repeats and @fault != :lost_track) or not before.is_safe_until(read_at)))
@@ -199,13 +222,14 @@ spec fn Driver.must_keep(self) -> Int {
   max(@timeline.locked, @tracker.may_fetch_by(@replace_by() + @timing.call_time))
 }
 
-// Each of the two times leaves `refill_time` to spare, unless it has already come.
+// Each of the two times leaves `refill_time` to spare, unless it has already come. A finished
+// stream needn't be fed, since its silence is idle.
 spec fn Driver.can_sleep(self, wake: Wake) -> Bool {
   last_poll = wake.to_poll + @timing.refill_time
   last_refill = wake.to_refill + @timing.refill_time
   @tracker.at <= wake.to_refill <= wake.to_poll
     and (wake.to_poll == @tracker.at or @is_safe_until(last_poll))
-    and (wake.to_refill == @tracker.at or @is_fed_until(last_refill))
+    and (wake.to_refill == @tracker.at or @timeline.is_finished() or @is_fed_until(last_refill))
 }
 
 pub proof fn waking_earlier_does_no_harm(

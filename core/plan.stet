@@ -16,7 +16,7 @@ pub spec fn agrees(timeline: Timeline, plan: [Slot]) -> Bool {
   claim if result { timeline.end <= plan.size }
 
   timeline.end <= plan.size
-    and timeline.silence == silence_in(plan[..timeline.end])
+    and timeline.silence + timeline.idle == silence_in(plan[..timeline.end])
     and timeline.repeated == repeats_in(plan[..timeline.end])
     and (every at in 0..timeline.end {
       timeline.frames()[at + 1] == timeline.frames()[at] + Int(plan[at] is :audio(_))
@@ -68,7 +68,7 @@ pub proof fn counts_tape(timeline: Timeline, plan: [Slot], whole: [Slot], lap: I
   require agrees(timeline, plan),
     continues(whole, plan, lap),
     timeline.locked <= slot <= timeline.end
-  claim timeline.silence == silence_in(whole[..slot])
+  claim timeline.silence + timeline.idle == silence_in(whole[..slot])
   claim timeline.repeated == repeats_in(whole[..slot])
 
   prove plan[..timeline.end] == whole[..slot] + plan[slot..timeline.end]
@@ -91,7 +91,7 @@ pub spec fn settled(timeline: Timeline, plan: [Slot]) -> [Slot] {
 }
 
 pub proof fn starts_silent(timeline: Timeline, size: Int) {
-  require timeline.end == 0, timeline.silence == 0, timeline.repeated == 0
+  require timeline.end == 0, timeline.silence == 0, timeline.repeated == 0, timeline.idle == 0
   claim agrees(timeline, silent_slots(size)) and audio_in(silent_slots(size)).is_empty()
 }
 

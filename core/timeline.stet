@@ -68,7 +68,10 @@ pub type Timeline {
         + (@repeated - old @repeated)
         + (@idle - old @idle)
   }
+  claim @end == (@queued - @numbers.frames[0]) + @silence + @repeated + @idle
   claim every method { @locked >= old @locked }
+  // The ends are in order, and none is past the last frame.
+  claim rises_to(@stream_ends.items(), @queued)
 
 pub spec data Numbers { frames: List<Int> }
 
@@ -80,6 +83,25 @@ pub spec fn Timeline.told_repeated(self) -> Int { @repeated - (@underrun?.repeat
 
 pub spec fn Timeline.has_told_as_much(self, before: Timeline) -> Bool {
   @told_silence() == before.told_silence() and @told_repeated() == before.told_repeated()
+}
+
+// Whether a stream ends just before this frame. One before `first_unlocked` may be forgotten.
+pub spec fn Timeline.has_end(self, frame: Int) -> Bool { @ends().has(frame) }
+
+pub spec fn Timeline.ends(self) -> [Int] { @stream_ends.items() }
+
+// Whether no total has gone down, and any new silence is idle just if the stream was finished.
+pub spec fn Timeline.counts_on_from(self, before: Timeline) -> Bool {
+  @silence >= before.silence
+    and @repeated >= before.repeated
+    and @idle >= before.idle
+    and if before.is_finished() { @silence == before.silence } else { @idle == before.idle }
+}
+
+spec fn rises_to(frames: [Int], most: Int) -> Bool {
+  (every frame in frames { frame <= most }) and every i in 0..frames.size {
+    every j in 0..i { frames[j] < frames[i] }
+  }
 }
 
 // The slot that follows the first `count` gaps.
@@ -109,18 +131,28 @@ pub fn Timeline.append(edit self, count: Size) -> Underrun? {
 
 // Puts an end after the last frame.
 pub fn Timeline.finish(edit self) {
-  if @is_finished() { return }
-
-  // An end that has a locked frame after it can never be the last again.
-  while @stream_ends.first() is some(frame) and frame < @first_unlocked() {
-    @stream_ends.pop_front()
+  claim identical(self, Timeline { ..old self, stream_ends: @stream_ends })
+  claim @is_finished()
+  claim every frame: Int {
+    if frame >= @first_unlocked() {
+      @has_end(frame) == (frame == @queued or (old self).has_end(frame))
+    }
   }
 
+  if @is_finished() { return }
+
+  // An end that has a locked frame after it can never be the last again. Dropping one for each
+  // that's added keeps them from piling up.
+  if @stream_ends.first() is some(frame) and frame < @first_unlocked() { @stream_ends.pop_front() }
   @stream_ends.push_back(@queued)
 }
 
 // Whether there's an end with no frame after it.
-pub fn Timeline.is_finished(self) -> Bool { @stream_ends.last() == @queued }
+pub fn Timeline.is_finished(self) -> Bool {
+  claim result == @has_end(@queued)
+
+  @stream_ends.last() == @queued
+}
 
 // No frame before this one can be taken back.
 pub fn Timeline.first_unlocked(self) -> Int { @queued - (@end - @locked) }
@@ -129,6 +161,9 @@ pub fn Timeline.first_unlocked(self) -> Int { @queued - (@end - @locked) }
 pub fn Timeline.take_back(edit self, count: Size) {
   require count <= @end - @locked
   claim @is_taken_back(old self, count)
+  claim every frame: Int {
+    @has_end(frame) == (frame <= @queued and (old self).has_end(frame))
+  }
 
   @end -= count
   @queued -= count
@@ -144,6 +179,7 @@ pub fn Timeline.take_back(edit self, count: Size) {
 pub fn Timeline.lock(edit self, slot: Int, repeated: Int) {
   require 0 <= repeated <= max(slot - @end, 0)
   claim @is_locked(old self, slot, repeated)
+  claim @counts_on_from(old self)
 
   if slot > @end {
     quiet = slot - @end - repeated
