@@ -137,6 +137,8 @@ pub unique type Driver {
   claim every pub method except [queue, take_back, restart] {
     @timeline.queued == old @timeline.queued
   }
+  // A frame keeps its slot for as long as it's queued.
+  claim every pub method except [restart] { @timeline.keeps_frames(old @timeline) }
   // What has been given up to the card is never changed, and only `queue` reports an underrun's
   // end.
   claim every pub method except [restart] {
@@ -428,7 +430,34 @@ pub fn Driver.poll(edit self) -> Status fails Fault uses card.Card {
   // It offers all that `take_back` would give.
   claim if succeeds { @timeline.end - result.rewritable <= @must_keep() }
 
+  // A stream isn't called drained while the card has any part of a frame left to play.
+  claim if succeeds and @is_trusted(old self) and result.drained {
+    @timeline.is_finished() and @frame_in(card.played()) == result.queued
+  }
+
+  // It is as soon as that's certain, and `to_refill` says when that will be.
+  claim if succeeds and @is_trusted(old self) {
+    result.drained == @is_drained_by(result.at)
+      and (result.drained or not (old self).is_drained_by(card.clock))
+  }
+
+  claim if succeeds and @is_trusted(old self) and @timeline.is_finished() {
+    result.wake is not some(wake) or @wakes_to_drain(wake.to_refill, wake.to_poll)
+  }
+
   @refresh()
+  proof {
+    spec foreseen = (old @tracker).surely_plays_by(card.clock)
+    frames_stay_put(self, old self, @timeline.queued - 1, foreseen)
+    numbers_any_slot(self, foreseen)
+    numbers_any_slot(self, @tracker.surely_played())
+    if @is_in_step() {
+      plan.numbers_rise(@timeline, @ring.plan, foreseen, @tracker.surely_played())
+    }
+
+    knows_frames_from(self, card.played())
+  }
+
   proof hears_between(self, card)
   proof is_fetched_by(self, card)
   proof is_unfetched_after(self, card.fetched)
@@ -453,12 +482,20 @@ pub fn Driver.poll(edit self) -> Status fails Fault uses card.Card {
 }
 
 fn Driver.is_drained(self) -> Bool {
+  claim if result { @timeline.is_finished() }
+  claim if @is_in_step() { result == @is_drained_by(@tracker.at) }
+
+  proof numbers_any_slot(self, @tracker.surely_played())
+  proof knows_frames_from(self, @tracker.surely_played())
   @timeline.is_finished() and @timeline.frame_at(@tracker.least_played()) == @timeline.queued
 }
 
 fn Driver.wake(self) -> Wake? {
   claim (result is none) == (@tracker.motion != :running)
   claim if @is_in_step() and result is some(wake) { @can_sleep(wake) }
+  claim if @is_in_step() and @timeline.is_finished() and result is some(wake) {
+    @wakes_to_drain(wake.to_refill, wake.to_poll)
+  }
 
   if @tracker.motion != :running { return none }
 
@@ -485,15 +522,25 @@ fn Driver.wake(self) -> Wake? {
 }
 
 fn Driver.to_refill(self, to_poll: MonotonicTime) -> MonotonicTime {
-  proved require to_poll >= @tracker.at
+  proved require @tracker.motion == :running and to_poll >= @tracker.at
   claim @tracker.at <= result <= to_poll
   claim result == @tracker.at
     or @timeline.is_finished()
     or @is_fed_until(result + @timing.refill_time)
+  claim if @is_in_step() and @timeline.is_finished() { @wakes_to_drain(result, to_poll) }
 
   if @is_drained() { return to_poll }
   if @timeline.is_finished() {
     last_slot = @timeline.slot_of(@timeline.queued - 1)
+    proof knows_frames_from(self, @tracker.surely_played())
+    prove every count: Int {
+      if @is_in_step() {
+        (@frame_in(count) >= @timeline.queued) == (count > last_slot)
+      }
+    } by {
+      passes_frame(self, @timeline.queued - 1, last_slot, count)
+    }
+
     return min(@tracker.surely_played_at(last_slot + 1), to_poll)
   }
 
@@ -541,7 +588,11 @@ pub fn Driver.restart(edit self) uses card.Card {
 
 fn Driver.refresh(edit self) fails Fault {
   claim @is_spared(old self) and @is_fairly_timed(old self)
-  claim @timeline.counts_on_from(old @timeline)
+  claim @timeline.counts_on_from(old @timeline) and @timeline.keeps_frames(old @timeline)
+  claim if succeeds {
+    @tracker.surely_played() >= (old @tracker).surely_plays_by(@tracker.at)
+  }
+
   claim if @is_trusted(old self) { @device.truth.motion == old @device.truth.motion }
   claim if succeeds {
     @tracker.may_fetch_by(@tracker.at + @timing.call_time) <= @timeline.locked
@@ -580,6 +631,10 @@ fn Driver.observe(edit self, reading: Reading) fails Fault {
   claim never fails :too_slow
   claim @tracker.is_past(old @tracker)
   claim if succeeds { @tracker.is_within(old @tracker) }
+  claim if succeeds {
+    @tracker.surely_played() >= (old @tracker).surely_plays_by(@tracker.at)
+  }
+
   claim if succeeds and @tracker.motion == :running { @tracker.fits_counter() }
   claim if (old @tracker).knows_laps_until(reading.at) { never fails :lost_track }
   claim if fails fault {
@@ -619,7 +674,7 @@ fn Driver.catch_up(edit self) fails Fault {
   }
 
   claim @is_fairly_timed(old self)
-  claim @timeline.counts_on_from(old @timeline)
+  claim @timeline.counts_on_from(old @timeline) and @timeline.keeps_frames(old @timeline)
   claim @tracker.may_fetch_by(call_end) <= @timeline.locked
     and @ready == @tracker.surely_fetched() + @ring.size
   claim if (old self).is_fed_until(@tracker.at) { @timeline.keeps_totals(old @timeline) }

@@ -179,6 +179,81 @@ proof fn hears_between(driver: Driver, truth: Truth) {
   }
 }
 
+// A frame is among the first `count` slots just if its own slot is.
+proof fn passes_frame(driver: Driver, frame: Int, slot: Int, count: Int) {
+  spec applies = driver.is_in_step() and driver.timeline.has_frame_in(slot, frame)
+
+  claim if applies { (driver.frame_in(count) > frame) == (count > slot) }
+
+  if applies {
+    spec within = count.clamp(0, driver.timeline.end)
+    numbers_any_slot(driver, count)
+    plan.numbers_rise(driver.timeline, driver.ring.plan, within, slot)
+    plan.numbers_rise(driver.timeline, driver.ring.plan, slot + 1, within)
+  }
+}
+
+proof fn numbers_any_slot(driver: Driver, slot: Int) {
+  claim if driver.is_in_step() {
+    driver.frame_in(slot) == driver.timeline.frames()[slot.clamp(0, driver.timeline.end)]
+  }
+
+  spec within = slot.clamp(0, driver.device.truth.tape.size)
+  numbers_slot(driver, within)
+  prove driver.frame_in(slot) == driver.frame_in(within)
+}
+
+// The timeline still knows the slot of each frame from this slot on.
+proof fn knows_frames_from(driver: Driver, slot: Int) {
+  spec timeline = driver.timeline
+  spec applies = driver.is_in_step() and timeline.forgotten <= slot
+
+  claim if applies {
+    timeline.frames()[timeline.forgotten] <= driver.frame_in(slot) <= timeline.queued
+  }
+
+  if applies {
+    numbers_any_slot(driver, slot)
+    plan.numbers_rise(timeline, driver.ring.plan, timeline.forgotten, min(slot, timeline.end))
+    plan.numbers_rise(timeline, driver.ring.plan, min(slot, timeline.end), timeline.end)
+  }
+}
+
+// No call moves a frame on the card's tape, unless it takes the frame back.
+pub proof fn frames_stay_put(driver: Driver, before: Driver, frame: Int, slot: Int) {
+  spec applies = driver.is_in_step()
+    and before.is_in_step()
+    and driver.timeline.keeps_frames(before.timeline)
+    and frame < min(driver.timeline.queued, before.timeline.queued)
+
+  claim if applies {
+    (driver.frame_in(slot) > frame) == (before.frame_in(slot) > frame)
+  }
+
+  if applies {
+    spec shared_end = min(driver.timeline.end, before.timeline.end)
+    numbers_any_slot(driver, slot)
+    numbers_any_slot(before, slot)
+    plan.numbers_rise(driver.timeline, driver.ring.plan, shared_end, min(slot, driver.timeline.end))
+    plan.numbers_rise(before.timeline, before.ring.plan, shared_end, min(slot, before.timeline.end))
+  }
+}
+
+// Whether the stream is finished, and even the slowest card that the driver allows for has played
+// all of it by this time.
+spec fn Driver.is_drained_by(self, time: MonotonicTime) -> Bool {
+  @timeline.is_finished() and @frame_in(@tracker.surely_plays_by(time)) >= @timeline.queued
+}
+
+// Whether `to_refill` is the first time that it's drained by, or else `to_poll`.
+spec fn Driver.wakes_to_drain(self, to_refill: MonotonicTime, to_poll: MonotonicTime) -> Bool {
+  if @is_drained_by(@tracker.at) { return to_refill == to_poll }
+
+  every time: MonotonicTime {
+    if @tracker.at <= time < to_poll { @is_drained_by(time) == (time >= to_refill) }
+  }
+}
+
 // Whether a call that reads the card at this time is sure to find audio for all that's in reach.
 spec fn Driver.is_fed_until(self, time: MonotonicTime) -> Bool {
   @tracker.may_fetch_by(time + @timing.call_time) <= @timeline.end

@@ -77,6 +77,10 @@ pub spec data Numbers { frames: List<Int> }
 
 pub spec fn Timeline.frames(self) -> [Int] { @numbers.frames }
 
+pub spec fn Timeline.has_frame_in(self, slot: Int, frame: Int) -> Bool {
+  0 <= slot < @end and @frames()[slot] == frame and @frames()[slot + 1] == frame + 1
+}
+
 // The totals of the underruns that have been reported as ended.
 pub spec fn Timeline.told_silence(self) -> Int { @silence - (@underrun?.silence else 0) }
 pub spec fn Timeline.told_repeated(self) -> Int { @repeated - (@underrun?.repeated else 0) }
@@ -224,8 +228,13 @@ pub fn Timeline.frame_at(self, slot: Int) -> Int {
 // The slot that a frame is played in. The frame mustn't come before a gap that's been forgotten.
 pub fn Timeline.slot_of(self, frame: Int) -> Int {
   require frame < @queued
+  claim if frame >= @frames()[@forgotten] { @has_frame_in(result, frame) }
 
-  for gap in @gaps {
+  for i, gap in @gaps {
+    invariant if frame >= @frames()[@forgotten] {
+      frame >= @frames()[after_gaps(@gaps.items(), i, @forgotten)]
+    }
+
     if frame < gap.next_frame { return gap.start - (gap.next_frame - frame) }
   }
 

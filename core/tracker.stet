@@ -116,6 +116,7 @@ pub fn Tracker.observe(edit self, reading: Reading) fails Doubt {
   claim if (old self).knows_laps_until(reading.at) { never fails :ambiguous }
   claim if succeeds { @at == reading.at and @is_within(old self) }
   claim if succeeds and @motion == :running { @fits_counter() }
+  claim if succeeds { @surely_played() >= (old self).surely_plays_by(reading.at) }
 
   // An honest card is never blamed, and never slips out of the range.
   claim every truth: Truth {
@@ -310,6 +311,12 @@ pub fn Tracker.may_have_played_at(self, count: Int) -> MonotonicTime {
 // The first time at which a running card has certainly played this many frames.
 pub fn Tracker.surely_played_at(self, count: Int) -> MonotonicTime {
   require count > @least_played()
+  claim result >= @at
+  claim every time: MonotonicTime {
+    if @motion == :running and @at <= time < MonotonicTime.distant_future() {
+      (time >= result) == (@surely_plays_by(time) >= count)
+    }
+  }
 
   @at + time_to_cover(phase_of(count) - @low, @slowest)
 }

@@ -63,6 +63,16 @@ pub spec fn Tracker.surely_played(self) -> Int { @lowest() / one_frame }
 
 pub spec fn Tracker.may_have_played(self) -> Int { @highest_by(@at) / one_frame }
 
+// How many it will have played once the clock reads that time, if it's left to itself.
+pub spec fn Tracker.surely_plays_by(self, time: MonotonicTime) -> Int {
+  opaque
+
+  claim result >= 0 and if time == @at { result == @surely_played() }
+
+  micros = if @motion == :running { (time - @at).micros() } else { 0 }
+  max(@low + @slowest * micros, @started_from) / one_frame
+}
+
 pub spec fn Tracker.surely_fetched(self) -> Int {
   opaque
 
