@@ -553,17 +553,52 @@ fn Driver.to_refill(self, to_poll: MonotonicTime) -> MonotonicTime {
 // Says when a queued frame will begin to be heard. The times hold until a pause, a restart or a
 // fault, unless the frame is taken back.
 pub fn Driver.when_heard(edit self, frame: Int) -> Heard fails Fault uses card.Card {
+  // The card as it is when it's read.
+  spec card = (old @device).next()
+
+  // It gives the first reason that applies, and the times if none does.
+  claim if succeeds and @is_trusted(old self) {
+    if frame >= @timeline.queued {
+      result == :not_queued
+    } else if card.motion != :running {
+      result == :paused
+    } else if @has_begun(frame, @tracker.may_have_played()) {
+      result == :may_have_begun
+    } else {
+      result is :between(_)
+    }
+  }
+
+  claim if succeeds and @is_trusted(old self) and result is :between(onset) {
+    not @has_begun(frame, card.played()) and @begins_within(frame, onset, card)
+  }
+
+  claim if succeeds and @is_trusted(old self) and result is :between(onset) {
+    @is_closest_onset(frame, onset)
+  }
+
   @refresh()
+  proof {
+    spec played = @tracker.may_have_played()
+    knows_frames_from(self, played)
+    numbers_any_slot(self, played)
+    numbers_any_slot(self, played + 1)
+    if @is_in_step() { plan.numbers_rise(@timeline, @ring.plan, played, played + 1) }
+  }
+
   if frame >= @timeline.queued { return :not_queued }
   if @tracker.motion != :running { return :paused }
   if frame < @timeline.frame_at(@tracker.most_played()) { return :may_have_begun }
 
   // The frame that's next after a gap hasn't begun, so it's the slot that decides.
   slot = @timeline.slot_of(frame)
+  proof passes_frame(self, frame, slot, @tracker.may_have_played() + 1)
   if slot <= @tracker.most_played() { return :may_have_begun }
 
   earliest = @tracker.may_have_played_at(slot)
   latest = @tracker.surely_played_at(slot)
+  proof passes_frame(self, frame, slot, card.played() + 1)
+  proof times_frame(self, frame, slot, Onset { earliest, latest }, card)
   :between(Onset { earliest, latest })
 }
 

@@ -254,6 +254,69 @@ spec fn Driver.wakes_to_drain(self, to_refill: MonotonicTime, to_poll: Monotonic
   }
 }
 
+// Whether a frame has begun, once the card has finished playing this many slots.
+spec fn Driver.has_begun(self, frame: Int, played: Int) -> Bool {
+  opaque
+  @frame_in(played + 1) > frame
+}
+
+// Whether the frame begins between the two times, however the card plays on. This leaves out the
+// last time that a clock can hold, which is thousands of years away.
+spec fn Driver.begins_within(self, frame: Int, onset: Onset, card: Truth) -> Bool {
+  every later: Truth {
+    if card.may_move_to(later) and later.clock < MonotonicTime.distant_future() {
+      if @has_begun(frame, later.played()) {
+        later.clock >= onset.earliest
+      } else {
+        later.clock < onset.latest
+      }
+    }
+  }
+}
+
+// Whether they're just when it begins on the fastest and the slowest card that the driver allows
+// for.
+spec fn Driver.is_closest_onset(self, frame: Int, onset: Onset) -> Bool {
+  every time: MonotonicTime {
+    if @tracker.at <= time < MonotonicTime.distant_future() {
+      @has_begun(frame, @tracker.may_play_by(time)) == (time >= onset.earliest)
+        and @has_begun(frame, @tracker.surely_plays_by(time)) == (time >= onset.latest)
+    }
+  }
+}
+
+// The times for a frame's slot are those for the frame.
+proof fn times_frame(driver: Driver, frame: Int, slot: Int, onset: Onset, card: Truth) {
+  spec range = driver.tracker
+  spec applies = driver.is_in_step()
+    and range.follows(card)
+    and driver.timeline.has_frame_in(slot, frame)
+    and range.may_reach_at(slot, onset.earliest)
+    and range.surely_reaches_at(slot, onset.latest)
+
+  claim if applies { driver.is_closest_onset(frame, onset) }
+  claim if applies { driver.begins_within(frame, onset, card) }
+
+  if applies {
+    prove every played: Int { driver.has_begun(frame, played) == (played >= slot) } by {
+      passes_frame(driver, frame, slot, played + 1)
+    }
+
+    prove every later: Truth {
+      if card.may_move_to(later) and later.clock < MonotonicTime.distant_future() {
+        if later.played() >= slot {
+          later.clock >= onset.earliest
+        } else {
+          later.clock < onset.latest
+        }
+      }
+    } by {
+      tracker.keeps_following(range, card, later)
+      tracker.plays_between(range, later)
+    }
+  }
+}
+
 // Whether a call that reads the card at this time is sure to find audio for all that's in reach.
 spec fn Driver.is_fed_until(self, time: MonotonicTime) -> Bool {
   @tracker.may_fetch_by(time + @timing.call_time) <= @timeline.end

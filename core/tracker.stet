@@ -304,6 +304,7 @@ pub fn Tracker.unfetched_until(self, frame: Int) -> MonotonicTime {
 // The first time at which a running card may have played this many frames.
 pub fn Tracker.may_have_played_at(self, count: Int) -> MonotonicTime {
   require count > @most_played()
+  claim if @motion == :running { @may_reach_at(count, result) }
 
   @at + time_to_cover(phase_of(count) - @most_phase(@at), @fastest)
 }
@@ -312,11 +313,7 @@ pub fn Tracker.may_have_played_at(self, count: Int) -> MonotonicTime {
 pub fn Tracker.surely_played_at(self, count: Int) -> MonotonicTime {
   require count > @least_played()
   claim result >= @at
-  claim every time: MonotonicTime {
-    if @motion == :running and @at <= time < MonotonicTime.distant_future() {
-      (time >= result) == (@surely_plays_by(time) >= count)
-    }
-  }
+  claim if @motion == :running { @surely_reaches_at(count, result) }
 
   @at + time_to_cover(phase_of(count) - @low, @slowest)
 }

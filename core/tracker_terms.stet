@@ -73,6 +73,37 @@ pub spec fn Tracker.surely_plays_by(self, time: MonotonicTime) -> Int {
   max(@low + @slowest * micros, @started_from) / one_frame
 }
 
+// How many it may have played while the clock still reads that time.
+pub spec fn Tracker.may_play_by(self, time: MonotonicTime) -> Int {
+  opaque
+  @highest_by(time) / one_frame
+}
+
+// Whether `first` is the first time at which it may have played this many. A time that's too late
+// for the clock to hold is given as its last.
+pub spec fn Tracker.may_reach_at(self, count: Int, first: MonotonicTime) -> Bool {
+  every time: MonotonicTime {
+    if @at <= time < MonotonicTime.distant_future() {
+      (time >= first) == (@may_play_by(time) >= count)
+    }
+  }
+}
+
+// The same, for when it surely has.
+pub spec fn Tracker.surely_reaches_at(self, count: Int, first: MonotonicTime) -> Bool {
+  every time: MonotonicTime {
+    if @at <= time < MonotonicTime.distant_future() {
+      (time >= first) == (@surely_plays_by(time) >= count)
+    }
+  }
+}
+
+pub proof fn plays_between(tracker: Tracker, truth: Truth) {
+  claim if tracker.follows(truth) {
+    tracker.surely_plays_by(truth.clock) <= truth.played() <= tracker.may_play_by(truth.clock)
+  }
+}
+
 pub spec fn Tracker.surely_fetched(self) -> Int {
   opaque
 
