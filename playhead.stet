@@ -446,18 +446,8 @@ pub fn Driver.poll(edit self) -> Status fails Fault uses card.Card {
   }
 
   @refresh()
-  proof {
-    spec foreseen = (old @tracker).surely_plays_by(card.clock)
-    frames_stay_put(self, old self, @timeline.queued - 1, foreseen)
-    numbers_any_slot(self, foreseen)
-    numbers_any_slot(self, @tracker.surely_played())
-    if @is_in_step() {
-      plan.numbers_rise(@timeline, @ring.plan, foreseen, @tracker.surely_played())
-    }
-
-    knows_frames_from(self, card.played())
-  }
-
+  proof drains_as_foreseen(self, old self)
+  proof knows_frames_from(self, card.played())
   proof hears_between(self, card)
   proof is_fetched_by(self, card)
   proof is_unfetched_after(self, card.fetched)
@@ -486,7 +476,6 @@ fn Driver.is_drained(self) -> Bool {
   claim if @is_in_step() { result == @is_drained_by(@tracker.at) }
 
   proof numbers_any_slot(self, @tracker.surely_played())
-  proof knows_frames_from(self, @tracker.surely_played())
   @timeline.is_finished() and @timeline.frame_at(@tracker.least_played()) == @timeline.queued
 }
 
@@ -623,6 +612,7 @@ pub fn Driver.restart(edit self) uses card.Card {
 
 fn Driver.refresh(edit self) fails Fault {
   claim @is_spared(old self) and @is_fairly_timed(old self)
+  claim if @device.is_honest { old @device.is_honest }
   claim @timeline.counts_on_from(old @timeline) and @timeline.keeps_frames(old @timeline)
   claim if succeeds {
     @tracker.surely_played() >= (old @tracker).surely_plays_by(@tracker.at)

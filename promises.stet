@@ -215,7 +215,6 @@ proof fn knows_frames_from(driver: Driver, slot: Int) {
   if applies {
     numbers_any_slot(driver, slot)
     plan.numbers_rise(timeline, driver.ring.plan, timeline.forgotten, min(slot, timeline.end))
-    plan.numbers_rise(timeline, driver.ring.plan, min(slot, timeline.end), timeline.end)
   }
 }
 
@@ -243,6 +242,28 @@ pub proof fn frames_stay_put(driver: Driver, before: Driver, frame: Int, slot: I
 // all of it by this time.
 spec fn Driver.is_drained_by(self, time: MonotonicTime) -> Bool {
   @timeline.is_finished() and @frame_in(@tracker.surely_plays_by(time)) >= @timeline.queued
+}
+
+// A new reading never puts off the time at which a stream is drained.
+proof fn drains_as_foreseen(driver: Driver, before: Driver) {
+  spec now = driver.tracker.at
+  spec (foreseen, played) = (before.tracker.surely_plays_by(now), driver.tracker.surely_played())
+  spec applies = driver.is_in_step()
+    and before.is_in_step()
+    and driver.timeline.keeps_frames(before.timeline)
+    and driver.timeline.queued == before.timeline.queued
+    and driver.timeline.ends() == before.timeline.ends()
+    and foreseen <= played
+
+  claim if applies and before.is_drained_by(now) { driver.is_drained_by(now) }
+
+  if applies {
+    spec end = driver.timeline.end
+    frames_stay_put(driver, before, driver.timeline.queued - 1, foreseen)
+    numbers_any_slot(driver, foreseen)
+    numbers_any_slot(driver, played)
+    plan.numbers_rise(driver.timeline, driver.ring.plan, min(foreseen, end), min(played, end))
+  }
 }
 
 // Whether `to_refill` is the first time that it's drained by, or else `to_poll`.
