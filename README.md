@@ -1,5 +1,5 @@
 # playhead
-A sound output driver that knows which frame is being heard. It feeds an invented 16-bit stereo card that loops through a buffer, fetches ahead in bursts, has only a coarse counter and sometimes merges its interrupts. You can queue audio, pause, take back what hasn't been fetched, and learn exactly how much silence an underrun inserted.
+A sound output driver that knows which frame is being heard. It feeds an invented 16-bit stereo card that loops through a buffer, fetches ahead in bursts, has only a coarse counter and sometimes merges its interrupts. You can queue audio, pause, take back what hasn't been fetched, end a stream, ask when a frame will be heard, and learn exactly how much silence an underrun inserted.
 
 Add it to a program with `stet add PATH_TO_THIS_FOLDER audio/playhead`.
 
@@ -35,14 +35,18 @@ demo/main.stet also rewrites, pauses and runs dry. Build and run it with `stet b
 |-|-|
 | `Driver.open(timing)` | Resets and silences the card, and leaves it paused. Use one driver for each card. Dropping it stops the card. |
 | `queue(frames)` | Queues what fits. Returns how many frames that was, and the underrun that they ended, if any. |
+| `finish()` | Ends the stream after the last frame that's queued. Frames that you queue later begin the next stream. The end stays until a frame before it is taken back. |
 | `play()`, `pause()` | Start and stop at once. A pause loses nothing and inserts nothing. It adds a fraction of a frame to the uncertainty, until readings narrow it again. |
-| `poll()` | Returns the position and its uncertainty, the free room, how much can be taken back, the counts of silence, and when to wake. |
+| `poll()` | Returns the position and its uncertainty, the free room, how much can be taken back, the counts of silence, whether the stream is `drained`, and when to wake. |
+| `when_heard(frame)` | Returns `:between(onset)`: the frame hasn't begun before `onset.earliest`, and has by `onset.latest`. Or it returns the first that applies of `:not_queued`, `:paused` and `:may_have_begun`. |
 | `take_back(most)` | Removes up to `most` of the newest frames, and returns how many. Queue their replacement next, and in a pause, before `play`. |
-| `restart()` | Clears a fault, drops what's queued and leaves the card paused. Numbering goes on from the last position. |
+| `restart()` | Clears a fault, drops what's queued and every end, sets the totals to 0 and leaves the card paused. Numbering goes on from the last position. |
 
 The driver never waits, so you do the sleeping: until `wake.to_refill` if you have audio, or else until `wake.to_poll`. Both allow for your `Timing`, which says how long a call may take (1 ms by default) and how long you need to wake and refill (10 ms).
 
 The position counts only your own frames, and stands still in an underrun. If you sleep past `wake.to_poll`, the card comes round to old audio. The driver recovers from that too, and counts those frames as `repeated`.
+
+A stream is *finished* while there's an end with no frame queued after it. Silence then counts as `idle` and isn't an underrun, though repeats still are. It's `drained` once the card has certainly played all of it, and the card runs on until you pause it. Until then, `wake.to_refill` is when it will be drained, or `wake.to_poll` if that's sooner, and afterward it's `wake.to_poll`. So for a next song with no gap, don't wait for `to_refill` after `finish`: queue some of it first.
 
 When the driver can't know what was played, it stops the card, and calls fail until `restart`:
 - `lost_track`: you overslept by so much that drift hides the number of laps. That takes about 28 minutes on the default card.
@@ -65,21 +69,25 @@ The rest assumes a card that keeps to its data sheet, and that nothing else uses
 - **Position.** The `position` that you get never passes the frames of yours that the card has fetched. The frame that was being heard when `poll` read the card is within `uncertainty` of it.
 - **Audio.** The card fetches what you queue and don't take back, in order, with nothing lost. It only fetches a frame again as a counted repeat. `queue` takes all that fits, as far as the card is known to have fetched.
 - **Rewriting.** What `poll` offers and what `take_back` removes haven't been fetched. What's removed never will be, and if your next call queues its replacement within your `Timing`, there's no gap before it. Both give all that this allows, as far as the card's position is known.
-- **Silence.** The totals from `poll` are exactly the silent and the repeated frames that the card has fetched or is about to. The underruns that `queue` has reported add up to exactly the gaps before the frames that it has just queued.
+- **Silence.** The totals from `poll` are exactly the silent and the repeated frames that the card has fetched or is about to, and each frame is counted once: as your audio, `silence`, `repeated` or `idle`. The silence that a call finds is `idle` just if the stream was finished before that call. No total goes down. `idle` and the underruns that `queue` has reported add up to exactly the gaps before the frames that it has just queued.
+- **Ends.** Only `finish` adds an end, and it counts until a frame before it is taken back.
+- **Draining.** A stream is only called `drained` if it's finished and the card has played the whole of every frame. It is called so as soon as the card is known to have. `wake.to_refill` is the first time at which that's sure, or else `wake.to_poll`, as above.
+- **Timing.** A frame begins between the two times from `when_heard`, unless you pause or take it back. They're when it begins on the fastest and the slowest card that the driver still allows for. You get a reason in their place just if it's the first that applies.
 - **Waking.** If your next call reads the card within `refill_time` of `wake.to_refill`, or earlier, it finds no new underrun. If it does so for `wake.to_poll`, it finds no new repeats and doesn't lose track. A time that has already come, and so equals `status.at`, promises nothing.
 - **Faults.** The card is never blamed, and a call only fails as `too_slow` if it has outlasted `call_time`.
-- **Pausing.** `play` starts the card and `pause` stops it, and `queue`, `take_back` and `poll` do neither.
+- **Pausing.** `play` starts the card and `pause` stops it, and `queue`, `finish`, `take_back`, `poll` and `when_heard` do neither.
 
 The claims are on `Driver` and its methods in playhead.stet, and promises.stet says what their terms mean. Two things aren't proved, and have to be read: core/truth.stet and core/tape.stet word the data sheet, and core/device.stet applies it to each call of the port.
 
 ## What's only tested or checked
 Tests run random sessions on random cards, with restarts, stalled writes, late interrupts, a clock that rounds and a wandering crystal, and compare what the driver said with every frame that the card fetched. They cover the rules above again, and these, which aren't proved:
 - The simulated card keeps to core/truth.stet, so those rules aren't too strict for it.
-- `uncertainty` is small, and a pause adds little to it. The wake times are as late as is safe.
+- `uncertainty` is small, and a pause adds little to it. The two times from `when_heard` are close together. The wake times are as late as is safe.
+- An end changes nothing that the card plays, nor when.
 - `open` refuses a `Timing` that can't keep up.
 - Dropping the driver stops the card.
 - If the card slows down or dies with audio to play, and you wake when you're told, the position stays within a counter step of the fetch until a call fails. A card that stays at least 10% slow does make one fail.
 
-A card that's out of its specs isn't always noticed. It may be only a little out, or out by whole laps, which its counter can't show. Each pause can also hide a microsecond. The position then still never moves backward, but may be wrong.
+A card that's out of its specs isn't always noticed. It may be only a little out, or out by whole laps, which its counter can't show. Each pause can also hide a microsecond. The position then still never moves backward, but may be wrong, and so may `drained` and a frame's times.
 
 That a write landed in time is checked on every call that writes, and the call fails if it can't be sure. The proofs don't rule out a panic: some indexes, sums and `require` lines are checked at run time. Random sessions on a card that lies about its counter and its timestamps find none.
