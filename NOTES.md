@@ -1,11 +1,11 @@
 # Notes
 
 ## Open questions
-None.
+- **Should a seek be able to take the position backward?** The ticket for `seek` allows any frame from 0 to 10^15, and has numbering go on from it. For a frame before `position`, that clashes with rule 1 and SPEC.md, which the ticket doesn't mention, and all of its cases seek forward. So the rule stands: such a seek stops the card and drops the audio as any other does, but numbering goes on from `position`, and that's what it returns. Going back to an earlier chapter therefore still needs an offset. To change that, rule 1 and SPEC.md need an exception for `seek`.
 
 ## Rules that must always hold
-1. The position never moves backward.
-2. The position never passes what the card has fetched.
+1. The position never moves backward, even at a seek.
+2. The position never passes what the card has fetched. The numbers that a seek skips belong to no frame, and need no fetch.
 3. Audio that the card may already hold is never offered for rewriting, and never written over, wherever between two ticks of the clock my calls fall.
 4. What I queue and don't take back is played in order, with nothing lost. What I take back is never heard.
 5. When I run dry I hear silence, and I'm told exactly how much.
@@ -15,7 +15,9 @@ None.
 9. The frame that's being heard is within `uncertainty` of `position`, however many times I've paused.
 10. I'm never told that a stream is drained before its last frame has been played in full.
 11. Every frame that the card fetches is counted exactly once: as my audio, `silence`, `repeated` or `idle`.
-12. A frame begins between the two times that I was given for it, unless I pause, restart or take it back, or there's a fault.
+12. A frame begins between the two times that I was given for it, unless I pause, restart, seek or take it back, or there's a fault.
+13. Nothing that I queued before a seek is heard after it.
+14. The first frame that I queue after a seek has the number that the seek returned, and all that I'm told from then on goes by that numbering.
 
 ## Other rules
 - If the driver isn't called for a whole lap of the buffer, the card plays old audio again. The driver recovers as from any underrun, and counts those frames exactly, apart from the silence.
@@ -25,13 +27,15 @@ None.
 - A stream is finished while there's an end with no frame queued after it. Silence is then `idle`. Any other silence is an underrun, even before anything is queued.
 - What a poll at the moment of `finish` would count as an underrun stays one. `poll` goes on showing it until the next frame is queued, and that `queue` reports it.
 - Old audio that comes round after an end is an underrun's `repeated`, and doesn't keep the stream from being drained.
-- No total goes down, except at `restart`.
-- An end stays until a frame before it is taken back, or until `restart`. Any number may be waiting, and a second at the same place changes nothing.
+- No total goes down, except at `restart` or `seek`.
+- An end stays until a frame before it is taken back, or until `restart` or `seek`. Any number may be waiting, and a second at the same place changes nothing.
 - A finished stream with nothing left to play is drained at once, even while the card is paused.
 - `when_heard` reads the card as `poll` does, and answers as of that reading. A fault comes before any of its reasons. A card that hasn't been started counts as paused.
-- After `restart`, the numbers from `position` on belong to the new frames, and `when_heard` answers for those.
+- After `restart` or `seek`, the numbers from `position` on belong to the new frames, and `when_heard` answers for those. It treats the numbers that a seek skipped as it does those from before a restart.
+- `seek` doesn't read the card. So it goes by `position` as of the call before it, however far the card has played since.
+- The limit of 10^15 is only on what `seek` is given. Numbering goes on past it.
 - If all the audio after an underrun is taken back and the card runs dry again, that's a second underrun before the same frame.
-- An interrupt may be stamped or arrive after a pause or a restart that follows its fetch. So one that's stamped no more than `interrupt_latency` after either is ignored.
+- An interrupt may be stamped or arrive after a pause, a restart or a seek that follows its fetch. So one that's stamped no more than `interrupt_latency` after any of those is ignored.
 - While the card plays, `take_back` leaves enough audio for its own `call_time`, then `refill_time`, and then the `call_time` of the `queue` that replaces it.
 - While there's sound in the buffer, both wake times come before the counter could be back where it was last read, so that a dead card can't pass for one that has played a lap. That shortens a sleep by up to about a counter step.
 - Over a silent buffer, `wake.to_poll` comes just before drift could hide a lap, and that allows for the clock's rounding. On the default card, that costs 10 ms in about 28 minutes, and more after pauses or with a smaller `drift_ppm`.
