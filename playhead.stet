@@ -1,7 +1,8 @@
 // A sound output driver that knows which frame is being heard.
 //
-// Frames are numbered from 0 in the order that they're queued. The driver has no task of its own
-// and never waits: each call reads the card, catches up with it and returns.
+// Frames are numbered in the order that they're queued, from 0 or from where a seek says. The
+// driver has no task of its own and never waits: each call reads the card, catches up with it and
+// returns.
 
 pub module
 
@@ -25,6 +26,9 @@ claim never uses Card.write except [Device.write]
 claim never uses Card.write_silence except [Device.write_silence]
 
 pub type Underrun = timeline.Underrun
+
+// The number of a frame that `seek` can be asked for. Numbering itself goes on past this limit.
+pub type SeekTarget = Int where 0 <= it <= 1_000_000_000_000_000
 
 // What the application promises about its own speed, as the card's clock measures it.
 pub data Timing {
@@ -97,7 +101,8 @@ BufferTooSmall is Shown {
   fn text(self) -> Text { "this Timing needs a buffer of at least {@needed} frames" }
 }
 
-// The driver can't tell what the card has played, and has stopped it. Calls fail until `restart`.
+// The driver can't tell what the card has played, and has stopped it. Calls fail until `restart`
+// or `seek`.
 pub type Fault = lost_track | card_out_of_spec | too_slow
 
 Fault is Shown {
@@ -130,33 +135,33 @@ pub unique type Driver {
   claim every pub method {
     if (old self).is_right() { @is_right() }
   }
-  // Only these three change what will be heard.
-  claim every pub method except [queue, take_back, restart] {
+  // Only these four change what will be heard.
+  claim every pub method except [queue, take_back, restart, seek] {
     if @is_trusted(old self) { @audio() == (old self).audio() }
   }
-  claim every pub method except [queue, take_back, restart] {
+  claim every pub method except [queue, take_back, restart, seek] {
     @timeline.queued == old @timeline.queued
   }
   // A frame keeps its slot for as long as it's queued.
-  claim every pub method except [restart] { @timeline.keeps_frames(old @timeline) }
+  claim every pub method except [restart, seek] { @timeline.keeps_frames(old @timeline) }
   // What has been given up to the card is never changed, and only `queue` reports an underrun's
   // end.
-  claim every pub method except [restart] {
+  claim every pub method except [restart, seek] {
     if @is_trusted(old self) { (old self).settled().is_prefix_of(@settled()) }
   }
-  claim every pub method except [queue, restart] { @timeline.has_told_as_much(old @timeline) }
+  claim every pub method except [queue, restart, seek] { @timeline.has_told_as_much(old @timeline) }
   // The silence that a call finds is idle just if the stream was finished, and no total goes down.
-  claim every pub method except [restart] { @timeline.counts_on_from(old @timeline) }
-  // Only these three add or remove an end.
-  claim every pub method except [finish, take_back, restart] {
+  claim every pub method except [restart, seek] { @timeline.counts_on_from(old @timeline) }
+  // Only these four add or remove an end.
+  claim every pub method except [finish, take_back, restart, seek] {
     @timeline.ends() == (old @timeline).ends()
   }
   // A call that comes when `poll` said finds no underrun, no repeats and no lost lap.
-  claim every pub method except [restart] { @is_spared(old self) }
+  claim every pub method except [restart, seek] { @is_spared(old self) }
   // Only a call that has outlasted `call_time` is failed as too slow.
   claim every pub method except [restart] { @is_fairly_timed(old self) }
-  // Only these three start or stop a card that has no fault.
-  claim every pub method except [play, pause, restart] {
+  // Only these four start or stop a card that has no fault.
+  claim every pub method except [play, pause, restart, seek] {
     if @is_trusted(old self) { @device.truth.motion == old @device.truth.motion }
   }
   // The claims go on being about the card and the Timing that it was opened with.
@@ -166,8 +171,8 @@ pub unique type Driver {
   claim every method { Device.new never called }
   // The proofs know of each reset, but for the one when it's dropped.
   claim every pub method { Card.reset.calls.size == Device.reset.calls.size }
-  // A fault is reported at once, is remembered, and stays until a restart.
-  claim every pub method except [restart] {
+  // A fault is reported at once, is remembered, and stays until a restart or a seek.
+  claim every pub method except [restart, seek] {
     (if fails fault { @fault == fault } else { @fault is none })
       and (if old @fault is some(fault) { fails fault })
   }
@@ -539,8 +544,8 @@ fn Driver.to_refill(self, to_poll: MonotonicTime) -> MonotonicTime {
   time
 }
 
-// Says when a queued frame will begin to be heard. The times hold until a pause, a restart or a
-// fault, unless the frame is taken back.
+// Says when a queued frame will begin to be heard. The times hold until a pause, a restart, a
+// seek or a fault, unless the frame is taken back.
 pub fn Driver.when_heard(edit self, frame: Int) -> Heard fails Fault uses card.Card {
   // The card as it is when it's read.
   spec card = (old @device).next()
@@ -608,6 +613,14 @@ pub fn Driver.restart(edit self) uses card.Card {
   @ready = specs.buffer
   @fault = none
   proof plan.starts_silent(@timeline, specs.buffer)
+}
+
+// Restarts with the numbering moved on to `frame`, and returns the number that the next frame to be
+// queued will get. The position never moves backward, so that's `position` if `frame` is before it.
+pub fn Driver.seek(edit self, frame: SeekTarget) -> Int uses card.Card {
+  @position = max(@position, frame)
+  @restart()
+  @position
 }
 
 fn Driver.refresh(edit self) fails Fault {

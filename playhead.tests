@@ -64,18 +64,23 @@ test "an interrupt that's stamped after a pause doesn't get the card blamed" {
   expect driver.poll().position == 1794
 }
 
-type Break = pause | restart
+type Break = pause | restart | seek
 
 test "an interrupt from before a break doesn't mislead the driver after it" (seed: Int) {
   specs = Specs { fetch_delay: 0, interrupt_latency: 5ms }
   quirks = Quirks { seed, merged_percent: 0, delivery_time: each(0s, 20ms) }
   with Card, Bench = SimulatedCard(specs, quirks) {
     var (driver, _) = playing(10_000)
+    var first = 0
     Bench.sleep(37_380us)
     match each(Break.all) {
       :pause => driver.pause()
       :restart => {
         driver.restart()
+        _ = driver.queue([Frame { left: 1, right: 1 }; 5000])
+      }
+      :seek => {
+        first = driver.seek(480_000)
         _ = driver.queue([Frame { left: 1, right: 1 }; 5000])
       }
     }
@@ -84,7 +89,7 @@ test "an interrupt from before a break doesn't mislead the driver after it" (see
     driver.play()
     Bench.sleep(25ms)
     status = driver.poll()
-    expect (status.position - Bench.played()).abs() <= status.uncertainty <= 1
+    expect (status.position - first - Bench.played()).abs() <= status.uncertainty <= 1
   }
 }
 

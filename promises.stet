@@ -29,7 +29,7 @@ spec fn Driver.is_trusted(self, before: Driver) -> Bool {
   before.is_right() and @device.is_honest and @fault is none
 }
 
-// The frames that have been queued since the last restart, and not taken back.
+// The frames that have been queued since the last restart or seek, and not taken back.
 spec fn Driver.audio(self) -> [Frame] { audio_in(@ring.plan) }
 
 spec fn Driver.settled(self) -> [Slot] { plan.settled(@timeline, @ring.plan) }
