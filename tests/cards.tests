@@ -2,6 +2,7 @@
 
 import random { Rng }
 import ../card { Card, Specs }
+import ../playhead { SeekTarget }
 import ../simulator { Bench, Quirks }
 
 pub fn pick(edit rng: Rng, choices: [Int]) -> Int { choices[rng.below(choices.size)] }
@@ -59,4 +60,12 @@ pub fn time_of(specs: Specs, frames: Int) -> Duration { 1s * frames / specs.rate
 pub fn any_wait(edit rng: Rng, specs: Specs) -> Duration {
   longest = time_of(specs, pick(edit rng, [1, 20, specs.buffer / 2, specs.buffer * 4]))
   rng.below(longest.micros() + 1) * 1us
+}
+
+// Mostly a frame that's near the position, on either side. Sometimes it's far off, or at a limit.
+pub fn any_target(edit rng: Rng, specs: Specs, position: Int) -> SeekTarget {
+  limit = 1_000_000_000_000_000
+  if rng.chance(0.05) { return pick(edit rng, [0, rng.below(limit), limit]) }
+  reach = pick(edit rng, [1, specs.buffer, 1 << 33])
+  (position + rng.below(2 * reach + 1) - reach).clamp(0, limit)
 }

@@ -4,7 +4,7 @@ import random { Rng }
 import ../card { Card, Frame, Interrupt, Offset, Reading, Specs }
 import ../playhead { Driver, Timing }
 import ../simulator { Bench, SimulatedCard }
-import ./cards { any_quirks, any_specs, any_wait, pick, time_of }
+import ./cards { any_quirks, any_specs, any_target, any_wait, pick, time_of }
 
 // Passes each call on to a card, and changes some of its answers.
 type Liar { rng: Rng }
@@ -54,6 +54,7 @@ test "whatever the card says, nothing panics and the status makes sense" (seed: 
   specs = any_specs(edit rng)
   timing = Timing { call_time: time_of(specs, rng.below(11)), refill_time: 0s }
   audio = List.filled(specs.buffer, Frame { left: 1, right: 1 })
+  seeks = each(false, true)
   with Card, Bench = SimulatedCard(specs, any_quirks(edit rng, specs)) {
     with Card = Liar { rng: random.new(rng.below(1 << 30)) } {
       var driver = Driver.open(timing)
@@ -78,7 +79,12 @@ test "whatever the card says, nothing panics and the status makes sense" (seed: 
             }
           }
         } catch _ {
-          driver.restart()
+          if seeks {
+            position = driver.position
+            expect driver.seek(any_target(edit rng, specs, position)) >= position
+          } else {
+            driver.restart()
+          }
         }
       }
     }

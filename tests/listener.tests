@@ -2,12 +2,12 @@
 // fetched. It knows nothing of how the driver works.
 
 import ../card { Card, Frame, silent }
-import ../playhead { Driver, Heard, Onset, Queued, Status }
+import ../playhead { Driver, Heard, Onset, Queued, SeekTarget, Status }
 import ../simulator { Bench }
 
 pub type Listener {
   last_serial: Int = 0,
-  // The position at the last restart. The fields below count from there.
+  // The position at the last restart or seek. The fields below count from there.
   pub readonly first: Int = 0,
   // What should be played, in order.
   pub readonly stream: List<Frame> = [],
@@ -82,10 +82,22 @@ pub fn Listener.when_heard(edit self, edit driver: Driver, frame: Int) -> Heard 
   heard
 }
 
-// From here on, any frame from before the restart is a stranger, and fails the test if it's heard.
 pub fn Listener.restart(edit self, edit driver: Driver) {
   first = driver.position
   driver.restart()
+  @start_over(driver, first)
+}
+
+pub fn Listener.seek(edit self, edit driver: Driver, frame: SeekTarget) {
+  position = driver.position
+  first = driver.seek(frame)
+  expect first == if frame >= position { frame } else { position }
+  expect Bench.fetched() == 0
+  @start_over(driver, first)
+}
+
+// From here on, any frame that was queued earlier is a stranger, and fails the test if it's heard.
+fn Listener.start_over(edit self, driver: Driver, first: Int) {
   expect driver.position == first >= @last_position
   _ = Bench.take_recording()
   self = Listener { last_serial: @last_serial, first, last_position: first }

@@ -4,7 +4,7 @@ import random { Rng }
 import ../card { Card, Frame, Specs }
 import ../playhead { Driver, Status, Timing }
 import ../simulator { Bench, Quirks, SimulatedCard }
-import ./cards { any_quirks, any_specs, any_wait, pick, time_of, wander_until }
+import ./cards { any_quirks, any_specs, any_target, any_wait, pick, time_of, wander_until }
 import ./listener { Listener }
 
 // A call makes at most four writes, and on this card they use up all of its time.
@@ -64,6 +64,27 @@ test "so it is when the application also ends streams and times frames" (seed: I
         0 => listener.restart(edit driver)
         1..=5 => listener.finish(edit driver)
         6..=15 => wait_for_any_frame(edit rng, edit listener, edit driver)
+        else => any_step(edit rng, edit listener, edit driver)
+      }
+
+      listener.listen()
+    }
+
+    expect_all_is_played(edit listener, edit driver)
+  }
+}
+
+test "so it is when the application also seeks, ahead or back" (seed: Int) {
+  var rng = random.new(seed)
+  (specs, quirks, timing) = any_setup(edit rng)
+  with Card, Bench = SimulatedCard(specs, quirks) {
+    var driver = Driver.open(timing), listener = Listener.new()
+    for _ in 0..250 {
+      match rng.below(50) {
+        0 => listener.restart(edit driver)
+        1..=3 => listener.seek(edit driver, any_target(edit rng, specs, driver.position))
+        4..=6 => listener.finish(edit driver)
+        7..=12 => wait_for_any_frame(edit rng, edit listener, edit driver)
         else => any_step(edit rng, edit listener, edit driver)
       }
 
@@ -185,9 +206,12 @@ test "however often an application pauses, what it's told is what the card plays
   }
 }
 
-test "after a stall or a long sleep, a call is right or fails, and a restart recovers" (seed: Int) {
+test "after a stall or a long sleep, a call is right or fails, and the driver recovers" (
+  seed: Int,
+) {
   var rng = random.new(seed)
   (specs, quirks, timing) = any_setup(edit rng)
+  seeks = each(false, true)
 
   // With less drift, losing track would take too long to simulate.
   with Card, Bench = SimulatedCard(Specs { ..specs, drift_ppm: 10_000 }, quirks) {
@@ -206,7 +230,11 @@ test "after a stall or a long sleep, a call is right or fails, and a restart rec
       } catch fault {
         expect (fault == :lost_track and oversleeps) or (fault == :too_slow and stall > 0s)
         expect driver.poll() fails again and again == fault
-        listener.restart(edit driver)
+        if seeks {
+          listener.seek(edit driver, any_target(edit rng, specs, driver.position))
+        } else {
+          listener.restart(edit driver)
+        }
       }
     }
 
