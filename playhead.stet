@@ -142,6 +142,10 @@ pub unique type Driver {
   claim every pub method except [queue, take_back, restart, seek] {
     @timeline.queued == old @timeline.queued
   }
+  // Only these two change the numbering.
+  claim every pub method except [restart, seek] {
+    if @is_trusted(old self) { @first_number() == (old self).first_number() }
+  }
   // A frame keeps its slot for as long as it's queued.
   claim every pub method except [restart, seek] { @timeline.keeps_frames(old @timeline) }
   // What has been given up to the card is never changed, and only `queue` reports an underrun's
@@ -618,6 +622,21 @@ pub fn Driver.restart(edit self) uses card.Card {
 // Restarts with the numbering moved on to `frame`, and returns the number that the next frame to be
 // queued will get. The position never moves backward, so that's `position` if `frame` is before it.
 pub fn Driver.seek(edit self, frame: SeekTarget) -> Int uses card.Card {
+  claim result == if frame >= old @position { frame } else { old @position }
+  claim @position == result and @timeline.queued == result and @first_number() == result
+
+  // The card is stopped, holds nothing in its FIFO and has only silence in its buffer.
+  claim if @device.is_honest {
+    @device.truth.motion != :running
+      and @device.truth.fetched == 0
+      and every slot in @device.truth.tape { slot == :silence }
+  }
+
+  claim Card.reset called
+  claim @is_right() and @fault is none and @tracker.motion == :unstarted
+  claim @audio().is_empty() and @timeline.ends().is_empty() and @timeline.underrun is none
+  claim @timeline.silence == 0 and @timeline.repeated == 0 and @timeline.idle == 0
+
   @position = max(@position, frame)
   @restart()
   @position

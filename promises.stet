@@ -32,6 +32,9 @@ spec fn Driver.is_trusted(self, before: Driver) -> Bool {
 // The frames that have been queued since the last restart or seek, and not taken back.
 spec fn Driver.audio(self) -> [Frame] { audio_in(@ring.plan) }
 
+// The number of the first of those frames, or the number that it will get.
+spec fn Driver.first_number(self) -> Int { @timeline.queued - @audio().size }
+
 spec fn Driver.settled(self) -> [Slot] { plan.settled(@timeline, @ring.plan) }
 
 // Whether these are the totals of all the gaps that the card plays before this slot.
@@ -103,6 +106,18 @@ pub proof fn audio_is_played_in_order(driver: Driver) {
 // The number of the first frame that the card fetches in this slot or later.
 spec fn Driver.frame_in(self, slot: Int) -> Int {
   plan.frame_in(@device.truth.tape, slot, @timeline.queued)
+}
+
+// Those numbers count the audio that the card has fetched, from the first frame's number on.
+pub proof fn numbers_count_from_first(driver: Driver, slot: Int) {
+  spec whole = driver.device.truth.tape
+
+  claim if driver.is_trusted(driver) and 0 <= slot <= whole.size {
+    driver.frame_in(slot) == driver.first_number() + audio_in(whole[..slot]).size
+  }
+
+  audio_is_played_in_order(driver)
+  tape.audio_splits(whole, slot)
 }
 
 // The position never passes what the card has fetched.
