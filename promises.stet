@@ -117,7 +117,6 @@ pub proof fn numbers_count_from_first(driver: Driver, slot: Int) {
   }
 
   audio_is_played_in_order(driver)
-  tape.audio_splits(whole, slot)
 }
 
 // The position never passes what the card has fetched.
@@ -276,7 +275,7 @@ proof fn drains_as_foreseen(driver: Driver, before: Driver) {
     spec end = driver.timeline.end
     frames_stay_put(driver, before, driver.timeline.queued - 1, foreseen)
     numbers_any_slot(driver, foreseen)
-    numbers_any_slot(driver, played)
+    numbers_any_slot(driver, played)  // Both slots need their numbers, to be compared.
     plan.numbers_rise(driver.timeline, driver.ring.plan, min(foreseen, end), min(played, end))
   }
 }

@@ -124,7 +124,7 @@ pub proof fn matches_overwritten(
   spec end = start + slots.size
   spec next = overwritten(plan, from, slots)
   in_burst(was, from)
-  in_burst(was, to)
+  in_burst(was, to)  // The write may end within a burst, too.
   truth.same_lap(to, from, size)
   prove every at in next.size - size..next.size {
     now.has(at) == if from <= at < to { is_sound } else { was.has(at) }
