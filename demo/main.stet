@@ -1,5 +1,5 @@
-// A small media player on the simulated card. It plays a tone, turns it down at once, pauses and
-// runs dry, and prints what the driver says at each step.
+// A small media player on the simulated card. It plays a tone, turns it down at once, pauses,
+// runs dry and seeks, and prints what the driver says at each step.
 
 import math { tau }
 import playhead { Driver }
@@ -68,6 +68,13 @@ fn main() {
 
     Bench.sleep(1s)
     report(edit driver, "froze for 1s")
+    play_for(edit driver, 1s, 0.2)
+
+    // The listener picks a chapter. `queued` tells the decoder where to go on, with no offset.
+    first = driver.seek(10 * 60 * 48_000)
+    report(edit driver, "skipped to {first / 48_000 * 1s}")
+    refill(edit driver, 0.2)
+    driver.play()
     play_for(edit driver, 1s, 0.2)
   }
 }

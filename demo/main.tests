@@ -16,5 +16,7 @@ test "the player's story" {
     froze for 1s                     frame 655808 ± 0
       before frame 655808: 768 silent, 31296 repeated
     played 1s on 4 refills           frame 703536 ± 3
+    skipped to 600s                  frame 28800000 ± 0
+    played 1s on 4 refills           frame 28848001 ± 4
     """
 }
