@@ -1,5 +1,5 @@
 # playhead
-A sound output driver that knows which frame is being heard. It feeds an invented 16-bit stereo card that loops through a buffer, fetches ahead in bursts, has only a coarse counter and sometimes merges its interrupts. You can queue audio, pause, take back what hasn't been fetched, end a stream, ask when a frame will be heard, and learn exactly how much silence an underrun inserted.
+A sound output driver that knows which frame is being heard. It feeds an invented 16-bit stereo card that loops through a buffer, fetches ahead in bursts, has only a coarse counter and sometimes merges its interrupts. You can queue audio, pause, take back what hasn't been fetched, end a stream, seek, ask when a frame will be heard, and learn exactly how much silence an underrun inserted.
 
 Add it to a program with `stet add PATH_TO_THIS_FOLDER audio/playhead`.
 
@@ -28,7 +28,7 @@ fn main() {
 }
 ```
 
-demo/main.stet also rewrites, pauses and runs dry. Build and run it with `stet build demo/main.stet -o tmp/demo && tmp/demo`.
+demo/main.stet also rewrites, pauses, runs dry and seeks. Build and run it with `stet build demo/main.stet -o tmp/demo && tmp/demo`.
 
 ## The calls
 | Call | What it does |
@@ -41,14 +41,17 @@ demo/main.stet also rewrites, pauses and runs dry. Build and run it with `stet b
 | `when_heard(frame)` | Returns `:between(onset)`: the frame hasn't begun before `onset.earliest`, and has by `onset.latest`. Or it returns the first that applies of `:not_queued`, `:paused` and `:may_have_begun`. |
 | `take_back(most)` | Removes up to `most` of the newest frames, and returns how many. Queue their replacement next, and in a pause, before `play`. |
 | `restart()` | Clears a fault, drops what's queued and every end, sets the totals to 0 and leaves the card paused. Numbering goes on from the last position. |
+| `seek(frame)` | Does all that `restart` does, but numbering goes on from `frame`, or from the last position if that's later. Returns the number that the next queued frame will get. Queue from the new place, and then `play`. |
 
 The driver never waits, so you do the sleeping: until `wake.to_refill` if you have audio, or else until `wake.to_poll`. Both allow for your `Timing`, which says how long a call may take (1 ms by default) and how long you need to wake and refill (10 ms).
 
 The position counts only your own frames, and stands still in an underrun. If you sleep past `wake.to_poll`, the card comes round to old audio. The driver recovers from that too, and counts those frames as `repeated`.
 
+`seek` takes a `SeekTarget`, which is an Int from 0 to 10^15. Any other number panics at the call, so test one that comes from outside with `SeekTarget.of(n)`, which gives none for it. **The position never moves backward, even at a seek.** A seek to an earlier frame still stops the card and drops the audio, but it returns `position`, and not `frame`. So to show the media's time after going back, add `frame` minus what it returned to the driver's numbers.
+
 A stream is *finished* while there's an end with no frame queued after it. Silence then counts as `idle` and isn't an underrun, though repeats still are. It's `drained` once the card has certainly played all of it, and the card runs on until you pause it. Until then, `wake.to_refill` is when it will be drained, or `wake.to_poll` if that's sooner, and afterward it's `wake.to_poll`. So for a next song with no gap, don't wait for `to_refill` after `finish`: queue some of it first.
 
-When the driver can't know what was played, it stops the card, and calls fail until `restart`:
+When the driver can't know what was played, it stops the card, and calls fail until `restart` or `seek`:
 - `lost_track`: you overslept by so much that drift hides the number of laps. That takes about 28 minutes on the default card.
 - `too_slow`: a call outlasted `call_time`, and the card may have overtaken its write.
 - `card_out_of_spec`: the card's readings contradict its specs.
@@ -63,9 +66,9 @@ card.stet is the card's data sheet, and declares the `Card` port. simulator.stet
 bench/main.stet times it. On the default card, whose counter steps by 512 frames, the position is typically known to within 7. A day of audio takes about 1.4 s in the driver, at three refills a second, and a small refill with its poll takes about 0.4 µs.
 
 ## What's proved
-The position never moves backward, whatever the card does. `open` and `restart` reset the card, and the driver always goes by that card's specs and your `Timing`. A call that finds a fault stops the card and fails. The card then stays stopped, and all calls fail the same way until `restart`.
+The position never moves backward, whatever the card does. `open`, `restart` and `seek` reset the card, and the driver always goes by that card's specs and your `Timing`. A call that finds a fault stops the card and fails. The card then stays stopped, and all calls fail the same way until `restart` or `seek`.
 
-The rest assumes a card that keeps to its data sheet, and that nothing else uses it. It holds for any sequence of calls, pauses and sleeps, wherever between two ticks the calls fall, however the crystal wanders within its tolerance, and however late the interrupts come. It's about what the card really fetches, from `open` or `restart` until a fault.
+The rest assumes a card that keeps to its data sheet, and that nothing else uses it. It holds for any sequence of calls, pauses and sleeps, wherever between two ticks the calls fall, however the crystal wanders within its tolerance, and however late the interrupts come. It's about what the card really fetches, from `open`, `restart` or `seek` until the next of those or a fault.
 - **Position.** The `position` that you get never passes the frames of yours that the card has fetched. The frame that was being heard when `poll` read the card is within `uncertainty` of it.
 - **Audio.** The card fetches what you queue and don't take back, in order, with nothing lost. It only fetches a frame again as a counted repeat. `queue` takes all that fits, as far as the card is known to have fetched.
 - **Rewriting.** What `poll` offers and what `take_back` removes haven't been fetched. What's removed never will be, and if your next call queues its replacement within your `Timing`, there's no gap before it. Both give all that this allows, as far as the card's position is known.
@@ -74,13 +77,14 @@ The rest assumes a card that keeps to its data sheet, and that nothing else uses
 - **Draining.** A stream is only called `drained` if it's finished and the card has played the whole of every frame. It is called so as soon as the card is known to have. `wake.to_refill` is the first time at which that's sure, or else `wake.to_poll`, as above.
 - **Timing.** A frame begins between the two times from `when_heard`, unless you pause or take it back. They're when it begins on the fastest and the slowest card that the driver still allows for. You get a reason in their place just if it's the first that applies.
 - **Waking.** If your next call reads the card within `refill_time` of `wake.to_refill`, or earlier, it finds no new underrun. If it does so for `wake.to_poll`, it finds no new repeats and doesn't lose track. A time that has already come, and so equals `status.at`, promises nothing.
+- **Seeking.** `seek` returns `frame`, or the last position if that's later, and `position` and `queued` are then that number. It leaves the card stopped, with an empty FIFO and only silence in its buffer, and leaves no audio, end, total or fault. The first frame that you queue next has that number, and the frame numbers in these rules count on from it.
 - **Faults.** The card is never blamed, and a call only fails as `too_slow` if it has outlasted `call_time`.
 - **Pausing.** `play` starts the card and `pause` stops it, and `queue`, `finish`, `take_back`, `poll` and `when_heard` do neither.
 
 The claims are on `Driver` and its methods in playhead.stet, and promises.stet says what their terms mean. Two things aren't proved, and have to be read: core/truth.stet and core/tape.stet word the data sheet, and core/device.stet applies it to each call of the port.
 
 ## What's only tested or checked
-Tests run random sessions on random cards, with restarts, stalled writes, late interrupts, a clock that rounds and a wandering crystal, and compare what the driver said with every frame that the card fetched. They cover the rules above again, and these, which aren't proved:
+Tests run random sessions on random cards, with restarts, seeks, stalled writes, late interrupts, a clock that rounds and a wandering crystal, and compare what the driver said with every frame that the card fetched. They cover the rules above again, and these, which aren't proved:
 - The simulated card keeps to core/truth.stet, so those rules aren't too strict for it.
 - `uncertainty` is small, and a pause adds little to it. The two times from `when_heard` are close together. The wake times are as late as is safe.
 - An end changes nothing that the card plays, nor when.
