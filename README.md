@@ -71,22 +71,25 @@ The position never moves backward, whatever the card does. `open`, `restart` and
 The rest assumes a card that keeps to its data sheet, and that nothing else uses it. It holds for any sequence of calls, pauses and sleeps, wherever between two ticks the calls fall, however the crystal wanders within its tolerance, and however late the interrupts come. It's about what the card really fetches, from `open`, `restart` or `seek` until the next of those or a fault.
 - **Position.** The `position` that you get never passes the frames of yours that the card has fetched. The frame that was being heard when `poll` read the card is within `uncertainty` of it.
 - **Audio.** The card fetches what you queue and don't take back, in order, with nothing lost. It only fetches a frame again as a counted repeat. `queue` takes all that fits, as far as the card is known to have fetched.
-- **Rewriting.** What `poll` offers and what `take_back` removes haven't been fetched. What's removed never will be, and if your next call queues its replacement within your `Timing`, there's no gap before it. Both give all that this allows, as far as the card's position is known.
-- **Silence.** The totals from `poll` are exactly the silent and the repeated frames that the card has fetched or is about to, and each frame is counted once: as your audio, `silence`, `repeated` or `idle`. The silence that a call finds is `idle` just if the stream was finished before that call. No total goes down. `idle` and the underruns that `queue` has reported add up to exactly the gaps before the frames that it has just queued.
+- **Rewriting.** What `poll` offers and what `take_back` removes haven't been fetched. What's removed never will be, and if your next call queues its replacement within your `Timing`, there's no gap before it.
+- **Silence.** The totals from `poll` are exactly the silent and the repeated frames that the card has fetched or is about to, and each frame is counted once: as your audio, `silence`, `repeated` or `idle`. The silence that a call finds is `idle` if the stream was finished before that call, and an underrun if it wasn't. No total goes down. `idle` and the underruns that `queue` has reported add up to exactly the gaps before the frames that it has just queued.
 - **Ends.** Only `finish` adds an end, and it counts until a frame before it is taken back.
-- **Draining.** A stream is only called `drained` if it's finished and the card has played the whole of every frame. It is called so as soon as the card is known to have. `wake.to_refill` is the first time at which that's sure, or else `wake.to_poll`, as above.
-- **Timing.** A frame begins between the two times from `when_heard`, unless you pause or take it back. They're when it begins on the fastest and the slowest card that the driver still allows for. You get a reason in their place just if it's the first that applies.
-- **Waking.** If your next call reads the card within `refill_time` of `wake.to_refill`, or earlier, it finds no new underrun. If it does so for `wake.to_poll`, it finds no new repeats and doesn't lose track. A time that has already come, and so equals `status.at`, promises nothing.
-- **Seeking.** `seek` returns `frame`, or the last position if that's later, and `position` and `queued` are then that number. It leaves the card stopped, with an empty FIFO and only silence in its buffer, and leaves no audio, end, total or fault. The first frame that you queue next has that number, and the frame numbers in these rules count on from it.
-- **Faults.** The card is never blamed, and a call only fails as `too_slow` if it has outlasted `call_time`.
+- **Draining.** A stream is only called `drained` if it's finished and the card has played the whole of every frame. It is called so as soon as the card is known to have. Until then, `wake.to_refill` is the first time at which that's sure, or `wake.to_poll` if that's sooner.
+- **Timing.** A frame begins between the two times from `when_heard`, unless you pause or take it back. They're when it begins on the fastest and the slowest card that the driver still allows for. If a reason applies, you get the first such reason in their place.
+- **Waking.** If your next call reads the card by `refill_time` after `wake.to_refill`, it finds no new underrun. If it does so by `refill_time` after `wake.to_poll`, it finds no new repeats and doesn't lose track. A time that has already come, and so equals `status.at`, promises nothing.
+- **Seeking.** `seek` returns `frame`, or the last position if that's later, and `position` and `queued` are then that number. It leaves the card stopped, with an empty FIFO and only silence in its buffer, and clears the queued audio, the ends, the totals and any fault. The first frame that you queue next has that number, and the frame numbers in these rules count on from it.
+- **Faults.** No call fails as `card_out_of_spec`, and a call only fails as `too_slow` if it has outlasted `call_time`.
 - **Pausing.** `play` starts the card and `pause` stops it, and `queue`, `finish`, `take_back`, `poll` and `when_heard` do neither.
+
+These rules would also hold for a driver that's far too cautious: one that lets you take nothing back, stretches each underrun, never lets you sleep or knows little of where the card is. Only tests show that this one does better.
 
 The claims are on `Driver` and its methods in playhead.stet, and promises.stet says what their terms mean. Two things aren't proved, and have to be read: core/truth.stet and core/tape.stet word the data sheet, and core/device.stet applies it to each call of the port.
 
 ## What's only tested or checked
-Tests run random sessions on random cards, with restarts, seeks, stalled writes, late interrupts, a clock that rounds and a wandering crystal, and compare what the driver said with every frame that the card fetched. They cover the rules above again, and these, which aren't proved:
+Tests run random sessions on random cards, with restarts, seeks, stalled writes, late interrupts, a clock that rounds and a wandering crystal, and compare what the driver said with every frame that the card fetched. Other tests check exact answers. Together they cover the rules above again, and these, which aren't proved:
 - The simulated card keeps to core/truth.stet, so those rules aren't too strict for it.
 - `uncertainty` is small, and a pause adds little to it. The two times from `when_heard` are close together. The wake times are as late as is safe.
+- `poll` offers, and `take_back` gives, all that can safely be replaced. An underrun ends as soon as it safely can.
 - An end changes nothing that the card plays, nor when.
 - `open` refuses a `Timing` that can't keep up.
 - Dropping the driver stops the card.
