@@ -206,6 +206,40 @@ test "the README's loop plays a song to its end, with no underrun and no spinnin
   expect song.size <= Bench.played() <= song.size + 7
 }
 
+test "so it does for a player that's as slow as its Timing allows, however the song ends" {
+  (timing, write_time) = each(
+    (Timing {}, 250us),
+    (Timing { call_time: 10ms }, 2500us),
+    (Timing { refill_time: 0s }, 100us),
+  )
+
+  audio = List.filled(36_000, Frame { left: 1000, right: 1000 })
+  for length in 16_000..=36_000 {
+    with Card, Bench = SimulatedCard(quirks: Quirks { write_time }) {
+      var driver = Driver.open(timing)
+      status = play_to_end(edit driver, audio[..length], lateness: timing.refill_time)
+      expect (length, status.silence, status.repeated) == (length, 0, 0)
+      expect driver.queue(audio[..1]).underrun is none
+    }
+  }
+}
+
+// The README's loop, but for waking late. Returns the status that says the song is drained.
+fn play_to_end(edit driver: Driver, song: [Frame], lateness: Duration) -> Status {
+  var sent = 0
+  loop {
+    sent += driver.queue(song[sent..]).count
+    if sent == song.size { driver.finish() }
+    driver.play()
+
+    status = driver.poll()
+    if status.drained { return status }
+
+    wake = status.wake else panic("the card is playing")
+    Bench.sleep_until(wake.to_refill + lateness)
+  }
+}
+
 fn wake_of(edit driver: Driver) -> Wake { driver.poll().wake else panic("the card is playing") }
 
 test "a card that runs too fast is stopped, and every later call fails" {

@@ -2,7 +2,7 @@
 // no interrupts.
 
 import ../card { Card, Frame }
-import ../playhead { Driver, Status, Underrun, Wake }
+import ../playhead { Driver, Status, Timing, Underrun, Wake }
 import ./rounding { RoundingCard, TrueTime }
 
 with Card, TrueTime = RoundingCard()
@@ -34,6 +34,14 @@ fn playing(songs: [Size]) -> Driver {
     driver.finish()
   }
 
+  driver.play()
+  driver
+}
+
+// Plays a song with no end after it.
+fn playing_unfinished(length: Size, timing: Timing = Timing {}) -> Driver {
+  var driver = Driver.open(timing)
+  expect driver.queue(audio(length)).count == length
   driver.play()
   driver
 }
@@ -94,15 +102,34 @@ test "running dry in the next stream is an underrun again" {
 }
 
 test "an underrun from before the end stays one" {
-  var driver = Driver.open()
-  _ = driver.queue(audio(4800))
-  driver.play()
+  var driver = playing_unfinished(4800)
   advance_to(200_000)
   driver.finish()
 
   status = poll_at(edit driver, 300_000)
   expect status.drained and (status.silence, status.idle) == (5056, 4800)
   expect driver.queue(audio(1)).underrun == Underrun { frame: 4800, silence: 5056 }
+}
+
+test "an end that comes just before the card needs more audio leaves no underrun" {
+  var driver = playing_unfinished(4800)
+  advance_to(95_500)
+  driver.finish()
+
+  status = poll_at(edit driver, 200_000)
+  expect status.drained and status.underrun is none
+  expect (status.silence, status.idle) == (0, 5056)
+  expect driver.queue(audio(1)).underrun is none
+}
+
+test "an end is too late once a silent burst has been fetched, or a poll has counted it" {
+  var driver = playing_unfinished(4800)
+  if each(false, true) { _ = poll_at(edit driver, 95_500) } else { advance_to(96_000) }
+  driver.finish()
+
+  status = poll_at(edit driver, 200_000)
+  expect (status.silence, status.idle) == (64, 4992)
+  expect driver.queue(audio(1)).underrun == Underrun { frame: 4800, silence: 64 }
 }
 
 test "a song that's queued in time follows an end with no gap" {
