@@ -293,6 +293,9 @@ pub fn Driver.queue(edit self, frames: [Frame]) -> Queued fails Fault uses card.
     @has_gaps(@timeline.end, @timeline.told_silence(), @timeline.told_repeated(), @timeline.idle)
   }
 
+  // That leaves `call_time` in which to call `finish`.
+  claim if succeeds and result.count > 0 { @can_end_until(@tracker.at + @timing.call_time) }
+
   @refresh()
   spec before = self
   from = @timeline.end
@@ -322,6 +325,9 @@ pub fn Driver.queue(edit self, frames: [Frame]) -> Queued fails Fault uses card.
 // underrun. Frames that are queued later begin the next stream. The end stays until a frame before
 // it is taken back.
 pub fn Driver.finish(edit self) fails Fault uses card.Card {
+  // The card as it is when it's read.
+  spec card = (old @device).next()
+
   // It adds that one end, and keeps each other that taking frames back could make the last again.
   claim if succeeds {
     @timeline.is_finished() and every frame: Int {
@@ -329,6 +335,17 @@ pub fn Driver.finish(edit self) fails Fault uses card.Card {
         @timeline.has_end(frame) == (frame == @timeline.queued or (old @timeline).has_end(frame))
       }
     }
+  }
+
+  // An end that comes in time is never taken for a dropout, and one that's late never hides one.
+  claim every time: MonotonicTime {
+    if @is_trusted(old self) and (old self).can_end_until(time) and card.clock <= time {
+      @timeline.silence == old @timeline.silence
+    }
+  }
+
+  claim if @is_trusted(old self) and card.fetched > old @timeline.end {
+    @timeline.counts_on_from(old @timeline)
   }
 
   // This comes first, so that it's still an underrun if the stream has already run dry.

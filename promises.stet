@@ -357,6 +357,11 @@ spec fn Driver.is_fed_until(self, time: MonotonicTime) -> Bool {
   @tracker.may_fetch_by(time + @timing.call_time) <= @timeline.end
 }
 
+// Whether the card can't fetch past the last frame by this time, and no gap follows that frame yet.
+spec fn Driver.can_end_until(self, time: MonotonicTime) -> Bool {
+  @tracker.may_fetch_by(time) <= @timeline.end and not @timeline.ends_in_gap()
+}
+
 // Whether it's sure to find no old sound in reach, and to know which lap the card is on.
 spec fn Driver.is_safe_until(self, time: MonotonicTime) -> Bool {
   @is_quiet_until(time) and @tracker.knows_laps_until(time)

@@ -81,6 +81,9 @@ pub spec fn Timeline.has_frame_in(self, slot: Int, frame: Int) -> Bool {
   0 <= slot < @end and @frames()[slot] == frame and @frames()[slot + 1] == frame + 1
 }
 
+// Whether a gap has been counted after the last frame.
+pub spec fn Timeline.ends_in_gap(self) -> Bool { @end > 0 and @frames()[@end - 1] == @queued }
+
 // The totals of the underruns that have been reported as ended.
 pub spec fn Timeline.told_silence(self) -> Int { @silence - (@underrun?.silence else 0) }
 pub spec fn Timeline.told_repeated(self) -> Int { @repeated - (@underrun?.repeated else 0) }

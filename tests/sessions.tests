@@ -111,30 +111,49 @@ test "an end changes nothing that's played, and makes just the silence after it 
   expect recording == plain_recording
 
   var ends = Set<Int>(), was_finished = false, silence = 0, idle = 0
-  for step, (is_end, status) in ended {
-    expected = plain[step].1
-    if was_finished { idle = expected.silence - silence } else { silence = expected.silence - idle }
+  var queued = 0, gaps = 0, last_gap_before: Int? = none
+  for index, step in ended {
+    (status, expected) = (step.status, plain[index].status)
+
+    // An end is in time if the counter shows that the card is short of the last frame's end, and
+    // late if it's past it. In between, the driver may have other ways to know.
+    may_be_in_time = step.is_end and last_gap_before != queued and step.fetched <= queued + gaps
+    is_in_time = may_be_in_time and (step.most_by_counter <= queued + gaps or status.idle > idle)
+    if was_finished or is_in_time {
+      idle = expected.silence - silence
+    } else {
+      silence = expected.silence - idle
+    }
+
     expect (status.silence, status.idle, status.repeated) == (silence, idle, expected.repeated)
     expect (status.position, status.room) == (expected.position, expected.room)
     expect status.wake?.to_poll == expected.wake?.to_poll
 
-    if is_end { ends.add(status.queued) }
+    if expected.silence + expected.repeated > gaps { last_gap_before = queued }
+    gaps = expected.silence + expected.repeated
+    queued = status.queued
+
+    if step.is_end { ends.add(status.queued) }
     ends.retain(frame => frame <= status.queued)
     was_finished = ends.has(status.queued)
     if not was_finished { expect status.wake == expected.wake and not status.drained }
   }
 }
 
-// Returns whether each step was an end and the status after it, and all that the card fetched.
-// Without `has_ends`, a poll takes the place of each end.
-fn session(seed: Int, has_ends: Bool) -> (List<(Bool, Status)>, List<Frame>) {
+// The status after a call, what the card had fetched, and the most that its counter could stand
+// for.
+type Step { is_end: Bool, status: Status, fetched: Int, most_by_counter: Int }
+
+// Returns each step, and all that the card fetched. Without `has_ends`, a poll takes the place of
+// each end.
+fn session(seed: Int, has_ends: Bool) -> (List<Step>, List<Frame>) {
   var rng = random.new(seed)
   (specs, quirks, timing) = any_setup(edit rng)
   audio = List.filled_by(specs.buffer, i => Frame { left: i16(i), right: 1 })
 
   // Calls take no time here, so each poll tells of the step before it and no more.
   with Card, Bench = SimulatedCard(specs, Quirks { ..quirks, write_time: 0s }) {
-    var driver = Driver.open(timing), steps = List<(Bool, Status)>()
+    var driver = Driver.open(timing), steps = List<Step>()
     Bench.record()
     for _ in 0..200 {
       choice = rng.below(12)
@@ -149,7 +168,9 @@ fn session(seed: Int, has_ends: Bool) -> (List<(Bool, Status)>, List<Frame>) {
         else => _ = driver.poll()
       }
 
-      steps.push((choice <= 2, driver.poll()))
+      fetched = Bench.fetched()
+      most_by_counter = (fetched + 1).round_up(specs.counter_step) - specs.burst
+      steps.push(Step { is_end: choice <= 2, status: driver.poll(), fetched, most_by_counter })
     }
 
     (steps, Bench.take_recording())
@@ -256,6 +277,39 @@ test "an application that refills at the last moment never runs dry" (seed: Int)
       expect status.silence == 0 and status.repeated == 0 and wake.to_refill > status.at
       wander_until(edit rng, specs, wake.to_refill + timing.refill_time)
       _ = listener.queue(edit driver, specs.buffer)
+    }
+  }
+}
+
+test "nor does one that ends each song straight after its last piece" (seed: Int) {
+  var rng = random.new(seed)
+  (specs, quirks, timing) = any_setup(edit rng)
+  with Card, Bench = SimulatedCard(specs, quirks) {
+    var driver = Driver.open(timing), listener = Listener.new()
+    for _ in 0..10 {
+      _ = listener.queue(edit driver, specs.buffer)
+      driver.play()
+      for is_last in [false, true] {
+        wake = listener.poll(edit driver).wake else panic("the card is playing")
+        wander_until(edit rng, specs, wake.to_refill + timing.refill_time)
+
+        read_at = Card.now()
+        count = if is_last { rng.below(pick(edit rng, [3, specs.buffer])) } else { specs.buffer }
+        expect listener.queue(edit driver, count).underrun is none
+        if is_last { wander_until(edit rng, specs, read_at + timing.call_time) }
+      }
+
+      listener.finish(edit driver)
+      loop {
+        status = listener.poll(edit driver)
+        expect status.silence == 0 and status.repeated == 0 and status.underrun is none
+        if status.drained { break }
+
+        wake = status.wake else panic("the card is playing")
+        wander_until(edit rng, specs, wake.to_refill + timing.refill_time)
+      }
+
+      listener.restart(edit driver)
     }
   }
 }
