@@ -18,14 +18,15 @@
 12. A frame begins between the two times that I was given for it, unless I pause, restart, seek or take it back, or there's a fault.
 13. Nothing that I queued before a seek is heard after it.
 14. The first frame that I queue after a seek has the number that the seek returned, and all that I'm told from then on goes by that numbering.
+15. If I wake when I'm told, and call `finish` straight after my last `queue`, no underrun is reported. "Straight after" means that it reads the card within `call_time` of when that `queue` did, with no `poll`, `play` or other call between them.
 
 ## Other rules
 - If the driver isn't called for a whole lap of the buffer, the card plays old audio again. The driver recovers as from any underrun, and counts those frames exactly, apart from the silence.
 - The position leaves out inserted silence. It numbers the application's own frames, and stands still during an underrun.
 - `open` keeps a margin, so it refuses a few `Timing`s that could keep up. It asks for room for both the FIFO and a counter step. On the default card, that refuses about the last 4 ms of 325.
 - After an underrun, audio resumes at the first burst that the card can't reach within `call_time`. So audio that comes less than `call_time` before it's needed counts as late.
-- A stream is finished while there's an end with no frame queued after it. Silence is then `idle`. Any other silence is an underrun, even before anything is queued.
-- What a poll at the moment of `finish` would count as an underrun stays one. `poll` goes on showing it until the next frame is queued, and that `queue` reports it.
+- A stream is finished while there's an end with no frame queued after it. Silence is then `idle`. So is the silence that `finish` finds, if the stream hasn't run dry. Any other silence is an underrun, even before anything is queued.
+- If a stream has run dry by `finish`, what a poll at that moment would count is an underrun. That includes a gap that was counted before frames that have all been taken back since. `poll` goes on showing it until the next frame is queued, and that `queue` reports it.
 - Old audio that comes round after an end is an underrun's `repeated`, and doesn't keep the stream from being drained.
 - No total goes down, except at `restart` or `seek`.
 - An end stays until a frame before it is taken back, or until `restart` or `seek`. Any number may be waiting, and a second at the same place changes nothing.

@@ -51,6 +51,8 @@ The position counts only your own frames, and stands still in an underrun. If yo
 
 A stream is *finished* while there's an end with no frame queued after it. Silence then counts as `idle` and isn't an underrun, though repeats still are. It's `drained` once the card has certainly played all of it, and the card runs on until you pause it. Until then, `wake.to_refill` is when it will be drained, or `wake.to_poll` if that's sooner, and afterward it's `wake.to_poll`. So for a next song with no gap, don't wait for `to_refill` after `finish`: queue some of it first.
 
+Call `finish` straight after your last `queue`. The stream hasn't run dry if the card can't yet have fetched anything after your last frame when `finish` reads it, and no earlier call has counted an underrun there. All the silence after that frame is then `idle`. Any other call counts the silence that's `call_time` ahead of the card, so a `poll` between the two may report an underrun, and that stays one.
+
 When the driver can't know what was played, it stops the card, and calls fail until `restart` or `seek`:
 - `lost_track`: you overslept by so much that drift hides the number of laps. That takes about 28 minutes on the default card.
 - `too_slow`: a call outlasted `call_time`, and the card may have overtaken its write.
@@ -72,8 +74,8 @@ The rest assumes a card that keeps to its data sheet, and that nothing else uses
 - **Position.** The `position` that you get never passes the frames of yours that the card has fetched. The frame that was being heard when `poll` read the card is within `uncertainty` of it.
 - **Audio.** The card fetches what you queue and don't take back, in order, with nothing lost. It only fetches a frame again as a counted repeat. `queue` takes all that fits, as far as the card is known to have fetched.
 - **Rewriting.** What `poll` offers and what `take_back` removes haven't been fetched. What's removed never will be, and if your next call queues its replacement within your `Timing`, there's no gap before it.
-- **Silence.** The totals from `poll` are exactly the silent and the repeated frames that the card has fetched or is about to, and each frame is counted once: as your audio, `silence`, `repeated` or `idle`. The silence that a call finds is `idle` if the stream was finished before that call, and an underrun if it wasn't. No total goes down. `idle` and the underruns that `queue` has reported add up to exactly the gaps before the frames that it has just queued.
-- **Ends.** Only `finish` adds an end, and it counts until a frame before it is taken back.
+- **Silence.** The totals from `poll` are exactly the silent and the repeated frames that the card has fetched or is about to, and each frame is counted once: as your audio, `silence`, `repeated` or `idle`. The silence that a call finds is `idle` if the stream was finished before that call, or if the call is a `finish` and the stream hasn't run dry. Otherwise it's an underrun. No total goes down. `idle` and the underruns that `queue` has reported add up to exactly the gaps before the frames that it has just queued.
+- **Ends.** Only `finish` adds an end, and it counts until a frame before it is taken back. If it's your next call after a `queue` that took any frames, and reads the card within `call_time` of when that did, it adds nothing to `silence`. If the card has already fetched past the last frame of an unfinished stream, it adds nothing to `idle`.
 - **Draining.** A stream is only called `drained` if it's finished and the card has played the whole of every frame. It is called so as soon as the card is known to have. Until then, `wake.to_refill` is the first time at which that's sure, or `wake.to_poll` if that's sooner.
 - **Timing.** A frame begins between the two times from `when_heard`, unless you pause or take it back. They're when it begins on the fastest and the slowest card that the driver still allows for. If a reason applies, you get the first such reason in their place.
 - **Waking.** If your next call reads the card by `refill_time` after `wake.to_refill`, it finds no new underrun. If it does so by `refill_time` after `wake.to_poll`, it finds no new repeats and doesn't lose track. A time that has already come, and so equals `status.at`, promises nothing.
@@ -90,7 +92,7 @@ Tests run random sessions on random cards, with restarts, seeks, stalled writes,
 - The simulated card keeps to core/truth.stet, so those rules aren't too strict for it.
 - `uncertainty` is small, and a pause adds little to it. The two times from `when_heard` are close together. The wake times are as late as is safe.
 - `poll` offers, and `take_back` gives, all that can safely be replaced. An underrun ends as soon as it safely can.
-- An end changes nothing that the card plays, nor when.
+- An end changes nothing that the card plays, nor when. If you wake when you're told and `finish` straight after your last `queue`, even one of no frames, there's no silence and no repeat to report.
 - `open` refuses a `Timing` that can't keep up.
 - Dropping the driver stops the card.
 - If the card slows down or dies with audio to play, and you wake when you're told, the position stays within a counter step of the fetch until a call fails. A card that stays at least 10% slow does make one fail.

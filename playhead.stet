@@ -154,8 +154,10 @@ pub unique type Driver {
     if @is_trusted(old self) { (old self).settled().is_prefix_of(@settled()) }
   }
   claim every pub method except [queue, restart, seek] { @timeline.has_told_as_much(old @timeline) }
-  // The silence that a call finds is idle just if the stream was finished, and no total goes down.
-  claim every pub method except [restart, seek] { @timeline.counts_on_from(old @timeline) }
+  // No total goes down.
+  claim every pub method except [restart, seek] { @timeline.lowers_no_total(old @timeline) }
+  // The silence that any other call finds is idle just if the stream was finished.
+  claim every pub method except [finish, restart, seek] { @timeline.counts_on_from(old @timeline) }
   // Only these four add or remove an end.
   claim every pub method except [finish, take_back, restart, seek] {
     @timeline.ends() == (old @timeline).ends()
@@ -323,7 +325,7 @@ pub fn Driver.queue(edit self, frames: [Frame]) -> Queued fails Fault uses card.
 
 // Ends the stream after the last frame that's queued, so that the silence from here on isn't an
 // underrun. Frames that are queued later begin the next stream. The end stays until a frame before
-// it is taken back.
+// it is taken back. Call this straight after the last `queue`, before the stream can run dry.
 pub fn Driver.finish(edit self) fails Fault uses card.Card {
   // The card as it is when it's read.
   spec card = (old @device).next()
@@ -348,9 +350,53 @@ pub fn Driver.finish(edit self) fails Fault uses card.Card {
     @timeline.counts_on_from(old @timeline)
   }
 
-  // This comes first, so that it's still an underrun if the stream has already run dry.
-  @refresh()
+  // The silence that it finds is idle if the stream was finished or hasn't run dry, and otherwise
+  // it's an underrun, as it would be in a poll.
+  claim if @is_trusted(old self) {
+    if not (old @timeline).ends_in_gap() and @tracker.may_have_fetched() <= old @timeline.end {
+      @timeline.silence == old @timeline.silence
+    } else {
+      @timeline.counts_on_from(old @timeline)
+    }
+  }
+
+  if @fault is some(fault) { fail fault }
+  proof tracker.keeps_following(@tracker, @device.truth, @device.next())
+  @observe(@device.read())
+  proof tape.continues_on(@device.truth.tape, old @device.truth.tape, @ring.plan, @ring.size)
+  prove if (old self).is_right() { @is_right() }
+  proof reaches_no_further(self, old self)
+  proof tracker.had_fetched_no_more(@tracker, card)
+  prove every time: MonotonicTime {
+    if @tracker.at <= time {
+      @tracker.may_have_fetched() <= (old @tracker).may_fetch_by(time)
+    }
+  } by {
+    tracker.may_fetch_more(@tracker, @tracker.at, time)
+    tracker.reaches_no_further(@tracker, old @tracker, time)
+  }
+
+  // Catching up counts the silence that the card is about to fetch, as idle if the end is there.
+  if @has_run_dry() {
+    @catch_up()
+    @add_end()
+  } else {
+    @add_end()
+    @catch_up()
+  }
+}
+
+fn Driver.add_end(edit self) {
+  claim if (old self).is_in_step() { @is_in_step() }
+  claim @settled() == (old self).settled()
+
   @timeline.finish()
+}
+
+// Whether a gap has been counted after the last frame, or the card that was just read may have
+// fetched past that frame.
+fn Driver.has_run_dry(self) -> Bool {
+  @timeline.audio_end() < @timeline.end or @tracker.most_fetched_at_reading() > @timeline.end
 }
 
 // Takes back up to `most` of the newest frames, and returns how many. They'll never be heard, and
@@ -749,6 +795,8 @@ fn Driver.catch_up(edit self) fails Fault {
 
   claim @is_fairly_timed(old self)
   claim @timeline.counts_on_from(old @timeline) and @timeline.keeps_frames(old @timeline)
+  claim @timeline.ends() == (old @timeline).ends()
+  claim @timeline.end - @timeline.locked <= old @timeline.end - old @timeline.locked
   claim @tracker.may_fetch_by(call_end) <= @timeline.locked
     and @ready == @tracker.surely_fetched() + @ring.size
   claim if (old self).is_fed_until(@tracker.at) { @timeline.keeps_totals(old @timeline) }

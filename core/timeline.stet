@@ -39,8 +39,7 @@ pub type Timeline {
 } where 0 <= locked <= end
   claim @numbers.frames.size == @end + 1 and 0 <= @forgotten <= @locked
   claim every i in 0..@gaps.size {
-    after_gaps(@gaps.items(), i, @forgotten) <= @gaps[i].end <= @locked
-      and @gaps[i].start <= @gaps[i].end
+    after_gaps(@gaps.items(), i, @forgotten) <= @gaps[i].start < @gaps[i].end <= @locked
       and @gaps[i].end >= 0
   }
   // The gaps say all that `numbers` does.
@@ -99,10 +98,12 @@ pub spec fn Timeline.ends(self) -> [Int] { @stream_ends.items() }
 
 // Whether no total has gone down, and any new silence is idle just if the stream was finished.
 pub spec fn Timeline.counts_on_from(self, before: Timeline) -> Bool {
-  @silence >= before.silence
-    and @repeated >= before.repeated
-    and @idle >= before.idle
+  @lowers_no_total(before)
     and if before.is_finished() { @silence == before.silence } else { @idle == before.idle }
+}
+
+pub spec fn Timeline.lowers_no_total(self, before: Timeline) -> Bool {
+  @silence >= before.silence and @repeated >= before.repeated and @idle >= before.idle
 }
 
 spec fn rises_to(frames: [Int], most: Int) -> Bool {
@@ -159,6 +160,14 @@ pub fn Timeline.is_finished(self) -> Bool {
   claim result == @has_end(@queued)
 
   @stream_ends.last() == @queued
+}
+
+// The slot that follows the last frame, or 0 if there's none. It's later if a gap after that frame
+// has been forgotten.
+pub fn Timeline.audio_end(self) -> Int {
+  claim if @forgotten < @end { (result < @end) == @ends_in_gap() }
+
+  if @gaps.last() is some(gap) and gap.end == @end { gap.start } else { @end }
 }
 
 // No frame before this one can be taken back.

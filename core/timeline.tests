@@ -36,6 +36,8 @@ test "it agrees with a list that says which slots have audio" (steps: List<Step>
 
     expect timeline.is_finished() == ends.has(timeline.queued) and timeline.idle == idle
     expect timeline.silence == has_audio.count(is_audio => not is_audio) - idle
+    audio_end = (has_audio.find_last_where(is_audio => is_audio) else -1) + 1
+    expect audio_end <= timeline.audio_end() <= max(audio_end, forgotten)
     for slot in forgotten..=has_audio.size {
       expect timeline.frame_at(slot) == has_audio[..slot].count(is_audio => is_audio)
       if has_audio.get(slot) == true { expect timeline.slot_of(timeline.frame_at(slot)) == slot }

@@ -290,6 +290,14 @@ pub fn Tracker.most_fetched(self, time: MonotonicTime) -> Int {
   (played + @specs.fifo) / @specs.burst * @specs.burst
 }
 
+// The card certainly hadn't fetched this frame when it was last read. A burst may be due, and the
+// counter still show that it hasn't come.
+pub fn Tracker.most_fetched_at_reading(self) -> Int {
+  claim result == @may_have_fetched()
+
+  min(@most_fetched(@at), @counter + @specs.counter_step - @specs.burst)
+}
+
 // The last time at which a running card certainly hasn't fetched this frame, or the time of the
 // last reading if that has passed.
 pub fn Tracker.unfetched_until(self, frame: Int) -> MonotonicTime {

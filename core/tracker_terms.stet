@@ -123,6 +123,18 @@ pub spec fn Tracker.may_fetch_by(self, time: MonotonicTime) -> Int {
   (@highest_by(time) / one_frame + @specs.fifo) / @specs.burst * @specs.burst
 }
 
+// How many it may have fetched at the last reading, by both the range and the counter.
+pub spec fn Tracker.may_have_fetched(self) -> Int {
+  min(@may_fetch_by(@at), @counter + @specs.counter_step - @specs.burst)
+}
+
+pub proof fn had_fetched_no_more(tracker: Tracker, truth: Truth) {
+  claim if tracker.has_just_read(truth) { truth.fetched <= tracker.may_have_fetched() }
+
+  fetches_no_more(tracker, truth, tracker.at)
+  counter_trails(truth)
+}
+
 pub proof fn fetches_no_more(tracker: Tracker, truth: Truth, time: MonotonicTime) {
   claim if tracker.follows(truth) and truth.clock <= time {
     truth.fetched <= tracker.may_fetch_by(time)

@@ -132,6 +132,34 @@ test "an end is too late once a silent burst has been fetched, or a poll has cou
   expect driver.queue(audio(1)).underrun == Underrun { frame: 4800, silence: 64 }
 }
 
+test "an end is in time if only the counter shows that the next burst hasn't been fetched" {
+  // The card fetches that burst at 101,333.3 µs, but one that's 100 ppm fast already has.
+  var driver = playing_unfinished(5056)
+  advance_to(101_330)
+  driver.finish()
+  expect poll_at(edit driver, 200_000).silence == 0
+}
+
+test "an end is too late after an underrun whose next frames were taken back" {
+  var driver = playing_unfinished(4800, Timing { call_time: 10ms })
+  expect poll_at(edit driver, 90_000).silence == 256
+  driver.pause()
+  expect driver.queue(audio(100)).underrun == Underrun { frame: 4800, silence: 256 }
+  expect driver.take_back(100) == 100
+  driver.play()
+
+  advance_to(93_000)
+  driver.finish()
+  expect driver.poll().underrun == Underrun { frame: 4800, silence: 128 }
+}
+
+test "old audio that's about to come round is repeated, though the end is in time" {
+  var driver = playing_unfinished(16_384)
+  advance_to(336_500)
+  driver.finish()
+  expect driver.poll().underrun == Underrun { frame: 16_384, silence: 0, repeated: 64 }
+}
+
 test "a song that's queued in time follows an end with no gap" {
   var driver = playing([4800, 4800])
   (earliest, latest) = onset_at(edit driver, 50_000, frame: 4800)
