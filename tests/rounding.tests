@@ -5,6 +5,7 @@ import ../playhead { Driver }
 
 pub port TrueTime {
   advance_to(nanos: Int)
+  kill_card()
 }
 
 // Its crystal is perfect, its calls take no time and it raises no interrupts.
@@ -27,6 +28,8 @@ pub RoundingCard is TrueTime {
     if @is_running and not @is_dead { @nanos_played += nanos - @nanos }
     @nanos = nanos
   }
+
+  fn kill_card(edit self) { @is_dead = true }
 }
 
 pub RoundingCard is Card {
@@ -55,9 +58,10 @@ pub RoundingCard is Card {
   fn write_silence(edit self, _offset: Offset, _count: Size) {}
 }
 
-fn RoundingCard.clock(self) -> MonotonicTime {
-  MonotonicTime.distant_past() + 24h + @nanos / 1000 * 1us
-}
+// What the clock reads at first.
+pub fn start_time() -> MonotonicTime { MonotonicTime.distant_past() + 24h }
+
+fn RoundingCard.clock(self) -> MonotonicTime { start_time() + @nanos / 1000 * 1us }
 
 fn RoundingCard.latch(self) -> Reading {
   played = @nanos_played * @model.rate / 1_000_000_000

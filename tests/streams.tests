@@ -3,7 +3,7 @@
 
 import ../card { Card, Frame }
 import ../playhead { Driver, Status, Timing, Underrun, Wake }
-import ./rounding { RoundingCard, TrueTime }
+import ./rounding { RoundingCard, TrueTime, start_time }
 
 with Card, TrueTime = RoundingCard()
 
@@ -14,14 +14,15 @@ fn poll_at(edit driver: Driver, micros: Int) -> Status {
   driver.poll()
 }
 
+fn micros_of(time: MonotonicTime) -> Int { (time - start_time()).micros() }
+
 fn wake_in(status: Status) -> Wake { status.wake else panic("the card is playing") }
 
 // The two times for a frame, in microseconds. It's asked for at `micros`.
 fn onset_at(edit driver: Driver, micros: Int, frame: Int) -> (Int, Int) {
   advance_to(micros)
-  zero = Card.now() - micros * 1us
   :between(onset) = driver.when_heard(frame) else panic("the frame is still to come")
-  ((onset.earliest - zero).micros(), (onset.latest - zero).micros())
+  (micros_of(onset.earliest), micros_of(onset.latest))
 }
 
 fn audio(count: Size) -> List<Frame> { List.filled(count, Frame { left: 1, right: 1 }) }
@@ -221,6 +222,46 @@ test "there can be an end after every frame in the buffer" {
   var driver = playing(List.filled(16_384, Size(1)))
   expect driver.take_back(16_384 - 4800) == 16_384 - 4800
   expect poll_at(edit driver, 200_000).idle == 5056
+}
+
+// Polls at `first`, and then whenever `told` says, until 450 ms.
+fn poll_when_told(edit driver: Driver, first: Int, told: fn(Wake) -> MonotonicTime) {
+  var micros = first
+  while micros < 450_000 {
+    micros = micros_of(told(wake_in(poll_at(edit driver, micros))))
+  }
+}
+
+test "a card that dies just before the end of a song is noticed" {
+  var driver = playing([4800])
+  death = each(91_000, 99_900)
+  advance_to(death)
+  TrueTime.kill_card()
+  expect poll_when_told(edit driver, death, wake => wake.to_refill) fails :card_out_of_spec
+}
+
+test "so it is if the song has no end" {
+  var driver = playing_unfinished(4800)
+  advance_to(91_000)
+  TrueTime.kill_card()
+  expect poll_when_told(edit driver, 100_000, wake => wake.to_poll) fails :card_out_of_spec
+}
+
+test "a live card costs one more wake, if its counter is behind when the song is drained" {
+  var driver = playing([4800])
+  drained = poll_at(edit driver, 100_020)
+  again = micros_of(wake_in(drained).to_poll)
+  expect drained.drained and drained.idle == 256 and again < 450_000
+
+  status = poll_at(edit driver, again)
+  expect (status.silence, status.repeated) == (0, 0) and wake_in(status).to_poll - status.at > 25m
+}
+
+test "it costs none if the counter has passed the song, or there's no audio" {
+  (songs, micros): (List<Size>, Int) = each(([4800], 200_000), ([], 0))
+  var driver = playing(songs)
+  status = poll_at(edit driver, micros)
+  expect wake_in(status).to_poll - status.at > 25m
 }
 
 test "a frame's times allow for the gaps before it, and not for those after it" {
