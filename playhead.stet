@@ -492,6 +492,13 @@ pub fn Driver.poll(edit self) -> Status fails Fault uses card.Card {
     if result.wake is some(wake) { @can_sleep(wake) } else { @device.truth.motion != :running }
   }
 
+  // Until the counter shows that all the audio was played, no sleep lets a dead card pass for one
+  // that has played a lap.
+  claim if succeeds and @is_trusted(old self) and result.wake is some(wake) {
+    @frame_in(card.count() - card.specs.fifo) >= result.queued
+      or @wakes_within_lap(wake, card.count())
+  }
+
   claim if succeeds and result.rewritable > 0 {
     @tracker.is_unfetched(
       @timeline.end - result.rewritable,

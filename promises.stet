@@ -410,6 +410,13 @@ spec fn Driver.can_sleep(self, wake: Wake) -> Bool {
     and (wake.to_refill == @tracker.at or @timeline.is_finished() or @is_fed_until(last_refill))
 }
 
+// Whether `to_poll` leaves `refill_time` before the card could be a lap past this count, unless it
+// has already come.
+spec fn Driver.wakes_within_lap(self, wake: Wake, count: Int) -> Bool {
+  wake.to_poll == @tracker.at
+    or @tracker.may_fetch_by(wake.to_poll + @timing.refill_time) < count + @tracker.specs.buffer
+}
+
 pub proof fn waking_earlier_does_no_harm(
   driver: Driver,
   time: MonotonicTime,

@@ -129,6 +129,11 @@ pub fn Listener.poll(edit self, edit driver: Driver) -> Status {
   status
 }
 
+pub fn Listener.has_heard_all(edit self) -> Bool {
+  @listen()
+  @position_in(Bench.played()) == @stream.size
+}
+
 fn Listener.position_in(self, slot: Int) -> Int { @positions.get(slot) else @fetched }
 
 // Checks the frames that the card has fetched since the last call, and those that have begun.

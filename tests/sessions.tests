@@ -414,3 +414,50 @@ test "a card that falls behind can't deceive an application that wakes in time" 
     panic("the card was never blamed")
   }
 }
+
+test "a card that dies with any audio unplayed makes a call fail within two laps" (seed: Int) {
+  var rng = random.new(seed)
+  (specs, quirks, timing) = any_setup(edit rng)
+  with Card, Bench = SimulatedCard(specs, quirks) {
+    var driver = Driver.open(timing), listener = Listener.new()
+    for _ in 0..rng.below(40) { any_step(edit rng, edit listener, edit driver) }
+    _ = listener.queue(edit driver, 1 + rng.below(pick(edit rng, [3, specs.buffer])))
+    if each(false, true) { listener.finish(edit driver) }
+    driver.play()
+
+    // It dies before the last frame has been played in full, and often only just.
+    :between(onset) = driver.when_heard(listener.stream.size - 1) else return
+    frames_early = rng.below(pick(edit rng, [1, specs.fifo + specs.counter_step, specs.buffer]))
+    dies_at = onset.earliest - time_of(specs, frames_early)
+    var wake_at = any_timely_wake(edit rng, listener.poll(edit driver), timing)
+    while wake_at < dies_at {
+      wander_until(edit rng, specs, wake_at)
+      wake_at = any_timely_wake(edit rng, listener.poll(edit driver), timing)
+    }
+
+    // The last poll may have taken so long that the card got to the end after all.
+    Bench.sleep_until(dies_at)
+    if listener.has_heard_all() { return }
+    Bench.set_drift(-1_000_000)
+
+    deadline = Card.now() + time_of(specs, 2 * specs.buffer)
+    while wake_at <= deadline {
+      Bench.sleep_until(wake_at)
+      status = driver.poll() catch fault {
+        expect fault == :card_out_of_spec
+        return
+      }
+
+      wake_at = any_timely_wake(edit rng, status, timing)
+    }
+
+    panic("the card wasn't blamed in time")
+  }
+}
+
+// A time to wake that keeps to what this status says, and is often the last that does.
+fn any_timely_wake(edit rng: Rng, status: Status, timing: Timing) -> MonotonicTime {
+  wake = status.wake else panic("the card is playing")
+  times = [wake.to_refill, wake.to_poll, status.at + any_wait(edit rng, Card.specs())]
+  min(times[rng.below(times.size)], wake.to_poll) + timing.refill_time * rng.below(2)
+}
