@@ -13,12 +13,13 @@
 7. If the driver can't know what the card did, it says so and doesn't guess.
 8. A card that keeps to its data sheet is never blamed for the rounding of its clock.
 9. The frame that's being heard is within `uncertainty` of `position`, however many times I've paused.
-10. I'm never told that a stream is drained before its last frame has been played in full.
+10. On a card that keeps to its data sheet, I'm never told that a stream is drained before its last frame has been played in full.
 11. Every frame that the card fetches is counted exactly once: as my audio, `silence`, `repeated` or `idle`.
 12. A frame begins between the two times that I was given for it, unless I pause, restart, seek or take it back, or there's a fault.
 13. Nothing that I queued before a seek is heard after it.
 14. The first frame that I queue after a seek has the number that the seek returned, and all that I'm told from then on goes by that numbering.
 15. If I wake when I'm told, and call `finish` straight after my last `queue`, no underrun is reported. "Straight after" means that it reads the card within `call_time` of when that `queue` did, with no `poll`, `play` or other call between them.
+16. If the card dies with any of my audio unplayed, and I go on waking when I'm told, with no `restart` or `seek`, a call fails.
 
 ## Other rules
 - If the driver isn't called for a whole lap of the buffer, the card plays old audio again. The driver recovers as from any underrun, and counts those frames exactly, apart from the silence.
@@ -38,8 +39,8 @@
 - If all the audio after an underrun is taken back and the card runs dry again, that's a second underrun before the same frame.
 - An interrupt may be stamped or arrive after a pause, a restart or a seek that follows its fetch. So one that's stamped no more than `interrupt_latency` after any of those is ignored.
 - While the card plays, `take_back` leaves enough audio for its own `call_time`, then `refill_time`, and then the `call_time` of the `queue` that replaces it.
-- While there's sound in the buffer, both wake times come before the counter could be back where it was last read, so that a dead card can't pass for one that has played a lap. That shortens a sleep by up to about a counter step.
-- Over a silent buffer, `wake.to_poll` comes just before drift could hide a lap, and that allows for the clock's rounding. On the default card, that costs 10 ms in about 28 minutes, and more after pauses or with a smaller `drift_ppm`.
+- While there's sound in the buffer, and until the counter is a whole FIFO past the last frame, both wake times come before the counter could be back where it was last read, so that a dead card can't pass for one that has played a lap. That shortens a sleep by up to about a counter step.
+- After that, over a silent buffer, `wake.to_poll` comes just before drift could hide a lap, and that allows for the clock's rounding. On the default card, that costs 10 ms in about 28 minutes, and more after pauses or with a smaller `drift_ppm`.
 - Where the clock's rounding leaves a burst in doubt, it's kept from `take_back`, isn't counted as free room, and isn't used to end an underrun. `open` asks for 2 µs of buffer to cover the rounding.
 - On the default card with no pauses, the rounding adds at most a frame to `uncertainty`.
 - Queuing no frames doesn't end an underrun, or begin a stream.

@@ -58,6 +58,10 @@ When the driver can't know what was played, it stops the card, and calls fail un
 - `too_slow`: a call outlasted `call_time`, and the card may have overtaken its write.
 - `card_out_of_spec`: the card's readings contradict its specs.
 
+If the card dies with any of your audio unplayed, and you go on waking when you're told, a call fails. For that, the wake times stay within a lap until the card's counter has shown that all your audio was played, whether or not the stream is finished. With the defaults, that costs a live card one more wake at most. There are two limits:
+- `drained` may come before the failure, since the counter is too coarse to tell.
+- A `restart` or `seek` before the failure may hide the death altogether.
+
 card.stet is the card's data sheet, and declares the `Card` port. simulator.stet provides that port, or you can provide it yourself. A call of the card may take effect at any moment, and each time that it gives is rounded down to a microsecond. Your `Timing` and the wake times go by what that clock reads. The simulated card's calls fall exactly on ticks, unless you ask for `SimulatedCard(quirks: Quirks { rounds_time: true })`.
 
 ## How it works
@@ -78,7 +82,7 @@ The rest assumes a card that keeps to its data sheet, and that nothing else uses
 - **Ends.** Only `finish` adds an end, and it counts until a frame before it is taken back. If it's your next call after a `queue` that took any frames, and reads the card within `call_time` of when that did, it adds nothing to `silence`. If the card has already fetched past the last frame of an unfinished stream, it adds nothing to `idle`.
 - **Draining.** A stream is only called `drained` if it's finished and the card has played the whole of every frame. It is called so as soon as the card is known to have. Until then, `wake.to_refill` is the first time at which that's sure, or `wake.to_poll` if that's sooner.
 - **Timing.** A frame begins between the two times from `when_heard`, unless you pause or take it back. They're when it begins on the fastest and the slowest card that the driver still allows for. If a reason applies, you get the first such reason in their place.
-- **Waking.** If your next call reads the card by `refill_time` after `wake.to_refill`, it finds no new underrun. If it does so by `refill_time` after `wake.to_poll`, it finds no new repeats and doesn't lose track. A time that has already come, and so equals `status.at`, promises nothing.
+- **Waking.** If your next call reads the card by `refill_time` after `wake.to_refill`, it finds no new underrun. If it does so by `refill_time` after `wake.to_poll`, it finds no new repeats and doesn't lose track. Until the counter has shown that all your audio was played, such a call also comes before the counter could be back where it was. A time that has already come, and so equals `status.at`, promises nothing.
 - **Seeking.** `seek` returns `frame`, or the last position if that's later, and `position` and `queued` are then that number. It leaves the card stopped, with an empty FIFO and only silence in its buffer, and clears the queued audio, the ends, the totals and any fault. The first frame that you queue next has that number, and the frame numbers in these rules count on from it.
 - **Faults.** No call fails as `card_out_of_spec`, and a call only fails as `too_slow` if it has outlasted `call_time`.
 - **Pausing.** `play` starts the card and `pause` stops it, and `queue`, `finish`, `take_back`, `poll` and `when_heard` do neither.
@@ -95,7 +99,8 @@ Tests run random sessions on random cards, with restarts, seeks, stalled writes,
 - An end changes nothing that the card plays, nor when. If you wake when you're told and `finish` straight after your last `queue`, even one of no frames, there's no silence and no repeat to report.
 - `open` refuses a `Timing` that can't keep up.
 - Dropping the driver stops the card.
-- If the card slows down or dies with audio to play, and you wake when you're told, the position stays within a counter step of the fetch until a call fails. A card that stays at least 10% slow does make one fail.
+- If the card slows down or dies with audio to play, and you wake when you're told, the position stays within a counter step of the fetch until a call fails. A card that stays at least 10% slow does make one fail. So does one that dies with as little as part of a frame unplayed, within two laps.
+- The long sleeps over a silent buffer begin as soon as the counter has shown that all your audio was played.
 
 A card that's out of its specs isn't always noticed. It may be only a little out, or out by whole laps, which its counter can't show. Each pause can also hide a microsecond. The position then still never moves backward, but may be wrong, and so may `drained` and a frame's times.
 

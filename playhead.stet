@@ -532,6 +532,7 @@ pub fn Driver.poll(edit self) -> Status fails Fault uses card.Card {
   proof is_unfetched_after(self, card.fetched)
   proof counts_gaps(self, @timeline.locked)
   proof counts_locked_audio(self)
+  proof numbers_any_slot(self, card.count() - card.specs.fifo)
   earliest = @timeline.frame_at(@tracker.least_played())
   latest = @timeline.frame_at(@tracker.most_played())
   Status {
@@ -565,23 +566,34 @@ fn Driver.wake(self) -> Wake? {
     @wakes_to_drain(wake.to_refill, wake.to_poll)
   }
 
+  claim if @tracker.shown_played() < @timeline.audio_end() and result is some(wake) {
+    @wakes_within_lap(wake, @tracker.count())
+  }
+
   if @tracker.motion != :running { return none }
 
   var must_poll = @tracker.laps_known_until()
   spec laps_known = must_poll
   oldest = @ring.first_sound(@ready - @ring.size, @timeline.end)
-  if oldest is some(start) {
-    comes_round = @tracker.unfetched_until(start + @ring.size)
 
+  // Audio is erased once a live card would have fetched it, but only the counter can show that the
+  // card didn't die first.
+  if oldest is not none or @tracker.shown_played() < @timeline.audio_end() {
     // The notice allows for a call's writes, but this limit is only on when it reads the card.
     must_read = @tracker.within_lap_until()
-    must_poll = min(must_poll, min(comes_round, must_read + @timing.call_time))
+    must_poll = min(must_poll, must_read + @timing.call_time)
+  }
+
+  if oldest is some(start) {
+    comes_round = @tracker.unfetched_until(start + @ring.size)
+    must_poll = min(must_poll, comes_round)
     proof tracker.may_fetch_more(@tracker, must_poll, comes_round)
   }
 
   proof {
     tracker.knows_laps_earlier(@tracker, must_poll - @timing.call_time, laps_known)
     finds_no_sound(self, oldest, @tracker.may_fetch_by(must_poll))
+    tracker.may_fetch_more(@tracker, must_poll - @timing.call_time, @tracker.within_lap_until())
   }
 
   prove if @is_in_step() { (@ready - @ring.size) % @ring.burst == 0 }
@@ -740,8 +752,7 @@ fn Driver.refresh(edit self) fails Fault {
   }
 
   claim if @is_trusted(old self) {
-    @tracker.follows((old @device).next())
-      and @tracker.at == (old @device).next().clock
+    @tracker.has_just_read((old @device).next())
       and (old @device).next().fetched <= @timeline.locked
   }
 

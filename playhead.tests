@@ -186,6 +186,19 @@ test "a silent buffer can be left for 25 minutes, and a paused one forever" {
   expect driver.poll().wake is none
 }
 
+test "a song of any length costs one more wake at most, before that long sleep" (seed: Int) {
+  quirks = Quirks { seed, drift_ppm: each(-100, 100) }
+  length = 1 + seed.floor_mod(16_384)
+  with Card, Bench = SimulatedCard(quirks: quirks) {
+    var driver = Driver.open()
+    song = List.filled(length, Frame { left: 1, right: 1 })
+    drained = play_to_end(edit driver, song, lateness: 0s)
+    wake = drained.wake else panic("the card is playing")
+    if wake.to_poll - drained.at <= 25m { Bench.sleep_until(wake.to_poll) }
+    expect wake_of(edit driver).to_poll - Card.now() > 25m
+  }
+}
+
 test "the README's loop plays a song to its end, with no underrun and no spinning" {
   song = List.filled(each(0, 1, 16_384, 48_000), Frame { left: 1000, right: 1000 })
   var driver = Driver.open(), sent = 0, sleeps = 0

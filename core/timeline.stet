@@ -166,6 +166,7 @@ pub fn Timeline.is_finished(self) -> Bool {
 // has been forgotten.
 pub fn Timeline.audio_end(self) -> Int {
   claim if @forgotten < @end { (result < @end) == @ends_in_gap() }
+  claim 0 <= result <= @end and every slot in result..=@end { @frames()[slot] == @queued }
 
   if @gaps.last() is some(gap) and gap.end == @end { gap.start } else { @end }
 }

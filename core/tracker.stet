@@ -256,6 +256,9 @@ fn Tracker.narrow(edit self, low: Phase, high: Phase) fails Doubt {
 pub fn Tracker.least_played(self) -> Int { whole_frames(@least_phase()) }
 pub fn Tracker.most_played(self) -> Int { whole_frames(@most_phase(@at)) }
 
+// How many frames the last counter shows to have been played, even if the card has died.
+pub fn Tracker.shown_played(self) -> Int { max(@counter - @specs.fifo, 0) }
+
 // The best guess at how many frames have been played. A new reading may lower it.
 pub fn Tracker.estimate(self) -> Int {
   claim @surely_played() <= result <= @may_have_played() and result <= @surely_fetched()

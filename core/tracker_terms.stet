@@ -16,6 +16,9 @@ pub spec fn Tracker.has_just_read(self, truth: Truth) -> Bool {
   @follows(truth) and truth.clock == @at and truth.count() == @counter
 }
 
+// The last counter, with its laps.
+pub spec fn Tracker.count(self) -> Int { @counter }
+
 // Whether the card could show the last counter from somewhere in its range.
 pub spec fn Tracker.fits_counter(self) -> Bool {
   due = @counter - @specs.fifo

@@ -257,7 +257,15 @@ test "a live card costs one more wake, if its counter is behind when the song is
   expect (status.silence, status.repeated) == (0, 0) and wake_in(status).to_poll - status.at > 25m
 }
 
-test "it costs none if the counter has passed the song, or there's no audio" {
+test "the long sleep begins just when the counter shows that the last frame was played" {
+  // The counter is 5,120, and the FIFO may hold 256 of those frames.
+  length = each(4864, 4865)
+  var driver = playing([length])
+  status = poll_at(edit driver, 105_000)
+  expect status.drained and (wake_in(status).to_poll - status.at > 25m) == (length == 4864)
+}
+
+test "no wake is added if the counter has passed the song, or there's no audio" {
   (songs, micros): (List<Size>, Int) = each(([4800], 200_000), ([], 0))
   var driver = playing(songs)
   status = poll_at(edit driver, micros)
