@@ -102,6 +102,11 @@ Tests run random sessions on random cards, with restarts, seeks, stalled writes,
 - If the card slows down or dies with audio to play, and you wake when you're told, the position stays within a counter step of the fetch until a call fails. A card that stays at least 10% slow does make one fail. So does one that dies with as little as part of a frame unplayed, within two laps.
 - The long sleeps over a silent buffer begin as soon as the counter has shown that all your audio was played.
 
-A card that's out of its specs isn't always noticed. It may be only a little out, or out by whole laps, which its counter can't show. Each pause can also hide a microsecond. The position then still never moves backward, but may be wrong, and so may `drained` and a frame's times.
-
 That a write landed in time is checked on every call that writes, and the call fails if it can't be sure. The proofs don't rule out a panic: some indexes, sums and `require` lines are checked at run time. Random sessions on a card that lies about its counter and its timestamps find none.
+
+## On a card that's out of its specs
+Such a card isn't always noticed. It may be only a little out, or out by whole laps, which its counter can't show. Each pause can also hide a microsecond. **The audio that you hear and the totals may then be wrong, with no call failing,** even if you wake when you're told. So may the position, its `uncertainty`, `drained` and a frame's times.
+- Frames that you queued may be lost, and frames that you took back may be heard. On a card that's 1% fast and raises no interrupts, 128 that were taken back were heard in place of new ones.
+- `silence`, `repeated` and `idle` may be out by whole laps, and an underrun may go unreported. On a card that's 150 ppm fast, where 100 is allowed, `silence` was a lap short after one sleep.
+
+Whatever the card does, it's still proved that the position never moves backward, that no total goes down except at `restart` or `seek`, and that a call that does find a fault stops the card, so that all calls fail until one of those. That a dead or very slow card makes a call fail is only tested, and has the limits given above.
