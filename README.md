@@ -64,6 +64,8 @@ If the card dies with any of your audio unplayed, and you go on waking when you'
 
 card.stet is the card's data sheet, and declares the `Card` port. simulator.stet provides that port, or you can provide it yourself. A call of the card may take effect at any moment, and each time that it gives is rounded down to a microsecond. Your `Timing` and the wake times go by what that clock reads. The simulated card's calls fall exactly on ticks, unless you ask for `SimulatedCard(quirks: Quirks { rounds_time: true })`.
 
+While the simulated card plays, a simulated sleep costs real time in proportion to its length, since the card fetches every burst. So put a limit on a sleep until `wake.to_poll`, which may be years away on a card with no drift.
+
 ## How it works
 - core/tracker.stet keeps a range that holds the true position. Time widens it, and each counter and interrupt narrows it. Its middle is the estimate, and its ends decide what's safe. They allow for a call at any moment between two ticks of the clock.
 - core/ring.stet writes the buffer. The driver erases behind the card, so silence is in place before it's needed.
