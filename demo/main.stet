@@ -2,7 +2,7 @@
 // runs dry and seeks, and prints what the driver says at each step.
 
 import math { tau }
-import playhead { Driver }
+import playhead { Driver, SeekTarget }
 import playhead/card { Card, Frame }
 import playhead/simulator { Bench, Quirks, SimulatedCard }
 
@@ -15,66 +15,73 @@ fn tone(from: Int, count: Size, volume: F64) -> List<Frame> {
   })
 }
 
-fn refill(edit driver: Driver, volume: F64) {
-  status = driver.poll()
-  if driver.queue(tone(status.queued, status.room, volume)).underrun is some(gap) {
+unique type Player { driver: Driver }
+
+fn Player.refill(edit self, volume: F64) {
+  status = @driver.poll()
+  if @driver.queue(tone(status.queued, status.room, volume)).underrun is some(gap) {
     Console.print("  before frame {gap.frame}: {gap.silence} silent, {gap.repeated} repeated")
   }
 }
 
-fn play_for(edit driver: Driver, time: Duration, volume: F64) {
+fn Player.play_for(edit self, time: Duration, volume: F64) {
   end = Card.now() + time
   var refills = 0
   while Card.now() < end {
-    refill(edit driver, volume)
+    @refill(volume)
     refills += 1
-    Bench.sleep_until(min(driver.poll().wake?.to_refill else end, end))
+    Bench.sleep_until(min(@driver.poll().wake?.to_refill else end, end))
   }
 
-  report(edit driver, "played {time} on {refills} refills")
+  @report("played {time} on {refills} refills")
 }
 
-fn report(edit driver: Driver, event: Str) {
-  status = driver.poll()
+// `queued` tells the decoder where to go on, with no offset.
+fn Player.skip_to(edit self, frame: SeekTarget, volume: F64) {
+  first = @driver.seek(frame)
+  @report("skipped to {first / 48_000 * 1s}")
+  @refill(volume)
+  @driver.play()
+}
+
+fn Player.report(edit self, event: Str) {
+  status = @driver.poll()
   Console.print("{event.pad_end(32)} frame {status.position} ± {status.uncertainty}")
 }
 
 fn main() {
   with Card, Bench = SimulatedCard(quirks: Quirks { drift_ppm: 60 }) {
-    var driver = Driver.open()
-    refill(edit driver, 0.8)
-    driver.play()
-    play_for(edit driver, 10s, 0.8)
+    var player = Player { driver: Driver.open() }
+    player.refill(0.8)
+    player.driver.play()
+    player.play_for(10s, 0.8)
     Console.print("  the card is really at frame {Bench.played()}")
 
     // Replacing what's queued makes the new volume heard in 17 ms, and not after up to 341.
-    taken = driver.take_back(driver.poll().rewritable)
-    report(edit driver, "took back {taken} frames")
-    play_for(edit driver, 2s, 0.2)
+    taken = player.driver.take_back(player.driver.poll().rewritable)
+    player.report("took back {taken} frames")
+    player.play_for(2s, 0.2)
 
-    driver.pause()
+    player.driver.pause()
     Bench.sleep(1m)
-    report(edit driver, "paused for a minute")
-    driver.play()
+    player.report("paused for a minute")
+    player.driver.play()
 
     // The network stalls. There's nothing to queue, but the player still polls when it's asked to.
     back_at = Card.now() + 2s
     while Card.now() < back_at {
-      Bench.sleep_until(min(driver.poll().wake?.to_poll else back_at, back_at))
+      Bench.sleep_until(min(player.driver.poll().wake?.to_poll else back_at, back_at))
     }
 
-    report(edit driver, "had no audio for 2s")
-    play_for(edit driver, 1s, 0.2)
+    player.report("had no audio for 2s")
+    player.play_for(1s, 0.2)
 
     Bench.sleep(1s)
-    report(edit driver, "froze for 1s")
-    play_for(edit driver, 1s, 0.2)
+    player.report("froze for 1s")
+    player.play_for(1s, 0.2)
 
-    // The listener picks a chapter. `queued` tells the decoder where to go on, with no offset.
-    first = driver.seek(10 * 60 * 48_000)
-    report(edit driver, "skipped to {first / 48_000 * 1s}")
-    refill(edit driver, 0.2)
-    driver.play()
-    play_for(edit driver, 1s, 0.2)
+    // The listener picks a chapter.
+    player.skip_to(10 * 60 * 48_000, 0.2)
+    player.play_for(1s, 0.2)
   }
 }
