@@ -80,8 +80,10 @@ fn main() {
     player.report("froze for 1s")
     player.play_for(1s, 0.2)
 
-    // The listener picks a chapter.
+    // The listener picks a chapter, and then goes back to an earlier one.
     player.skip_to(10 * 60 * 48_000, 0.2)
+    player.play_for(1s, 0.2)
+    player.skip_to(10 * 48_000, 0.2)
     player.play_for(1s, 0.2)
   }
 }

@@ -18,5 +18,7 @@ test "the player's story" {
     played 1s on 4 refills           frame 703536 ± 3
     skipped to 600s                  frame 28800000 ± 0
     played 1s on 4 refills           frame 28848001 ± 4
+    skipped to 10s                   frame 480000 ± 0
+    played 1s on 4 refills           frame 528003 ± 2
     """
 }
