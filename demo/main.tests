@@ -22,3 +22,31 @@ test "the player's story" {
     played 1s on 4 refills           frame 528003 ± 2
     """
 }
+
+type Place = Int where 0 <= it <= 3 * 60 * 60 * 48_000
+
+test "after any seeks, the player plays and shows the place that was picked" (places: [Place; 4]) {
+  with Card, Bench = SimulatedCard(quirks: Quirks { merged_percent: 100 }) {
+    var player = Player { driver: Driver.open() }
+    Bench.record()
+    for place in places {
+      _ = Bench.take_recording()
+      var stdout = FakeStdout.new()
+      with Console = edit stdout {
+        // It fills the buffer, adds 4,992 frames in time, and then runs dry.
+        player.skip_to(place, 0.5)
+        Bench.sleep(100ms)
+        player.refill(0.5)
+        Bench.sleep(400ms)
+        player.refill(0.5)
+      }
+
+      length = 16_384 + 4992
+      expect Bench.take_recording()[..length] == tone(place, length, 0.5)
+
+      shown = stdout.out.utf8_lossy()
+      expect shown.starts_with("skipped to {place / 48_000 * 1s} ")
+      expect shown.contains(" frame {place} ± 0\n  before frame {place + length}: ")
+    }
+  }
+}
