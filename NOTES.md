@@ -1,10 +1,7 @@
 # Notes
 
-## Open questions
-- **Should a seek be able to take the position backward?** The ticket for `seek` allows any frame from 0 to 10^15, and has numbering go on from it. For a frame before `position`, that clashes with rule 1 and SPEC.md, which the ticket doesn't mention, and all of its cases seek forward. So the rule stands: such a seek stops the card and drops the audio as any other does, but numbering goes on from `position`, and that's what it returns. Going back to an earlier chapter therefore still needs an offset. To change that, rule 1 and SPEC.md need an exception for `seek`.
-
 ## Rules that must always hold
-1. The position never moves backward, even at a seek.
+1. The position never moves backward, even at a seek. A seek back goes on numbering from `position`, and returns that.
 2. The position never passes what the card has fetched. The numbers that a seek skips belong to no frame, and need no fetch.
 3. Audio that the card may already hold is never offered for rewriting, and never written over, wherever between two ticks of the clock my calls fall.
 4. What I queue and don't take back is played in order, with nothing lost. What I take back is never heard.

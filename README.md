@@ -28,7 +28,7 @@ fn main() {
 }
 ```
 
-demo/main.stet also rewrites, pauses, runs dry and seeks. Build and run it with `stet build demo/main.stet -o tmp/demo && tmp/demo`.
+demo/main.stet also rewrites, pauses, runs dry and seeks both ways. Build and run it with `stet build demo/main.stet -o tmp/demo && tmp/demo`.
 
 ## The calls
 | Call | What it does |
@@ -47,7 +47,7 @@ The driver never waits, so you do the sleeping: until `wake.to_refill` if you ha
 
 The position counts only your own frames, and stands still in an underrun. If you sleep past `wake.to_poll`, the card comes round to old audio. The driver recovers from that too, and counts those frames as `repeated`.
 
-`seek` takes a `SeekTarget`, which is an Int from 0 to 10^15. Any other number panics at the call, so test one that comes from outside with `SeekTarget.of(n)`, which gives none for it. **The position never moves backward, even at a seek.** A seek to an earlier frame still stops the card and drops the audio, but it returns `position`, and not `frame`. So to show the media's time after going back, add `frame` minus what it returned to the driver's numbers.
+`seek` takes a `SeekTarget`, which is an Int from 0 to 10^15. Any other number panics at the call, so test one that comes from outside with `SeekTarget.of(n)`, which gives none for it. **The position never moves backward, even at a seek.** A seek to an earlier frame still stops the card and drops the audio, but it returns `position`, and not `frame`. So after each seek, keep `frame` minus what it returned, and add that to the driver's numbers, both to decode from `queued` and to show `position`. Otherwise a seek back plays the wrong place. The demo does this.
 
 A stream is *finished* while there's an end with no frame queued after it. Silence then counts as `idle` and isn't an underrun, though repeats still are. It's `drained` once the card has certainly played all of it, and the card runs on until you pause it. Until then, `wake.to_refill` is when it will be drained, or `wake.to_poll` if that's sooner, and afterward it's `wake.to_poll`. So for a next song with no gap, don't wait for `to_refill` after `finish`: queue some of it first.
 

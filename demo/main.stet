@@ -1,5 +1,5 @@
 // A small media player on the simulated card. It plays a tone, turns it down at once, pauses,
-// runs dry and seeks, and prints what the driver says at each step.
+// runs dry and seeks both ways, and prints what the driver says at each step.
 
 import math { tau }
 import playhead { Driver, SeekTarget }
@@ -15,12 +15,17 @@ fn tone(from: Int, count: Size, volume: F64) -> List<Frame> {
   })
 }
 
-unique type Player { driver: Driver }
+unique type Player {
+  driver: Driver,
+  // Add this to any of the driver's frame numbers to get the place in the media.
+  offset: Int = 0,
+}
 
 fn Player.refill(edit self, volume: F64) {
   status = @driver.poll()
-  if @driver.queue(tone(status.queued, status.room, volume)).underrun is some(gap) {
-    Console.print("  before frame {gap.frame}: {gap.silence} silent, {gap.repeated} repeated")
+  if @driver.queue(tone(status.queued + @offset, status.room, volume)).underrun is some(gap) {
+    frame = gap.frame + @offset
+    Console.print("  before frame {frame}: {gap.silence} silent, {gap.repeated} repeated")
   }
 }
 
@@ -36,17 +41,17 @@ fn Player.play_for(edit self, time: Duration, volume: F64) {
   @report("played {time} on {refills} refills")
 }
 
-// `queued` tells the decoder where to go on, with no offset.
+// The driver's position never moves backward, so after a seek back its numbers aren't the media's.
 fn Player.skip_to(edit self, frame: SeekTarget, volume: F64) {
-  first = @driver.seek(frame)
-  @report("skipped to {first / 48_000 * 1s}")
+  @offset = frame - @driver.seek(frame)
+  @report("skipped to {frame / 48_000 * 1s}")
   @refill(volume)
   @driver.play()
 }
 
 fn Player.report(edit self, event: Str) {
   status = @driver.poll()
-  Console.print("{event.pad_end(32)} frame {status.position} ± {status.uncertainty}")
+  Console.print("{event.pad_end(32)} frame {status.position + @offset} ± {status.uncertainty}")
 }
 
 fn main() {
