@@ -134,7 +134,6 @@ pub spec fn Tracker.may_have_fetched(self) -> Int {
 pub proof fn had_fetched_no_more(tracker: Tracker, truth: Truth) {
   claim if tracker.has_just_read(truth) { truth.fetched <= tracker.may_have_fetched() }
 
-  fetches_no_more(tracker, truth, tracker.at)
   counter_trails(truth)
 }
 
