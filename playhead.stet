@@ -481,7 +481,10 @@ pub fn Driver.poll(edit self) -> Status fails Fault uses card.Card {
   }
 
   claim if succeeds {
-    result.underrun == @timeline.underrun and result.idle == @timeline.idle
+    result.underrun == @timeline.underrun
+      and result.silence == @timeline.silence
+      and result.repeated == @timeline.repeated
+      and result.idle == @timeline.idle
   }
 
   claim if succeeds {
