@@ -51,7 +51,7 @@ The position counts only your own frames, and stands still in an underrun. If yo
 
 A stream is *finished* while there's an end with no frame queued after it. Silence then counts as `idle` and isn't an underrun, though repeats still are. It's `drained` once the card has certainly played all of it, and the card runs on until you pause it. Until then, `wake.to_refill` is when it will be drained, or `wake.to_poll` if that's sooner, and afterward it's `wake.to_poll`. So for a next song with no gap, don't wait for `to_refill` after `finish`: queue some of it first.
 
-Call `finish` straight after your last `queue`. The stream hasn't run dry if the card can't yet have fetched anything after your last frame when `finish` reads it, and no earlier call has counted an underrun there. All the silence after that frame is then `idle`. Any other call counts the silence that's `call_time` ahead of the card, so a `poll` between the two may report an underrun, and that stays one.
+Call `finish` straight after your last `queue`. The stream hasn't run dry if the card can't yet have fetched anything after your last frame when `finish` reads it, and no earlier call has counted an underrun there. All the silence after that frame is then `idle`. Any other call counts the silence that's `call_time` ahead of the card, so a `poll` between the two may report an underrun, and that stays one. A `play` between them may let the card fetch past the end of a very short song.
 
 When the driver can't know what was played, it stops the card, and calls fail until `restart` or `seek`:
 - `lost_track`: you overslept by so much that drift hides the number of laps. That takes about 28 minutes on the default card.
