@@ -106,6 +106,14 @@ fn wait_for_any_frame(edit rng: Rng, edit listener: Listener, edit driver: Drive
 }
 
 test "an end changes nothing that's played, and makes just the silence after it idle" (seed: Int) {
+  compare_ends_with_polls(seed)
+}
+
+test "so it does when the card fetches past the end just after finish has read it" {
+  compare_ends_with_polls(85_899_345_929)
+}
+
+fn compare_ends_with_polls(seed: Int) {
   (plain, plain_recording) = session(seed, has_ends: false)
   (ended, recording) = session(seed, has_ends: true)
   expect recording == plain_recording
@@ -140,8 +148,8 @@ test "an end changes nothing that's played, and makes just the silence after it 
   }
 }
 
-// The status after a call, what the card had fetched, and the most that its counter could stand
-// for.
+// The status after a call, what the card had fetched when the call began, and the most that its
+// counter could then stand for.
 type Step { is_end: Bool, status: Status, fetched: Int, most_by_counter: Int }
 
 // Returns each step, and all that the card fetched. Without `has_ends`, a poll takes the place of
@@ -159,6 +167,11 @@ fn session(seed: Int, has_ends: Bool) -> (List<Step>, List<Frame>) {
       choice = rng.below(12)
       count = pick(edit rng, [0, 1, 1, 2, specs.buffer / 2])
       if rng.chance(0.3) { Bench.sleep(any_wait(edit rng, specs)) }
+
+      // This is what the call reads. The card may fetch more within the tick, while the call
+      // writes.
+      fetched = Bench.fetched()
+      most_by_counter = (fetched + 1).round_up(specs.counter_step) - specs.burst
       match choice {
         0..=2 if has_ends => driver.finish()
         3 => driver.pause()
@@ -168,8 +181,6 @@ fn session(seed: Int, has_ends: Bool) -> (List<Step>, List<Frame>) {
         else => _ = driver.poll()
       }
 
-      fetched = Bench.fetched()
-      most_by_counter = (fetched + 1).round_up(specs.counter_step) - specs.burst
       steps.push(Step { is_end: choice <= 2, status: driver.poll(), fetched, most_by_counter })
     }
 
