@@ -1,20 +1,13 @@
 // Seeks on a card with a perfect crystal, prompt fetches and no interrupts.
 
 import ../card { Card, Frame, Specs, silent }
-import ../playhead { Driver, SeekTarget, Status, Underrun }
+import ../playhead { Driver, SeekTarget, Underrun }
 import ../simulator { Bench, Quirks, SimulatedCard }
-import ./rounding { RoundingCard, TrueTime }
+import ./exact_card { ExactCard, TrueTime, advance_to, poll_at }
 
-with Card, TrueTime = RoundingCard()
+with Card, TrueTime = ExactCard {}
 
 const limit = 1_000_000_000_000_000
-
-fn advance_to(micros: Int) { TrueTime.advance_to(micros * 1000) }
-
-fn poll_at(edit driver: Driver, micros: Int) -> Status {
-  advance_to(micros)
-  driver.poll()
-}
 
 // Each frame differs from every other, in this take or another.
 fn audio(count: Size, take_number: i16 = 1) -> List<Frame> {

@@ -3,27 +3,11 @@
 
 import ../card { Card, Frame }
 import ../playhead { Driver, Status, Timing, Underrun, Wake }
-import ./rounding { RoundingCard, TrueTime, start_time }
+import ./exact_card { ExactCard, TrueTime, advance_to, micros_of, onset_at, poll_at }
 
-with Card, TrueTime = RoundingCard()
-
-fn advance_to(micros: Int) { TrueTime.advance_to(micros * 1000) }
-
-fn poll_at(edit driver: Driver, micros: Int) -> Status {
-  advance_to(micros)
-  driver.poll()
-}
-
-fn micros_of(time: MonotonicTime) -> Int { (time - start_time()).micros() }
+with Card, TrueTime = ExactCard {}
 
 fn wake_in(status: Status) -> Wake { status.wake else panic("the card is playing") }
-
-// The two times for a frame, in microseconds. It's asked for at `micros`.
-fn onset_at(edit driver: Driver, micros: Int, frame: Int) -> (Int, Int) {
-  advance_to(micros)
-  :between(onset) = driver.when_heard(frame) else panic("the frame is still to come")
-  (micros_of(onset.earliest), micros_of(onset.latest))
-}
 
 fn audio(count: Size) -> List<Frame> { List.filled(count, Frame { left: 1, right: 1 }) }
 
