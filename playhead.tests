@@ -1,9 +1,11 @@
 import ./simulator { Bench, Quirks, SimulatedCard }
 import ./tests/listener { Listener }
+import ./tests/playback { plain_audio, wake_in }
 
 with Card, Bench = SimulatedCard()
 
-fn playing(frames: Size, timing: Timing = Timing {}) -> (Driver, Listener) {
+// A driver that's playing this many frames, and the Listener that queued them.
+fn listening(frames: Size, timing: Timing = Timing {}) -> (Driver, Listener) {
   var driver = Driver.open(timing), app = Listener.new()
   _ = app.queue(edit driver, frames)
   driver.play()
@@ -23,7 +25,7 @@ test "the buffer takes what fits, and makes room as the card fetches" {
 }
 
 test "a pause holds the position, and inserts no silence" {
-  var (driver, app) = playing(10_000)
+  var (driver, app) = listening(10_000)
   Bench.sleep(100ms)
   driver.pause()
   paused_at = driver.position
@@ -38,7 +40,7 @@ test "a pause holds the position, and inserts no silence" {
 
 test "a pause adds a fraction of a frame of doubt, until readings narrow it" (seed: Int) {
   with Card, Bench = SimulatedCard(quirks: Quirks { seed, merged_percent: 0, rounds_time: true }) {
-    var (driver, app) = playing(3000)
+    var (driver, app) = listening(3000)
     for _ in 0..400 {
       Bench.sleep(10us)
       driver.pause()
@@ -54,7 +56,7 @@ test "a pause adds a fraction of a frame of doubt, until readings narrow it" (se
 
 test "an interrupt that's stamped after a pause doesn't get the card blamed" {
   started = Card.now()
-  var (driver, _) = playing(10_000)
+  var (driver, _) = listening(10_000)
 
   // The card's 2048th frame is fetched at 37,330 µs.
   Card.stop.answer_next(Reading { counter: 2048, at: started + 37_380us })
@@ -70,18 +72,18 @@ test "an interrupt from before a break doesn't mislead the driver after it" (see
   specs = Specs { fetch_delay: 0, interrupt_latency: 5ms }
   quirks = Quirks { seed, merged_percent: 0, delivery_time: each(0s, 20ms) }
   with Card, Bench = SimulatedCard(specs, quirks) {
-    var (driver, _) = playing(10_000)
+    var (driver, _) = listening(10_000)
     var first = 0
     Bench.sleep(37_380us)
     match each(Break.all) {
       :pause => driver.pause()
       :restart => {
         driver.restart()
-        _ = driver.queue([Frame { left: 1, right: 1 }; 5000])
+        _ = driver.queue(plain_audio(5000))
       }
       :seek => {
         first = driver.seek(480_000)
-        _ = driver.queue([Frame { left: 1, right: 1 }; 5000])
+        _ = driver.queue(plain_audio(5000))
       }
     }
 
@@ -94,7 +96,7 @@ test "an interrupt from before a break doesn't mislead the driver after it" (see
 }
 
 test "an underrun holds the position, and its silence is counted exactly" {
-  var (driver, app) = playing(1000)
+  var (driver, app) = listening(1000)
   Bench.sleep(100ms)
   expect app.poll(edit driver).position == 1000
 
@@ -105,7 +107,7 @@ test "an underrun holds the position, and its silence is counted exactly" {
 }
 
 test "audio that came round again while the driver wasn't called is counted too" {
-  var (driver, app) = playing(1000)
+  var (driver, app) = listening(1000)
   Bench.sleep(1s)
   underrun = app.queue(edit driver, 1000).underrun
   expect underrun == Underrun { frame: 1000, silence: 45_256, repeated: 2000 }
@@ -114,7 +116,7 @@ test "audio that came round again while the driver wasn't called is counted too"
 }
 
 test "audio can be taken back and replaced without a gap" {
-  var (driver, app) = playing(16_000)
+  var (driver, app) = listening(16_000)
   Bench.sleep(100ms)
 
   // By 112 ms the card has played 5376 frames, and fetched whole bursts up to 5632.
@@ -141,7 +143,7 @@ test "all can be taken back before the start, but a paused card keeps its FIFO" 
 }
 
 test "what's taken back in a pause has to be replaced before playing" {
-  var (driver, app) = playing(10_000)
+  var (driver, app) = listening(10_000)
   driver.pause()
   _ = app.take_back(edit driver, 10_000)
 
@@ -152,25 +154,25 @@ test "what's taken back in a pause has to be replaced before playing" {
 }
 
 test "the time to refill is the last microsecond that's safe" {
-  var (driver, app) = playing(10_000)
+  var (driver, app) = listening(10_000)
   lateness = each(0us, 1us)
-  Bench.sleep_until(wake_of(edit driver).to_refill + 10ms + lateness)
+  Bench.sleep_until(wake_in(driver.poll()).to_refill + 10ms + lateness)
   expect (app.queue(edit driver, 1).underrun is none) == (lateness == 0us)
 }
 
 test "the time to poll is the last microsecond that's safe from repeats" {
   // With quicker calls, the limit in the next test would come first.
-  var (driver, app) = playing(10_000, Timing { call_time: 10ms })
+  var (driver, app) = listening(10_000, Timing { call_time: 10ms })
   lateness = each(0us, 1us)
-  Bench.sleep_until(wake_of(edit driver).to_poll + 10ms + lateness)
+  Bench.sleep_until(wake_in(driver.poll()).to_poll + 10ms + lateness)
   expect (app.poll(edit driver).repeated == 0) == (lateness == 0us)
 }
 
 test "the time to poll is the last microsecond at which a dead card shows" {
-  var (driver, _) = playing(10_000)
+  var (driver, _) = listening(10_000)
   Bench.set_drift(-1_000_000)
   lateness = each(0us, 1us)
-  Bench.sleep_until(wake_of(edit driver).to_poll + 10ms + lateness)
+  Bench.sleep_until(wake_in(driver.poll()).to_poll + 10ms + lateness)
   if lateness == 0us {
     expect driver.poll() fails :card_out_of_spec
   } else {
@@ -179,9 +181,9 @@ test "the time to poll is the last microsecond at which a dead card shows" {
 }
 
 test "a silent buffer can be left for 25 minutes, and a paused one forever" {
-  var (driver, _) = playing(1000)
+  var (driver, _) = listening(1000)
   Bench.sleep(100ms)
-  expect wake_of(edit driver).to_poll - Card.now() > 25m
+  expect wake_in(driver.poll()).to_poll - Card.now() > 25m
   driver.pause()
   expect driver.poll().wake is none
 }
@@ -191,16 +193,16 @@ test "a song of any length costs one more wake at most, before that long sleep" 
   length = 1 + seed.floor_mod(16_384)
   with Card, Bench = SimulatedCard(quirks: quirks) {
     var driver = Driver.open()
-    song = List.filled(length, Frame { left: 1, right: 1 })
+    song = plain_audio(length)
     drained = play_to_end(edit driver, song, lateness: 0s)
-    wake = drained.wake else panic("the card is playing")
+    wake = wake_in(drained)
     if wake.to_poll - drained.at <= 25m { Bench.sleep_until(wake.to_poll) }
-    expect wake_of(edit driver).to_poll - Card.now() > 25m
+    expect wake_in(driver.poll()).to_poll - Card.now() > 25m
   }
 }
 
 test "the README's loop plays a song to its end, with no underrun and no spinning" {
-  song = List.filled(each(0, 1, 16_384, 48_000), Frame { left: 1000, right: 1000 })
+  song = plain_audio(each(0, 1, 16_384, 48_000), level: 1000)
   var driver = Driver.open(), sent = 0, sleeps = 0
   loop {
     sent += driver.queue(song[sent..]).count
@@ -211,7 +213,7 @@ test "the README's loop plays a song to its end, with no underrun and no spinnin
     expect status.silence == 0 and status.repeated == 0 and sleeps <= 4
     if status.drained { break }
 
-    wake = status.wake else panic("the card is playing")
+    wake = wake_in(status)
     Bench.sleep_until(wake.to_refill)
     sleeps += 1
   }
@@ -226,7 +228,7 @@ test "so it does for a player that's as slow as its Timing allows, however the s
     (Timing { refill_time: 0s }, 100us),
   )
 
-  audio = List.filled(36_000, Frame { left: 1000, right: 1000 })
+  audio = plain_audio(36_000, level: 1000)
   for length in 16_000..=36_000 {
     with Card, Bench = SimulatedCard(quirks: Quirks { write_time }) {
       var driver = Driver.open(timing)
@@ -248,16 +250,14 @@ fn play_to_end(edit driver: Driver, song: [Frame], lateness: Duration) -> Status
     status = driver.poll()
     if status.drained { return status }
 
-    wake = status.wake else panic("the card is playing")
+    wake = wake_in(status)
     Bench.sleep_until(wake.to_refill + lateness)
   }
 }
 
-fn wake_of(edit driver: Driver) -> Wake { driver.poll().wake else panic("the card is playing") }
-
 test "a card that runs too fast is stopped, and every later call fails" {
   with Card, Bench = SimulatedCard(quirks: Quirks { drift_ppm: 200_000 }) {
-    var (driver, _) = playing(16_000)
+    var (driver, _) = listening(16_000)
     Bench.sleep(200ms)
     expect driver.poll() fails :card_out_of_spec
     expect driver.play() fails :card_out_of_spec
@@ -271,23 +271,23 @@ test "a card that runs too fast is stopped, and every later call fails" {
 }
 
 test "a card that has died doesn't pass for one that has played a lap" {
-  var (driver, app) = playing(16_384)
+  var (driver, app) = listening(16_384)
   Bench.sleep(100ms)
   _ = app.queue(edit driver, 16_384)
   Bench.set_drift(-1_000_000)
-  Bench.sleep_until(wake_of(edit driver).to_refill + 10ms)
+  Bench.sleep_until(wake_in(driver.poll()).to_refill + 10ms)
   expect driver.poll() fails :card_out_of_spec
 }
 
 type Call = queue | take_back | poll | finish | when_heard
 
 test "a call whose write the card may have overtaken fails, and stops the card" {
-  var (driver, _) = playing(1000)
+  var (driver, _) = listening(1000)
   match each(Call.all) {
     :queue => {
       _ = driver.poll()
       Bench.stall_next_write(20ms)
-      expect driver.queue([Frame { left: 1, right: 1 }]) fails :too_slow
+      expect driver.queue(plain_audio(1)) fails :too_slow
     }
     :take_back => {
       Bench.stall_next_write(20ms)
@@ -311,7 +311,7 @@ test "a call whose write the card may have overtaken fails, and stops the card" 
 }
 
 test "a slow call does no harm if it writes far ahead of the card" {
-  var (driver, app) = playing(10_000)
+  var (driver, app) = listening(10_000)
   Bench.stall_next_write(100ms)
   expect app.queue(edit driver, 5000).count == 5000
   Bench.sleep(150ms)
@@ -320,7 +320,7 @@ test "a slow call does no harm if it writes far ahead of the card" {
 
 test "after losing track, a restart goes on from the last position" {
   with Card, Bench = SimulatedCard(Specs { drift_ppm: 10_000 }) {
-    var (driver, _) = playing(16_000)
+    var (driver, _) = listening(16_000)
     Bench.sleep(100ms)
     position = driver.poll().position
     Bench.sleep(1m)
@@ -332,12 +332,11 @@ test "after losing track, a restart goes on from the last position" {
     expect (status.position, status.queued, status.room) == (position, position, 16_384)
 
     _ = Bench.take_recording()
-    beep = Frame { left: 1, right: 1 }
-    _ = driver.queue([beep; 10])
+    _ = driver.queue(plain_audio(10))
     driver.play()
     Bench.sleep(10ms)
     silence = List.filled(Bench.fetched() - 10, card.silent)
-    expect Bench.take_recording() == List.filled(10, beep) + silence
+    expect Bench.take_recording() == plain_audio(10) + silence
     expect driver.poll().position == position + 10
   }
 }
@@ -355,7 +354,7 @@ test "opening a card that was left playing stops it, and starts from the top" {
 }
 
 test "dropping the driver stops the card" {
-  _ = playing(1000)
+  _ = listening(1000)
   expect is_stopped()
 }
 
@@ -376,7 +375,7 @@ test "the largest buffer plays on past 2^32 frames" {
   specs = Specs { rate: 768_000, buffer: 1 << 24, fifo: 2 * step, burst: step, counter_step: step }
   with Card, Bench = SimulatedCard(specs, Quirks { drift_ppm: 100 }) {
     var driver = Driver.open()
-    audio = List.filled(1 << 24, Frame { left: 1, right: 1 })
+    audio = plain_audio(1 << 24)
     expect driver.queue(audio).count == 1 << 24
     driver.play()
     Bench.sleep(2h)

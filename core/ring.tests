@@ -1,5 +1,6 @@
 import ../card { Card, silent }
 import ../simulator { Bench, SimulatedCard }
+import ../tests/playback { plain_audio }
 
 const small = Specs { rate: 1000, buffer: 16, fifo: 4, burst: 4, fetch_delay: 0, counter_step: 4 }
 
@@ -10,8 +11,6 @@ fn new_ring() -> (Ring, Device) {
   ring = Ring(edit device, small)
   (ring, device)
 }
-
-fn beeps(count: Size) -> List<Frame> { List.filled(count, Frame { left: 1, right: 1 }) }
 
 // Plays the buffer once, and draws it.
 fn picture() -> Text {
@@ -30,8 +29,8 @@ test "a new ring is silent" {
 
 test "writing and erasing wrap around the end" {
   var (ring, device) = new_ring()
-  ring.write(edit device, 24, beeps(3))
-  ring.write(edit device, 27, beeps(11))
+  ring.write(edit device, 24, plain_audio(3))
+  ring.write(edit device, 27, plain_audio(11))
   expect picture() == "######..########"
   expect ring.sound_between(0, 8) == 6 and ring.sound_between(4, 44) == 2 * 14 + 6
 
@@ -43,7 +42,7 @@ test "writing and erasing wrap around the end" {
 
 test "a whole lap can be written from the middle" {
   var (ring, device) = new_ring()
-  ring.write(edit device, 4, beeps(16))
+  ring.write(edit device, 4, plain_audio(16))
   expect picture() == "################" and ring.sound_between(8, 24) == 16
   ring.erase(edit device, 4, 20)
   expect picture() == "................" and ring.sound_between(8, 24) == 0

@@ -5,6 +5,7 @@ import ../card { Card, Frame, Interrupt, Offset, Reading, Specs }
 import ../playhead { Driver, Timing }
 import ../simulator { Bench, SimulatedCard }
 import ./cards { any_quirks, any_specs, any_target, any_wait, pick, time_of }
+import ./playback { plain_audio }
 
 // Passes each call on to a card, and changes some of its answers.
 type Liar { rng: Rng }
@@ -53,7 +54,7 @@ test "whatever the card says, nothing panics and the status makes sense" (seed: 
   var rng = random.new(seed)
   specs = any_specs(edit rng)
   timing = Timing { call_time: time_of(specs, rng.below(11)), refill_time: 0s }
-  audio = List.filled(specs.buffer, Frame { left: 1, right: 1 })
+  audio = plain_audio(specs.buffer)
   seeks = each(false, true)
   with Card, Bench = SimulatedCard(specs, any_quirks(edit rng, specs)) {
     with Card = Liar { rng: random.new(rng.below(1 << 30)) } {

@@ -1,16 +1,11 @@
 // Calls at chosen moments between two ticks of the clock.
 
-import ../card { Card, Frame, Specs }
+import ../card { Card, Specs }
 import ../playhead { Driver }
 import ./exact_card { ExactCard, TrueTime }
+import ./playback { loaded, plain_audio }
 
 with Card, TrueTime = ExactCard {}
-
-fn filled() -> Driver {
-  var driver = Driver.open()
-  expect driver.queue(List.filled(16_384, Frame { left: 1, right: 1 })).count == 16_384
-  driver
-}
 
 fn play_between(edit driver: Driver, start_nanos: Int, stop_nanos: Int) {
   TrueTime.advance_to_nanos(start_nanos)
@@ -25,7 +20,7 @@ fn expect_to_hear(edit driver: Driver, frame: Int) {
 }
 
 test "a burst that's fetched between the last tick and a pause isn't taken back" {
-  var driver = filled()
+  var driver = loaded(plain_audio(16_384))
   play_between(edit driver, 0, 1_333_900)
 
   // The card has played 64 frames, and fetched 320.
@@ -34,7 +29,7 @@ test "a burst that's fetched between the last tick and a pause isn't taken back"
 }
 
 test "a pause between ticks doesn't get the card blamed" {
-  var driver = filled()
+  var driver = loaded(plain_audio(16_384))
   play_between(edit driver, 0, 1_000_900)
   TrueTime.advance_to_nanos(2_000_000)
   driver.play()
@@ -45,7 +40,7 @@ test "a pause between ticks doesn't get the card blamed" {
 
 test "a start between ticks doesn't get a card with no drift blamed" {
   with Card, TrueTime = ExactCard { model: Specs { drift_ppm: 0 }, fetch_delay: 8 } {
-    var driver = filled()
+    var driver = loaded(plain_audio(16_384))
     TrueTime.advance_to_nanos(900)
     driver.play()
     TrueTime.advance_to_nanos(16_167_000)
@@ -55,7 +50,7 @@ test "a start between ticks doesn't get a card with no drift blamed" {
 }
 
 test "the position holds through a thousand runs that are longer than the clock says" {
-  var driver = filled()
+  var driver = loaded(plain_audio(16_384))
   for k in 0..1000 {
     play_between(edit driver, 200_000 * k, 200_000 * k + 100_900)
   }
@@ -64,7 +59,7 @@ test "the position holds through a thousand runs that are longer than the clock 
 }
 
 test "the position holds through a thousand runs that are shorter than the clock says" {
-  var driver = filled()
+  var driver = loaded(plain_audio(16_384))
   for k in 0..1000 {
     play_between(edit driver, 200_000 * k + 900, 200_000 * k + 100_000)
   }
@@ -74,7 +69,7 @@ test "the position holds through a thousand runs that are shorter than the clock
 
 test "a dead card is blamed, wherever between ticks it's read" {
   with Card, TrueTime = ExactCard { is_dead: true } {
-    var driver = filled()
+    var driver = loaded(plain_audio(16_384))
     driver.play()
     TrueTime.advance_to_nanos(100_000_500)
     expect Card.read().counter == 0

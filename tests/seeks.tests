@@ -1,25 +1,14 @@
 // Seeks on a card with a perfect crystal, prompt fetches and no interrupts.
 
-import ../card { Card, Frame, Specs, silent }
+import ../card { Card, Specs, silent }
 import ../playhead { Driver, SeekTarget, Underrun }
 import ../simulator { Bench, Quirks, SimulatedCard }
 import ./exact_card { ExactCard, TrueTime, advance_to, poll_at }
+import ./playback { distinct_audio, playing }
 
 with Card, TrueTime = ExactCard {}
 
 const limit = 1_000_000_000_000_000
-
-// Each frame differs from every other, in this take or another.
-fn audio(count: Size, take_number: i16 = 1) -> List<Frame> {
-  List.filled_by(count, i => Frame { left: i16(i), right: take_number })
-}
-
-fn playing(count: Size) -> Driver {
-  var driver = Driver.open()
-  expect driver.queue(audio(count)).count == count
-  driver.play()
-  driver
-}
 
 test "a seek before anything is queued numbers the first frame" {
   var driver = Driver.open()
@@ -28,7 +17,7 @@ test "a seek before anything is queued numbers the first frame" {
   expect (first.position, first.queued, first.uncertainty) == (480_000, 480_000, 0)
   expect first.room == 16_384 and first.wake is none
 
-  _ = driver.queue(audio(4800))
+  _ = driver.queue(distinct_audio(4800))
   driver.play()
   status = poll_at(edit driver, 50_000)
   expect status.queued == 484_800 and (status.position - 482_400).abs() <= 1
@@ -39,13 +28,13 @@ test "a seek stops the card, and only the frames that follow it are timed and pl
   with Card, Bench = SimulatedCard(Specs { fetch_delay: 0 }, Quirks { merged_percent: 100 }) {
     Card.specs.answer_next(Specs {})
     zero = Card.now()
-    var driver = playing(16_384)
+    var driver = playing(distinct_audio(16_384))
     Bench.sleep_until(zero + 100ms)
     Bench.record()
     expect driver.seek(1_440_000) == 1_440_000
     expect driver.poll().wake is none and Bench.fetched() == 0
 
-    chapter = audio(4800, take_number: 2)
+    chapter = distinct_audio(4800, take_number: 2)
     _ = driver.queue(chapter)
     driver.play()
     :between(onset) = driver.when_heard(1_442_400) else panic("the frame is still to come")
@@ -65,11 +54,11 @@ test "a seek stops the card, and only the frames that follow it are timed and pl
 
 test "the card stays stopped after a seek, whether it was playing or paused" {
   with Card, Bench = SimulatedCard() {
-    var driver = playing(16_384)
+    var driver = playing(distinct_audio(16_384))
     Bench.sleep(100ms)
     if each(false, true) { driver.pause() }
     expect driver.seek(1_440_000) == 1_440_000
-    _ = driver.queue(audio(100))
+    _ = driver.queue(distinct_audio(100))
     Bench.sleep(1s)
     expect Bench.fetched() == 0 and driver.poll().position == 1_440_000
     expect driver.when_heard(each(0, 1_000_000, 1_440_000)) == :paused
@@ -77,13 +66,13 @@ test "the card stays stopped after a seek, whether it was playing or paused" {
 }
 
 test "a seek to a frame that's queued keeps no audio" {
-  var driver = playing(16_384)
+  var driver = playing(distinct_audio(16_384))
   advance_to(100_000)
   expect driver.seek(10_000) == 10_000
   first = driver.poll()
   expect (first.queued, first.rewritable) == (10_000, 0)
 
-  _ = driver.queue(audio(4800))
+  _ = driver.queue(distinct_audio(4800))
   driver.play()
   status = poll_at(edit driver, 300_000)
   expect status.position == 14_800 and status.underrun == Underrun { frame: 14_800, silence: 5056 }
@@ -91,7 +80,7 @@ test "a seek to a frame that's queued keeps no audio" {
 
 test "a seek drops the end and the idle time" {
   var driver = Driver.open()
-  _ = driver.queue(audio(4800))
+  _ = driver.queue(distinct_audio(4800))
   driver.finish()
   driver.play()
   ended = poll_at(edit driver, 200_000)
@@ -101,7 +90,7 @@ test "a seek drops the end and the idle time" {
   first = driver.poll()
   expect not first.drained and first.idle == 0
 
-  _ = driver.queue(audio(4800))
+  _ = driver.queue(distinct_audio(4800))
   driver.finish()
   driver.play()
   status = poll_at(edit driver, 300_020)
@@ -109,7 +98,7 @@ test "a seek drops the end and the idle time" {
 }
 
 test "a seek clears a fault" {
-  var driver = playing(4800)
+  var driver = playing(distinct_audio(4800))
   expect poll_at(edit driver, 3_600_000_000) fails :lost_track
   expect driver.seek(172_800_000) == 172_800_000
   status = driver.poll()
@@ -119,7 +108,7 @@ test "a seek clears a fault" {
 test "a seek to the limit works, and a restart goes on from there" {
   var driver = Driver.open()
   expect driver.seek(limit) == limit
-  _ = driver.queue(audio(4800))
+  _ = driver.queue(distinct_audio(4800))
   expect driver.take_back(800) == 800
   status = driver.poll()
   expect (status.position, status.queued) == (limit, limit + 4000)
@@ -132,7 +121,7 @@ test "a seek to the limit works, and a restart goes on from there" {
 test "numbering goes on past the limit, through a restart or another seek" {
   var driver = Driver.open()
   _ = driver.seek(limit)
-  _ = driver.queue(audio(4800))
+  _ = driver.queue(distinct_audio(4800))
   driver.play()
   expect poll_at(edit driver, 200_000).position == limit + 4800
 
@@ -146,7 +135,7 @@ test "a target is from 0 to 10^15" {
 }
 
 test "a seek to before the position drops the audio, and numbering goes on from the position" {
-  var driver = playing(16_384)
+  var driver = playing(distinct_audio(16_384))
   position = poll_at(edit driver, 100_010).position
   expect position == 4800
   expect driver.seek(each(0, position - 1, position)) == position
@@ -154,13 +143,13 @@ test "a seek to before the position drops the audio, and numbering goes on from 
   expect (first.position, first.queued, first.room) == (position, position, 16_384)
   expect first.wake is none
 
-  _ = driver.queue(audio(100))
+  _ = driver.queue(distinct_audio(100))
   driver.play()
   expect poll_at(edit driver, 200_000).underrun?.frame == position + 100
 }
 
 test "a seek goes by the last position, and not by how far the card has played since" {
-  var driver = playing(16_384)
+  var driver = playing(distinct_audio(16_384))
   advance_to(100_000)
   expect driver.position == 0 and driver.seek(1000) == 1000
   expect driver.poll().position == 1000

@@ -6,6 +6,7 @@ import ../playhead { Driver, Status, Timing }
 import ../simulator { Bench, Quirks, SimulatedCard }
 import ./cards { any_quirks, any_specs, any_target, any_wait, pick, time_of, wander_until }
 import ./listener { Listener }
+import ./playback { distinct_audio, plain_audio, wake_in }
 
 // A call makes at most four writes, and on this card they use up all of its time.
 fn any_setup(edit rng: Rng) -> (Specs, Quirks, Timing) {
@@ -157,7 +158,7 @@ type Step { is_end: Bool, status: Status, fetched: Int, most_by_counter: Int }
 fn session(seed: Int, has_ends: Bool) -> (List<Step>, List<Frame>) {
   var rng = random.new(seed)
   (specs, quirks, timing) = any_setup(edit rng)
-  audio = List.filled_by(specs.buffer, i => Frame { left: i16(i), right: 1 })
+  audio = distinct_audio(specs.buffer)
 
   // Calls take no time here, so each poll tells of the step before it and no more.
   with Card, Bench = SimulatedCard(specs, Quirks { ..quirks, write_time: 0s }) {
@@ -197,7 +198,7 @@ test "an application that sleeps as it's told after an end finds the stream drai
     driver.play()
     for _ in 0..30 {
       status = listener.poll(edit driver)
-      wake = status.wake else panic("the card is playing")
+      wake = wake_in(status)
       expect status.silence == 0 and status.repeated == 0 and wake.to_refill > status.at
       if is_due { expect status.drained }
 
@@ -284,7 +285,7 @@ test "an application that refills at the last moment never runs dry" (seed: Int)
     driver.play()
     for _ in 0..30 {
       status = listener.poll(edit driver)
-      wake = status.wake else panic("the card is playing")
+      wake = wake_in(status)
       expect status.silence == 0 and status.repeated == 0 and wake.to_refill > status.at
       wander_until(edit rng, specs, wake.to_refill + timing.refill_time)
       _ = listener.queue(edit driver, specs.buffer)
@@ -301,7 +302,7 @@ test "nor does one that ends each song straight after its last piece" (seed: Int
       _ = listener.queue(edit driver, specs.buffer)
       driver.play()
       for is_last in [false, true] {
-        wake = listener.poll(edit driver).wake else panic("the card is playing")
+        wake = wake_in(listener.poll(edit driver))
         wander_until(edit rng, specs, wake.to_refill + timing.refill_time)
 
         read_at = Card.now()
@@ -316,7 +317,7 @@ test "nor does one that ends each song straight after its last piece" (seed: Int
         expect status.silence == 0 and status.repeated == 0 and status.underrun is none
         if status.drained { break }
 
-        wake = status.wake else panic("the card is playing")
+        wake = wake_in(status)
         wander_until(edit rng, specs, wake.to_refill + timing.refill_time)
       }
 
@@ -352,7 +353,7 @@ test "an application that has run dry and polls at the last moment hears no repe
     for _ in 0..12 {
       if rng.chance(0.6) { _ = listener.queue(edit driver, rng.below(specs.buffer)) }
       status = listener.poll(edit driver)
-      wake = status.wake else panic("the card is playing")
+      wake = wake_in(status)
       expect status.repeated == 0 and wake.to_poll > status.at
       wander_until(edit rng, Card.specs(), wake.to_poll + timing.refill_time)
     }
@@ -370,7 +371,7 @@ test "the slowest application that's accepted can keep up" (seed: Int) {
     for _ in 0..30 {
       // Each of these sleeps stands for the rest of the call before it.
       Bench.sleep(timing.call_time)
-      wake = listener.poll(edit driver).wake else panic("the card is playing")
+      wake = wake_in(listener.poll(edit driver))
       Bench.sleep(timing.call_time)
 
       wander_until(edit rng, specs, wake.to_refill)
@@ -394,7 +395,7 @@ fn slowest_accepted(specs: Specs, refill_time: Duration) -> Timing {
 test "a card that falls behind can't deceive an application that wakes in time" (seed: Int) {
   var rng = random.new(seed)
   (specs, quirks, timing) = any_setup(edit rng)
-  audio = List.filled(specs.buffer, Frame { left: 1, right: 1 })
+  audio = plain_audio(specs.buffer)
   speed_ppm = each(0, rng.below(20_000), rng.below(900_000))
   breaks_at = rng.below(5)
   with Card, Bench = SimulatedCard(specs, quirks) {
@@ -406,7 +407,7 @@ test "a card that falls behind can't deceive an application that wakes in time" 
         _ = driver.queue(audio[rng.below(2) * rng.below(specs.buffer)..])
         status = driver.poll()
         expect status.position <= Bench.fetched() + specs.counter_step
-        wake = status.wake else panic("the card is playing")
+        wake = wake_in(status)
 
         told = if rng.chance(0.5) { wake.to_refill } else { wake.to_poll }
         end = told + timing.refill_time * rng.below(2)
@@ -468,7 +469,7 @@ test "a card that dies with any audio unplayed makes a call fail within two laps
 
 // A time to wake that keeps to what this status says, and is often the last that does.
 fn any_timely_wake(edit rng: Rng, status: Status, timing: Timing) -> MonotonicTime {
-  wake = status.wake else panic("the card is playing")
+  wake = wake_in(status)
   times = [wake.to_refill, wake.to_poll, status.at + any_wait(edit rng, Card.specs())]
   min(times[rng.below(times.size)], wake.to_poll) + timing.refill_time * rng.below(2)
 }

@@ -1,21 +1,18 @@
 // Streams that end and frames that are timed, on a card with a perfect crystal, prompt fetches and
 // no interrupts.
 
-import ../card { Card, Frame }
-import ../playhead { Driver, Status, Timing, Underrun, Wake }
+import ../card { Card }
+import ../playhead { Driver, Timing, Underrun, Wake }
 import ./exact_card { ExactCard, TrueTime, advance_to, micros_of, onset_at, poll_at }
+import ./playback { plain_audio, playing, wake_in }
 
 with Card, TrueTime = ExactCard {}
 
-fn wake_in(status: Status) -> Wake { status.wake else panic("the card is playing") }
-
-fn audio(count: Size) -> List<Frame> { List.filled(count, Frame { left: 1, right: 1 }) }
-
 // Plays songs of these lengths, each with an end after it.
-fn playing(songs: [Size]) -> Driver {
+fn playing_songs(songs: [Size]) -> Driver {
   var driver = Driver.open()
   for length in songs {
-    expect driver.queue(audio(length)).count == length
+    expect driver.queue(plain_audio(length)).count == length
     driver.finish()
   }
 
@@ -23,16 +20,8 @@ fn playing(songs: [Size]) -> Driver {
   driver
 }
 
-// Plays a song with no end after it.
-fn playing_unfinished(length: Size, timing: Timing = Timing {}) -> Driver {
-  var driver = Driver.open(timing)
-  expect driver.queue(audio(length)).count == length
-  driver.play()
-  driver
-}
-
 test "a song drains once it has been played, and the silence after it is idle" {
-  var driver = playing([4800])
+  var driver = playing_songs([4800])
   first = driver.poll()
   expect not first.drained and 100_011us <= wake_in(first).to_refill - first.at <= 100_020us
   expect not poll_at(edit driver, 99_990).drained
@@ -44,7 +33,7 @@ test "a song drains once it has been played, and the silence after it is idle" {
 }
 
 test "the time to refill a finished stream is the first microsecond at which it's drained" {
-  var driver = playing([each(1, 4800, 15_000)])
+  var driver = playing_songs([each(1, 4800, 15_000)])
   earliness = each(0, 1)
   first = driver.poll()
   told = (wake_in(first).to_refill - first.at).micros()
@@ -52,7 +41,7 @@ test "the time to refill a finished stream is the first microsecond at which it'
 }
 
 test "a finished stream that fills the buffer has to be polled before it's drained" {
-  var driver = playing([16_384])
+  var driver = playing_songs([16_384])
   first = driver.poll()
   wake = wake_in(first)
   expect wake.to_refill == wake.to_poll
@@ -60,7 +49,7 @@ test "a finished stream that fills the buffer has to be polled before it's drain
 }
 
 test "a stream that's been fetched but not played isn't drained" {
-  var driver = playing([4800])
+  var driver = playing_songs([4800])
   advance_to(99_000)
   driver.pause()
   expect not poll_at(edit driver, 500_000).drained
@@ -72,10 +61,10 @@ test "a stream that's been fetched but not played isn't drained" {
 }
 
 test "running dry in the next stream is an underrun again" {
-  var driver = playing([4800])
+  var driver = playing_songs([4800])
   for micros in [0, 99_990, 100_020] { _ = poll_at(edit driver, micros) }
   advance_to(200_000)
-  expect driver.queue(audio(480)).underrun is none
+  expect driver.queue(plain_audio(480)).underrun is none
   resumed = driver.poll()
   expect not resumed.drained and resumed.idle == 5056
   (earliest, latest) = onset_at(edit driver, 200_000, frame: 4800)
@@ -87,49 +76,49 @@ test "running dry in the next stream is an underrun again" {
 }
 
 test "an underrun from before the end stays one" {
-  var driver = playing_unfinished(4800)
+  var driver = playing(plain_audio(4800))
   advance_to(200_000)
   driver.finish()
 
   status = poll_at(edit driver, 300_000)
   expect status.drained and (status.silence, status.idle) == (5056, 4800)
-  expect driver.queue(audio(1)).underrun == Underrun { frame: 4800, silence: 5056 }
+  expect driver.queue(plain_audio(1)).underrun == Underrun { frame: 4800, silence: 5056 }
 }
 
 test "an end that comes just before the card needs more audio leaves no underrun" {
-  var driver = playing_unfinished(4800)
+  var driver = playing(plain_audio(4800))
   advance_to(95_500)
   driver.finish()
 
   status = poll_at(edit driver, 200_000)
   expect status.drained and status.underrun is none
   expect (status.silence, status.idle) == (0, 5056)
-  expect driver.queue(audio(1)).underrun is none
+  expect driver.queue(plain_audio(1)).underrun is none
 }
 
 test "an end is too late once a silent burst has been fetched, or a poll has counted it" {
-  var driver = playing_unfinished(4800)
+  var driver = playing(plain_audio(4800))
   if each(false, true) { _ = poll_at(edit driver, 95_500) } else { advance_to(96_000) }
   driver.finish()
 
   status = poll_at(edit driver, 200_000)
   expect (status.silence, status.idle) == (64, 4992)
-  expect driver.queue(audio(1)).underrun == Underrun { frame: 4800, silence: 64 }
+  expect driver.queue(plain_audio(1)).underrun == Underrun { frame: 4800, silence: 64 }
 }
 
 test "an end is in time if only the counter shows that the next burst hasn't been fetched" {
   // The card fetches that burst at 101,333.3 µs, but one that's 100 ppm fast already has.
-  var driver = playing_unfinished(5056)
+  var driver = playing(plain_audio(5056))
   advance_to(101_330)
   driver.finish()
   expect poll_at(edit driver, 200_000).silence == 0
 }
 
 test "an end is too late after an underrun whose next frames were taken back" {
-  var driver = playing_unfinished(4800, Timing { call_time: 10ms })
+  var driver = playing(plain_audio(4800), Timing { call_time: 10ms })
   expect poll_at(edit driver, 90_000).silence == 256
   driver.pause()
-  expect driver.queue(audio(100)).underrun == Underrun { frame: 4800, silence: 256 }
+  expect driver.queue(plain_audio(100)).underrun == Underrun { frame: 4800, silence: 256 }
   expect driver.take_back(100) == 100
   driver.play()
 
@@ -139,14 +128,14 @@ test "an end is too late after an underrun whose next frames were taken back" {
 }
 
 test "old audio that's about to come round is repeated, though the end is in time" {
-  var driver = playing_unfinished(16_384)
+  var driver = playing(plain_audio(16_384))
   advance_to(336_500)
   driver.finish()
   expect driver.poll().underrun == Underrun { frame: 16_384, silence: 0, repeated: 64 }
 }
 
 test "a song that's queued in time follows an end with no gap" {
-  var driver = playing([4800, 4800])
+  var driver = playing_songs([4800, 4800])
   (earliest, latest) = onset_at(edit driver, 50_000, frame: 4800)
   expect 99_980 <= earliest < 100_000 < latest <= 100_020
 
@@ -158,7 +147,7 @@ test "a song that's queued in time follows an end with no gap" {
 }
 
 test "taking back just the next song leaves the one before finished" {
-  var driver = playing([4800, 4800])
+  var driver = playing_songs([4800, 4800])
   advance_to(50_000)
   expect driver.take_back(4800) == 4800
   status = poll_at(edit driver, 200_000)
@@ -166,7 +155,7 @@ test "taking back just the next song leaves the one before finished" {
 }
 
 test "taking back a frame before an end removes it" {
-  var driver = playing([4800, 4800])
+  var driver = playing_songs([4800, 4800])
   advance_to(50_000)
   expect driver.take_back(4801) == 4801
   status = poll_at(edit driver, 200_000)
@@ -174,7 +163,7 @@ test "taking back a frame before an end removes it" {
 }
 
 test "old audio that comes round after an end is still an underrun" {
-  var driver = playing([4800])
+  var driver = playing_songs([4800])
   status = poll_at(edit driver, 500_000)
   expect status.drained and status.idle == 14_656
   expect status.underrun == Underrun { frame: 4800, silence: 0, repeated: 4800 }
@@ -197,13 +186,13 @@ test "an empty stream can end, and a restart drops the end" {
 }
 
 test "queuing no frames doesn't begin a stream" {
-  var driver = playing([4800])
+  var driver = playing_songs([4800])
   _ = driver.queue([])
   expect poll_at(edit driver, 200_000).idle == 5056
 }
 
 test "there can be an end after every frame in the buffer" {
-  var driver = playing(List.filled(16_384, Size(1)))
+  var driver = playing_songs(List.filled(16_384, Size(1)))
   expect driver.take_back(16_384 - 4800) == 16_384 - 4800
   expect poll_at(edit driver, 200_000).idle == 5056
 }
@@ -217,7 +206,7 @@ fn poll_when_told(edit driver: Driver, first: Int, told: fn(Wake) -> MonotonicTi
 }
 
 test "a card that dies just before the end of a song is noticed" {
-  var driver = playing([4800])
+  var driver = playing_songs([4800])
   death = each(91_000, 99_900)
   advance_to(death)
   TrueTime.kill_card()
@@ -225,14 +214,14 @@ test "a card that dies just before the end of a song is noticed" {
 }
 
 test "so it is if the song has no end" {
-  var driver = playing_unfinished(4800)
+  var driver = playing(plain_audio(4800))
   advance_to(91_000)
   TrueTime.kill_card()
   expect poll_when_told(edit driver, 100_000, wake => wake.to_poll) fails :card_out_of_spec
 }
 
 test "a live card costs one more wake, if its counter is behind when the song is drained" {
-  var driver = playing([4800])
+  var driver = playing_songs([4800])
   drained = poll_at(edit driver, 100_020)
   again = micros_of(wake_in(drained).to_poll)
   expect drained.drained and drained.idle == 256 and again < 450_000
@@ -244,14 +233,14 @@ test "a live card costs one more wake, if its counter is behind when the song is
 test "the long sleep begins just when the counter shows that the last frame was played" {
   // The counter is 5,120, and the FIFO may hold 256 of those frames.
   length = each(4864, 4865)
-  var driver = playing([length])
+  var driver = playing_songs([length])
   status = poll_at(edit driver, 105_000)
   expect status.drained and (wake_in(status).to_poll - status.at > 25m) == (length == 4864)
 }
 
 test "no wake is added if the counter has passed the song, or there's no audio" {
   (songs, micros): (List<Size>, Int) = each(([4800], 200_000), ([], 0))
-  var driver = playing(songs)
+  var driver = playing_songs(songs)
   status = poll_at(edit driver, micros)
   expect wake_in(status).to_poll - status.at > 25m
 }
@@ -259,9 +248,9 @@ test "no wake is added if the counter has passed the song, or there's no audio" 
 test "a frame's times allow for the gaps before it, and not for those after it" {
   var driver = Driver.open()
   driver.play()
-  _ = driver.queue(audio(1))
+  _ = driver.queue(plain_audio(1))
   advance_to(2000)
-  _ = driver.queue(audio(1))
+  _ = driver.queue(plain_audio(1))
 
   // The frames are in slots 256 and 384, which begin at 5,333.3 and 8,000 µs.
   expect onset_at(edit driver, 4000, frame: 0) == (5332, 5335)
@@ -269,7 +258,7 @@ test "a frame's times allow for the gaps before it, and not for those after it" 
 }
 
 test "a frame may have begun from just its earliest time on" {
-  var driver = playing([4800])
+  var driver = playing_songs([4800])
   (earliest, _) = onset_at(edit driver, 0, frame: 1000)
   expect onset_at(edit driver, earliest - 1, frame: 1000).0 == earliest
   advance_to(earliest)
@@ -277,10 +266,10 @@ test "a frame may have begun from just its earliest time on" {
 }
 
 test "a number below 0 or from before a restart may have begun, unless the card is paused" {
-  var driver = playing([4800])
+  var driver = playing_songs([4800])
   position = poll_at(edit driver, 50_000).position
   driver.restart()
-  _ = driver.queue(audio(100))
+  _ = driver.queue(plain_audio(100))
   frame = each(Int.min_value(), -1, 0, position - 1, position)
   expect driver.when_heard(frame) == :paused
 
