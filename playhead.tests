@@ -194,7 +194,7 @@ test "a song of any length costs one more wake at most, before that long sleep" 
   with Card, Bench = SimulatedCard(quirks: quirks) {
     var driver = Driver.open()
     song = plain_audio(length)
-    drained = play_to_end(edit driver, song, lateness: 0s)
+    drained = play_to_end(edit driver, song)
     wake = wake_in(drained)
     if wake.to_poll - drained.at <= 25m { Bench.sleep_until(wake.to_poll) }
     expect wake_in(driver.poll()).to_poll - Card.now() > 25m
@@ -203,25 +203,12 @@ test "a song of any length costs one more wake at most, before that long sleep" 
 
 test "the README's loop plays a song to its end, with no underrun and no spinning" {
   song = plain_audio(each(0, 1, 16_384, 48_000), level: 1000)
-  var driver = Driver.open(), sent = 0, sleeps = 0
-  loop {
-    sent += driver.queue(song[sent..]).count
-    if sent == song.size { driver.finish() }
-    driver.play()
-
-    status = driver.poll()
-    expect status.silence == 0 and status.repeated == 0 and sleeps <= 4
-    if status.drained { break }
-
-    wake = wake_in(status)
-    Bench.sleep_until(wake.to_refill)
-    sleeps += 1
-  }
-
+  var driver = Driver.open()
+  _ = play_to_end(edit driver, song)
   expect song.size <= Bench.played() <= song.size + 7
 }
 
-test "so it does for a player that's as slow as its Timing allows, however the song ends" {
+test "a player that's as slow as its Timing allows has no underrun, however the song ends" {
   (timing, write_time) = each(
     (Timing {}, 250us),
     (Timing { call_time: 10ms }, 2500us),
@@ -232,26 +219,28 @@ test "so it does for a player that's as slow as its Timing allows, however the s
   for length in 16_000..=36_000 {
     with Card, Bench = SimulatedCard(quirks: Quirks { write_time }) {
       var driver = Driver.open(timing)
-      status = play_to_end(edit driver, audio[..length], lateness: timing.refill_time)
-      expect (length, status.silence, status.repeated) == (length, 0, 0)
+      _ = play_to_end(edit driver, audio[..length], lateness: timing.refill_time)
       expect driver.queue(audio[..1]).underrun is none
     }
   }
 }
 
-// The README's loop, but for waking late. Returns the status that says the song is drained.
-fn play_to_end(edit driver: Driver, song: [Frame], lateness: Duration) -> Status {
-  var sent = 0
+// The README's loop, which may wake late. It expects no underrun, and four sleeps at most. Returns
+// the status that says the song is drained.
+fn play_to_end(edit driver: Driver, song: [Frame], lateness: Duration = 0s) -> Status {
+  var sent = 0, sleeps = 0
   loop {
     sent += driver.queue(song[sent..]).count
     if sent == song.size { driver.finish() }
     driver.play()
 
+    // The song's length is here so that a failure shows it.
     status = driver.poll()
+    expect (song.size, status.silence, status.repeated) == (song.size, 0, 0) and sleeps <= 4
     if status.drained { return status }
 
-    wake = wake_in(status)
-    Bench.sleep_until(wake.to_refill + lateness)
+    Bench.sleep_until(wake_in(status).to_refill + lateness)
+    sleeps += 1
   }
 }
 

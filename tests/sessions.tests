@@ -110,7 +110,7 @@ test "an end changes nothing that's played, and makes just the silence after it 
   compare_ends_with_polls(seed)
 }
 
-test "so it does when the card fetches past the end just after finish has read it" {
+test "an end is judged by what the card had fetched when finish read it, not just after" {
   compare_ends_with_polls(85_899_345_929)
 }
 
@@ -293,7 +293,7 @@ test "an application that refills at the last moment never runs dry" (seed: Int)
   }
 }
 
-test "nor does one that ends each song straight after its last piece" (seed: Int) {
+test "a player that ends each song straight after its last piece has no underrun" (seed: Int) {
   var rng = random.new(seed)
   (specs, quirks, timing) = any_setup(edit rng)
   with Card, Bench = SimulatedCard(specs, quirks) {

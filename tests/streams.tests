@@ -213,7 +213,7 @@ test "a card that dies just before the end of a song is noticed" {
   expect poll_when_told(edit driver, death, wake => wake.to_refill) fails :card_out_of_spec
 }
 
-test "so it is if the song has no end" {
+test "a card that dies just before the last frame of an unfinished stream is noticed" {
   var driver = playing(plain_audio(4800))
   advance_to(91_000)
   TrueTime.kill_card()
