@@ -37,63 +37,55 @@ fn expect_all_is_played(edit listener: Listener, edit driver: Driver) {
   expect listener.poll(edit driver).position == listener.first + listener.stream.size
 }
 
-test "whatever an application does, what it's told is what the card plays" (seed: Int) {
+// How long a session is, and what's mixed in with the steps of `any_step`.
+data Mix {
+  steps: Int,
+  // On average, these calls take the place of this many steps in 50.
+  restarts: Int = 0,
+  seeks: Int = 0,
+  ends: Int = 0,
+  timed_frames: Int = 0,
+  // The chance that a restart follows a step.
+  restart_chance: F64 = 0.0,
+}
+
+fn run_session(seed: Int, mix: Mix) {
   var rng = random.new(seed)
   (specs, quirks, timing) = any_setup(edit rng)
-  restart_chance = each(0.0, 0.05)
   with Card, Bench = SimulatedCard(specs, quirks) {
     var driver = Driver.open(timing), listener = Listener.new()
-    for _ in 0..150 {
-      any_step(edit rng, edit listener, edit driver)
-      if rng.chance(restart_chance) {
-        listener.listen()
+    for _ in 0..mix.steps {
+      roll = rng.below(50)
+      if roll < mix.restarts {
         listener.restart(edit driver)
+      } else if roll < mix.restarts + mix.seeks {
+        listener.seek(edit driver, any_target(edit rng, specs, driver.position))
+      } else if roll < mix.restarts + mix.seeks + mix.ends {
+        listener.finish(edit driver)
+      } else if roll < mix.restarts + mix.seeks + mix.ends + mix.timed_frames {
+        wait_for_any_frame(edit rng, edit listener, edit driver)
+      } else {
+        any_step(edit rng, edit listener, edit driver)
       }
+
+      listener.listen()
+      if rng.chance(mix.restart_chance) { listener.restart(edit driver) }
     }
 
     expect_all_is_played(edit listener, edit driver)
   }
 }
 
-test "so it is when the application also ends streams and times frames" (seed: Int) {
-  var rng = random.new(seed)
-  (specs, quirks, timing) = any_setup(edit rng)
-  with Card, Bench = SimulatedCard(specs, quirks) {
-    var driver = Driver.open(timing), listener = Listener.new()
-    for _ in 0..250 {
-      match rng.below(50) {
-        0 => listener.restart(edit driver)
-        1..=5 => listener.finish(edit driver)
-        6..=15 => wait_for_any_frame(edit rng, edit listener, edit driver)
-        else => any_step(edit rng, edit listener, edit driver)
-      }
-
-      listener.listen()
-    }
-
-    expect_all_is_played(edit listener, edit driver)
-  }
+test "whatever an application does, what it's told is what the card plays" (seed: Int) {
+  run_session(seed, Mix { steps: 150, restart_chance: each(0.0, 0.05) })
 }
 
-test "so it is when the application also seeks, ahead or back" (seed: Int) {
-  var rng = random.new(seed)
-  (specs, quirks, timing) = any_setup(edit rng)
-  with Card, Bench = SimulatedCard(specs, quirks) {
-    var driver = Driver.open(timing), listener = Listener.new()
-    for _ in 0..250 {
-      match rng.below(50) {
-        0 => listener.restart(edit driver)
-        1..=3 => listener.seek(edit driver, any_target(edit rng, specs, driver.position))
-        4..=6 => listener.finish(edit driver)
-        7..=12 => wait_for_any_frame(edit rng, edit listener, edit driver)
-        else => any_step(edit rng, edit listener, edit driver)
-      }
+test "an application that ends streams and times frames is told what the card plays" (seed: Int) {
+  run_session(seed, Mix { steps: 250, restarts: 1, ends: 5, timed_frames: 10 })
+}
 
-      listener.listen()
-    }
-
-    expect_all_is_played(edit listener, edit driver)
-  }
+test "an application that seeks, ahead or back, is told what the card plays" (seed: Int) {
+  run_session(seed, Mix { steps: 250, restarts: 1, seeks: 3, ends: 3, timed_frames: 6 })
 }
 
 // Times a frame, and may sleep until the last tick before it can begin, or the first when it must
