@@ -2,7 +2,7 @@
 
 import random { Rng }
 import ../card { Card, Specs }
-import ../playhead { SeekTarget }
+import ../playhead { SeekTarget, Timing }
 import ../simulator { Bench, Quirks }
 
 pub fn pick(edit rng: Rng, choices: [Int]) -> Int { choices[rng.below(choices.size)] }
@@ -37,6 +37,17 @@ pub fn any_quirks(edit rng: Rng, specs: Specs) -> Quirks {
     delivery_time: time_of(specs, pick(edit rng, [0, 0, 3, specs.buffer])),
     rounds_time: rng.chance(0.5),
   }
+}
+
+// A card and a Timing. A call makes at most four writes, and on this card they use up all of its
+// time.
+pub fn any_setup(edit rng: Rng) -> (Specs, Quirks, Timing) {
+  write_frames = pick(edit rng, [0, 1, 3])
+  refill_frames = rng.below(19)
+  specs = any_specs(edit rng, spare: 3 * 4 * write_frames + refill_frames + 2)
+  write_time = time_of(specs, write_frames)
+  timing = Timing { call_time: write_time * 4, refill_time: time_of(specs, refill_frames) }
+  (specs, Quirks { ..any_quirks(edit rng, specs), write_time }, timing)
 }
 
 fn any_drift(edit rng: Rng, specs: Specs) -> Int {

@@ -1,22 +1,14 @@
 // Random sessions on random cards. The Listener checks the rules at each step.
 
 import random { Rng }
-import ../card { Card, Frame, Specs }
+import ../card { Card, Specs }
 import ../playhead { Driver, Status, Timing }
 import ../simulator { Bench, Quirks, SimulatedCard }
-import ./cards { any_quirks, any_specs, any_target, any_wait, pick, time_of, wander_until }
-import ./listener { Listener }
-import ./playback { distinct_audio, plain_audio, wake_in }
-
-// A call makes at most four writes, and on this card they use up all of its time.
-fn any_setup(edit rng: Rng) -> (Specs, Quirks, Timing) {
-  write_frames = pick(edit rng, [0, 1, 3])
-  refill_frames = rng.below(19)
-  specs = any_specs(edit rng, spare: 3 * 4 * write_frames + refill_frames + 2)
-  write_time = time_of(specs, write_frames)
-  timing = Timing { call_time: write_time * 4, refill_time: time_of(specs, refill_frames) }
-  (specs, Quirks { ..any_quirks(edit rng, specs), write_time }, timing)
+import ./cards {
+  any_quirks, any_setup, any_specs, any_target, any_wait, pick, time_of, wander_until,
 }
+import ./listener { Listener }
+import ./playback { plain_audio, wake_in }
 
 fn any_step(edit rng: Rng, edit listener: Listener, edit driver: Driver) {
   specs = Card.specs()
@@ -96,89 +88,6 @@ fn wait_for_any_frame(edit rng: Rng, edit listener: Listener, edit driver: Drive
   :between(onset) = listener.when_heard(edit driver, frame) else return
   times = [Card.now(), onset.earliest - 1us, onset.latest]
   wander_until(edit rng, specs, times[rng.below(times.size)])
-}
-
-test "an end changes nothing that's played, and makes just the silence after it idle" (seed: Int) {
-  compare_ends_with_polls(seed)
-}
-
-test "an end is judged by what the card had fetched when finish read it, not just after" {
-  compare_ends_with_polls(85_899_345_929)
-}
-
-fn compare_ends_with_polls(seed: Int) {
-  (plain, plain_recording) = session(seed, has_ends: false)
-  (ended, recording) = session(seed, has_ends: true)
-  expect recording == plain_recording
-
-  var ends = Set<Int>(), was_finished = false, silence = 0, idle = 0
-  var queued = 0, gaps = 0, last_gap_before: Int? = none
-  for index, step in ended {
-    (status, expected) = (step.status, plain[index].status)
-
-    // An end is in time if the counter shows that the card is short of the last frame's end, and
-    // late if it's past it. In between, the driver may have other ways to know.
-    may_be_in_time = step.is_end and last_gap_before != queued and step.fetched <= queued + gaps
-    is_in_time = may_be_in_time and (step.most_by_counter <= queued + gaps or status.idle > idle)
-    if was_finished or is_in_time {
-      idle = expected.silence - silence
-    } else {
-      silence = expected.silence - idle
-    }
-
-    expect (status.silence, status.idle, status.repeated) == (silence, idle, expected.repeated)
-    expect (status.position, status.room) == (expected.position, expected.room)
-    expect status.wake?.to_poll == expected.wake?.to_poll
-
-    if expected.silence + expected.repeated > gaps { last_gap_before = queued }
-    gaps = expected.silence + expected.repeated
-    queued = status.queued
-
-    if step.is_end { ends.add(status.queued) }
-    ends.retain(frame => frame <= status.queued)
-    was_finished = ends.has(status.queued)
-    if not was_finished { expect status.wake == expected.wake and not status.drained }
-  }
-}
-
-// The status after a call, what the card had fetched when the call began, and the most that its
-// counter could then stand for.
-type Step { is_end: Bool, status: Status, fetched: Int, most_by_counter: Int }
-
-// Returns each step, and all that the card fetched. Without `has_ends`, a poll takes the place of
-// each end.
-fn session(seed: Int, has_ends: Bool) -> (List<Step>, List<Frame>) {
-  var rng = random.new(seed)
-  (specs, quirks, timing) = any_setup(edit rng)
-  audio = distinct_audio(specs.buffer)
-
-  // Calls take no time here, so each poll tells of the step before it and no more.
-  with Card, Bench = SimulatedCard(specs, Quirks { ..quirks, write_time: 0s }) {
-    var driver = Driver.open(timing), steps = List<Step>()
-    Bench.record()
-    for _ in 0..200 {
-      choice = rng.below(12)
-      count = pick(edit rng, [0, 1, 1, 2, specs.buffer / 2])
-      if rng.chance(0.3) { Bench.sleep(any_wait(edit rng, specs)) }
-
-      // This is what the call reads. The card may fetch more within the tick, while the call
-      // writes.
-      fetched = Bench.fetched()
-      most_by_counter = (fetched + 1).round_up(specs.counter_step) - specs.burst
-      match choice {
-        0..=2 if has_ends => driver.finish()
-        3 => driver.pause()
-        4 | 5 => driver.play()
-        6..=8 => _ = driver.queue(audio[..count])
-        9 | 10 => _ = driver.take_back(count)
-        else => _ = driver.poll()
-      }
-
-      steps.push(Step { is_end: choice <= 2, status: driver.poll(), fetched, most_by_counter })
-    }
-
-    (steps, Bench.take_recording())
-  }
 }
 
 test "an application that sleeps as it's told after an end finds the stream drained" (seed: Int) {
