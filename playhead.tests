@@ -358,6 +358,20 @@ test "a Timing that the buffer can't cover is refused" {
   expect Driver.open(Timing { call_time }) fails BufferTooSmall { .. }
 }
 
+test "the longest refill_time that's accepted is 322,132 µs, and a refusal says what's needed" {
+  expect Driver.open(Timing { refill_time: 322_132us }) succeeds
+  expect Driver.open(Timing { refill_time: 322_133us }) fails refusal
+    and refusal.needed == 16_385
+    and "{refusal}" == "this Timing needs a buffer of at least 16385 frames"
+}
+
+test "each fault says what went wrong" {
+  expect "{Fault.lost_track}" == "the card ran unwatched for too long to count its laps"
+  expect "{Fault.card_out_of_spec}" == "the card's counter and timestamps don't fit its specs"
+  expect "{Fault.too_slow}"
+    == "a call outlasted call_time, and the card may have overtaken its write"
+}
+
 test "the largest buffer plays on past 2^32 frames" {
   set_time_limit(120s)
   step = 1 << 16

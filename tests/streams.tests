@@ -2,7 +2,7 @@
 // no interrupts.
 
 import ../card { Card }
-import ../playhead { Driver, Timing, Underrun, Wake }
+import ../playhead { Driver, Status, Timing, Underrun, Wake }
 import ./exact_card { ExactCard, TrueTime, advance_to, micros_of, onset_at, poll_at }
 import ./playback { plain_audio, playing, wake_in }
 
@@ -75,6 +75,18 @@ test "running dry in the next stream is an underrun again" {
   expect dry.underrun == Underrun { frame: 5280, silence: 4320 }
 }
 
+test "the time to refill has come in an underrun, and moves on once there's audio" {
+  var driver = playing(plain_audio(4800))
+  dry = poll_at(edit driver, 200_000)
+  expect dry.underrun == Underrun { frame: 4800, silence: 5056 }
+  expect wake_in(dry).to_refill == dry.at
+
+  _ = driver.queue(plain_audio(4800))
+  fed = driver.poll()
+  expect fed.underrun is none and fed.silence == 5056
+  expect 290_200 <= micros_of(wake_in(fed).to_refill) <= 290_400
+}
+
 test "an underrun from before the end stays one" {
   var driver = playing(plain_audio(4800))
   advance_to(200_000)
@@ -134,6 +146,33 @@ test "old audio that's about to come round is repeated, though the end is in tim
   expect driver.poll().underrun == Underrun { frame: 16_384, silence: 0, repeated: 64 }
 }
 
+test "a stream that's finished in a pause drains once it has played on" {
+  var driver = playing(plain_audio(4800))
+  advance_to(50_000)
+  driver.pause()
+  advance_to(1_000_000)
+  driver.finish()
+  paused = driver.poll()
+  expect not paused.drained and paused.wake is none
+
+  driver.play()
+  status = poll_at(edit driver, 1_200_000)
+  expect status.drained and (status.position, status.silence, status.idle) == (4800, 0, 7488)
+}
+
+test "silence that was fetched before a pause stays an underrun, if the end comes in the pause" {
+  var driver = playing(plain_audio(4800))
+  advance_to(99_000)
+  driver.pause()
+  advance_to(1_000_000)
+  driver.finish()
+  driver.play()
+
+  status = poll_at(edit driver, 1_101_000)
+  expect status.drained and (status.silence, status.idle) == (192, 4864)
+  expect driver.queue(plain_audio(1)).underrun == Underrun { frame: 4800, silence: 192 }
+}
+
 test "a song that's queued in time follows an end with no gap" {
   var driver = playing_songs([4800, 4800])
   (earliest, latest) = onset_at(edit driver, 50_000, frame: 4800)
@@ -160,6 +199,16 @@ test "taking back a frame before an end removes it" {
   expect driver.take_back(4801) == 4801
   status = poll_at(edit driver, 200_000)
   expect not status.drained and (status.silence, status.idle) == (5057, 0)
+}
+
+test "taking back no frames leaves the end" {
+  var driver = playing_songs([4800])
+  advance_to(50_000)
+  expect driver.take_back(0) == 0
+  advance_to(99_000)
+  expect driver.take_back(100) == 0
+  status = poll_at(edit driver, 200_000)
+  expect status.drained and (status.silence, status.idle) == (0, 5056)
 }
 
 test "old audio that comes round after an end is still an underrun" {
@@ -277,4 +326,27 @@ test "a number below 0 or from before a restart may have begun, unless the card 
   expect driver.when_heard(frame) == :may_have_begun
   expect onset_at(edit driver, 50_000, frame: position + 48) == (50_999, 51_002)
   expect driver.when_heard(each(position + 100, Int.max_value())) == :not_queued
+}
+
+test "a pause puts off a frame's times, and a second play or pause changes nothing" {
+  (onset, status) = resume_after_pause(repeats_calls: false)
+  expect onset == (149_989, 150_013) and (status.position, status.uncertainty) == (3600, 0)
+  expect resume_after_pause(repeats_calls: true) == (onset, status)
+}
+
+// Returns the times for frame 4,800 as the card resumes, and a status from a little later.
+fn resume_after_pause(repeats_calls: Bool) -> ((Int, Int), Status) {
+  with Card, TrueTime = ExactCard {} {
+    var driver = playing(plain_audio(9600))
+    advance_to(25_000)
+    if repeats_calls { driver.play() }
+    advance_to(50_000)
+    driver.pause()
+    advance_to(70_000)
+    if repeats_calls { driver.pause() }
+    advance_to(100_000)
+    driver.play()
+    onset = onset_at(edit driver, 100_000, frame: 4800)
+    (onset, poll_at(edit driver, 125_010))
+  }
 }
