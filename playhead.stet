@@ -253,12 +253,7 @@ pub fn Driver.pause(edit self) fails Fault uses card.Card {
 
   if @fault is some(fault) { fail fault }
   if @tracker.motion != :running { return }
-  proof tracker.keeps_following(@tracker, @device.truth, @device.next())
-  @observe(@device.stop())
-  @tracker.stop()
-  proof tape.continues_on(@device.truth.tape, old @device.truth.tape, @ring.plan, @ring.size)
-  prove if (old self).is_right() { @is_right() }
-  proof reaches_no_further(self, old self)
+  @read_card(stops: true)
   @catch_up()
 }
 
@@ -360,23 +355,10 @@ pub fn Driver.finish(edit self) fails Fault uses card.Card {
     }
   }
 
-  if @fault is some(fault) { fail fault }
-  proof tracker.keeps_following(@tracker, @device.truth, @device.next())
-  @observe(@device.read())
-  proof tape.continues_on(@device.truth.tape, old @device.truth.tape, @ring.plan, @ring.size)
-  prove if (old self).is_right() { @is_right() }
-  proof reaches_no_further(self, old self)
-  proof tracker.had_fetched_no_more(@tracker, card)
-  prove every time: MonotonicTime {
-    if @tracker.at <= time {
-      @tracker.may_have_fetched() <= (old @tracker).may_fetch_by(time)
-    }
-  } by {
-    tracker.may_fetch_more(@tracker, @tracker.at, time)
-    tracker.reaches_no_further(@tracker, old @tracker, time)
-  }
-
-  // Catching up counts the silence that the card is about to fetch, as idle if the end is there.
+  // This is `refresh` with the end added. Catching up counts the silence that the card is about to
+  // fetch, as idle if the end is there by then. So an end that's in time goes in first.
+  @read_card()
+  proof bounds_reading(self, old self, card)
   if @has_run_dry() {
     @catch_up()
     @add_end()
@@ -386,6 +368,8 @@ pub fn Driver.finish(edit self) fails Fault uses card.Card {
   }
 }
 
+// This is a function for the sake of its claims. They tell the proof of `finish` that an end leaves
+// the rest of the driver as it was, which is too slow to work out there.
 fn Driver.add_end(edit self) {
   claim if (old self).is_in_step() { @is_in_step() }
   claim @settled() == (old self).settled()
@@ -727,45 +711,66 @@ pub fn Driver.seek(edit self, frame: SeekTarget) -> Int uses card.Card {
   @position
 }
 
+// Reads the card and catches up with it. A call begins with this, so that it goes by where the card
+// is now. `pause` and `finish` take the same two steps, but `pause` stops the card as it reads, and
+// `finish` may add its end between them.
 fn Driver.refresh(edit self) fails Fault {
-  claim @is_spared(old self) and @is_fairly_timed(old self)
-  claim if @device.is_honest { old @device.is_honest }
-  claim @timeline.counts_on_from(old @timeline) and @timeline.keeps_frames(old @timeline)
-  claim if succeeds {
-    @tracker.surely_played() >= (old @tracker).surely_plays_by(@tracker.at)
-  }
-
-  claim if @is_trusted(old self) { @device.truth.motion == old @device.truth.motion }
-  claim if succeeds {
-    @tracker.may_fetch_by(@tracker.at + @timing.call_time) <= @timeline.locked
-      and @ready == @tracker.surely_fetched() + @ring.size
-  }
-
+  // A fault is remembered, and one from before is reported again.
   claim if fails fault { @fault == fault } else { @fault is none }
   claim if old @fault is some(fault) { fails fault }
-  claim if succeeds {
-    @tracker.is_unfetched(@timeline.locked, @tracker.at + @timing.call_time)
-      and @tracker.has_fetched_before(@ready - @ring.size)
-  }
 
+  // An honest card is still followed, and is left running or stopped.
+  claim if @device.is_honest { old @device.is_honest }
   claim if (old self).is_right() { @is_right() }
+  claim if @is_trusted(old self) { @device.truth.motion == old @device.truth.motion }
+
+  // A caller that keeps to its Timing meets no trouble.
+  claim @is_spared(old self) and @is_fairly_timed(old self)
+
+  // It may count a new gap, but changes nothing that's been queued, settled or reported.
+  claim @timeline.counts_on_from(old @timeline) and @timeline.keeps_frames(old @timeline)
   claim @timeline.has_told_as_much(old @timeline) and @timeline.queued == old @timeline.queued
   claim if @is_trusted(old self) {
     @audio() == (old self).audio() and (old self).settled().is_prefix_of(@settled())
   }
 
+  // The tracker is up to date, and has lost none of the progress that it was sure of.
   claim if @is_trusted(old self) {
     @tracker.has_just_read((old @device).next())
       and (old @device).next().fetched <= @timeline.locked
   }
 
+  claim if succeeds {
+    @tracker.surely_played() >= (old @tracker).surely_plays_by(@tracker.at)
+  }
+
+  // For the rest of the call, it's safe to write the slots from `locked` up to `ready`.
+  claim if succeeds {
+    @tracker.may_fetch_by(@tracker.at + @timing.call_time) <= @timeline.locked
+      and @ready == @tracker.surely_fetched() + @ring.size
+  }
+
+  claim if succeeds {
+    @tracker.is_unfetched(@timeline.locked, @tracker.at + @timing.call_time)
+      and @tracker.has_fetched_before(@ready - @ring.size)
+  }
+
+  @read_card()
+  @catch_up()
+}
+
+// Takes a reading, and tells the tracker. With `stops`, the card stops at that very moment. Follow
+// this with `catch_up`.
+inline fn Driver.read_card(edit self, stops: Bool = false) fails Fault {
+  proved require if stops { @tracker.motion == :running }
+
   if @fault is some(fault) { fail fault }
   proof tracker.keeps_following(@tracker, @device.truth, @device.next())
-  @observe(@device.read())
+  @observe(if stops { @device.stop() } else { @device.read() })
+  if stops { @tracker.stop() }
   proof tape.continues_on(@device.truth.tape, old @device.truth.tape, @ring.plan, @ring.size)
   prove if (old self).is_right() { @is_right() }
   proof reaches_no_further(self, old self)
-  @catch_up()
 }
 
 fn Driver.observe(edit self, reading: Reading) fails Fault {

@@ -443,6 +443,23 @@ proof fn reaches_no_further(driver: Driver, before: Driver) {
   tracker.reaches_no_further(driver.tracker, before.tracker, end)
 }
 
+// What the card had fetched at a new reading is within what was foreseen for any later time.
+proof fn bounds_reading(driver: Driver, before: Driver, card: Truth) {
+  spec range = driver.tracker
+
+  claim if range.has_just_read(card) { card.fetched <= range.may_have_fetched() }
+  claim every time: MonotonicTime {
+    if range.is_within(before.tracker) and range.at <= time {
+      range.may_have_fetched() <= before.tracker.may_fetch_by(time)
+    }
+  } by {
+    tracker.may_fetch_more(range, range.at, time)
+    tracker.reaches_no_further(range, before.tracker, time)
+  }
+
+  tracker.had_fetched_no_more(range, card)
+}
+
 // The card finds no old sound until it's a lap past the oldest, if there is any.
 proof fn finds_no_sound(driver: Driver, oldest: Int?, reach: Int) {
   spec sound = driver.ring.pattern()
