@@ -204,30 +204,25 @@ pub fn Driver.open(timing: Timing = Timing {}) -> Driver fails BufferTooSmall us
 
 // This is proved for every Life, and which one it gets makes no difference to what runs.
 fn open_for(timing: Timing, life: Life) -> Driver fails BufferTooSmall {
-  claim if succeeds {
-    result.is_right() and result.fault is none and result.tracker.motion == :unstarted
-  }
-
-  claim if succeeds { result.audio().is_empty() and result.timeline.queued == 0 }
-  claim if succeeds {
-    result.timeline.told_silence() == 0 and result.timeline.told_repeated() == 0
-  }
-
-  claim if succeeds {
-    result.timeline.idle == 0 and result.timeline.ends().is_empty()
-  }
+  claim if succeeds { result.is_fresh(0) }
 
   specs = Card.specs()
   needed = buffer_needed(specs, timing)
   if needed > specs.buffer { fail BufferTooSmall { needed } }
 
   var device = Device(specs, life)
+  (tracker, timeline, ring) = start_afresh(edit device, specs, 0)
+  Driver { timing, device, tracker, timeline, ring, ready: specs.buffer }
+}
+
+// Resets and silences the card, and returns the parts of a driver that has queued nothing on it.
+fn start_afresh(edit device: Device, specs: Specs, first_frame: Int) -> (Tracker, Timeline, Ring) {
   device.reset(specs)
   tracker = Tracker(specs, device.now())
+  timeline = Timeline(first_frame)
   ring = Ring(edit device, specs)
-  timeline = Timeline(0)
   proof plan.starts_silent(timeline, specs.buffer)
-  Driver { timing, device, tracker, timeline, ring, ready: specs.buffer }
+  (tracker, timeline, ring)
 }
 
 // A lap has to outlast the first fetch, the doubt that a reading leaves, and one round of the
@@ -672,39 +667,19 @@ pub fn Driver.when_heard(edit self, frame: Int) -> Heard fails Fault uses card.C
 // Resets the card, as `open` does, and clears any fault. What was queued is dropped, with every
 // end, and the next frame to be queued gets the number `position`. The totals start again from 0.
 pub fn Driver.restart(edit self) uses card.Card {
-  claim Card.reset called
-  claim @is_right() and @fault is none and @tracker.motion == :unstarted
-  claim @audio().is_empty() and @timeline.queued == @position == old @position
-  claim @timeline.told_silence() == 0 and @timeline.told_repeated() == 0
-  claim @timeline.idle == 0 and @timeline.ends().is_empty()
+  claim Card.reset called and @is_fresh(old @position)
 
   specs = @tracker.specs
-  @device.reset(specs)
-  @tracker = Tracker(specs, @device.now())
-  @timeline = Timeline(@position)
-  @ring = Ring(edit @device, specs)
+  (@tracker, @timeline, @ring) = start_afresh(edit @device, specs, @position)
   @ready = specs.buffer
   @fault = none
-  proof plan.starts_silent(@timeline, specs.buffer)
 }
 
 // Restarts with the numbering moved on to `frame`, and returns the number that the next frame to be
 // queued will get. The position never moves backward, so that's `position` if `frame` is before it.
 pub fn Driver.seek(edit self, frame: SeekTarget) -> Int uses card.Card {
   claim result == if frame >= old @position { frame } else { old @position }
-  claim @position == result and @timeline.queued == result and @first_number() == result
-
-  // The card is stopped, holds nothing in its FIFO and has only silence in its buffer.
-  claim if @device.is_honest {
-    @device.truth.motion != :running
-      and @device.truth.fetched == 0
-      and every slot in @device.truth.tape { slot == :silence }
-  }
-
-  claim Card.reset called
-  claim @is_right() and @fault is none and @tracker.motion == :unstarted
-  claim @audio().is_empty() and @timeline.ends().is_empty() and @timeline.underrun is none
-  claim @timeline.silence == 0 and @timeline.repeated == 0 and @timeline.idle == 0
+  claim Card.reset called and @is_fresh(result)
 
   @position = max(@position, frame)
   @restart()
@@ -804,7 +779,7 @@ fn Driver.observe(edit self, reading: Reading) fails Fault {
 // Accounts for all that the card has done, or may do before this call ends.
 fn Driver.catch_up(edit self) fails Fault {
   spec call_end = (old @tracker).at + (old @timing).call_time
-  spec is_fresh = not old @device.is_honest or (old @device).truth.clock == (old @tracker).at
+  spec is_just_read = not old @device.is_honest or (old @device).truth.clock == (old @tracker).at
 
   proved require @fault is none
   claim if fails fault { fault == :too_slow and @fault == fault } else { @fault is none }
@@ -812,8 +787,8 @@ fn Driver.catch_up(edit self) fails Fault {
   claim @tracker.is_unfetched(@timeline.locked, call_end)
   claim @tracker.has_fetched_before(@ready - @ring.size)
   claim @timeline.has_told_as_much(old @timeline) and @timeline.queued == old @timeline.queued
-  claim if is_fresh and (old self).is_right() { @is_right() }
-  claim if is_fresh and @is_trusted(old self) {
+  claim if is_just_read and (old self).is_right() { @is_right() }
+  claim if is_just_read and @is_trusted(old self) {
     @audio() == (old self).audio()
       and old @device.truth.fetched <= @timeline.locked
       and (old self).settled().is_prefix_of(@settled())
@@ -857,12 +832,12 @@ fn Driver.catch_up(edit self) fails Fault {
     plan.numbers_rise(@timeline, @ring.plan, estimate, @ready - @ring.size)
   }
 
-  prove if is_fresh and @is_trusted(old self) {
+  prove if is_just_read and @is_trusted(old self) {
     @ring.is_on(@device.truth) and @tracker.follows(@device.truth)
   }
 
-  prove if is_fresh and @is_trusted(old self) { fits(@timeline, @ring.plan, @ring.pattern()) }
-  prove if is_fresh and @is_trusted(old self) { @is_in_step() }
+  prove if is_just_read and @is_trusted(old self) { fits(@timeline, @ring.plan, @ring.pattern()) }
+  prove if is_just_read and @is_trusted(old self) { @is_in_step() }
 }
 
 // The caller may have been preempted in spite of its Timing. If the card could have reached the

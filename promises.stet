@@ -29,6 +29,26 @@ spec fn Driver.is_trusted(self, before: Driver) -> Bool {
   before.is_right() and @device.is_honest and @fault is none
 }
 
+// Whether it's as `open`, `restart` and `seek` leave it. It has no fault, audio, end or total, and
+// the next frame to be queued gets the number `first`. The card is stopped, holds nothing in its
+// FIFO and has only silence in its buffer.
+spec fn Driver.is_fresh(self, first: Int) -> Bool {
+  card = @device.truth
+  is_card_blank = card.motion != :running
+    and card.fetched == 0
+    and every slot in card.tape { slot == :silence }
+
+  @is_right()
+    and @fault is none
+    and @tracker.motion == :unstarted
+    and @position == @timeline.queued == @first_number() == first
+    and @audio().is_empty()
+    and @timeline.ends().is_empty()
+    and @timeline.underrun is none
+    and @timeline.silence == @timeline.repeated == @timeline.idle == 0
+    and (is_card_blank or not @device.is_honest)
+}
+
 // The frames that have been queued since the last restart or seek, and not taken back.
 spec fn Driver.audio(self) -> [Frame] { audio_in(@ring.plan) }
 
