@@ -116,6 +116,9 @@ Fault is Shown {
 }
 
 // Dropping a Driver stops the card, which would otherwise loop forever.
+//
+// promises.stet has the terms of its claims. Where one leaves out `restart` and `seek`, that's
+// because they start over, and each claims instead that it leaves the driver fresh.
 pub unique type Driver {
   timing: Timing,
   device: Device,
@@ -129,64 +132,52 @@ pub unique type Driver {
   // The position as of the last call.
   pub readonly position: Int = 0,
 } cleanup Card.reset()
-  // The position never moves backward.
+  // 1. What holds of every call.
+  // The position never moves backward, and what the driver believes of an honest card stays true.
   claim every method { @position >= old @position }
-  // What the driver believes of an honest card stays true from each call to the next.
   claim every pub method {
     if (old self).is_right() { @is_right() }
   }
-  // Only these four change what will be heard.
-  claim every pub method except [queue, take_back, restart, seek] {
-    if @is_trusted(old self) { @audio() == (old self).audio() }
+  // A call is only failed as too slow if it has outlasted `call_time`.
+  claim every pub method { @is_fairly_timed(old self) }
+  // A fault stops the card, which would otherwise loop its old audio, and nothing starts it again.
+  claim every pub method {
+    if fails {
+      Card.start never called and (old @fault is not none or Card.stop called)
+    }
   }
-  claim every pub method except [queue, take_back, restart, seek] {
-    @timeline.queued == old @timeline.queued
-  }
-  // Only these two change the numbering.
-  claim every pub method except [restart, seek] {
-    if @is_trusted(old self) { @first_number() == (old self).first_number() }
-  }
-  // A frame keeps its slot for as long as it's queued.
-  claim every pub method except [restart, seek] { @timeline.keeps_frames(old @timeline) }
-  // What has been given up to the card is never changed, and only `queue` reports an underrun's
-  // end.
-  claim every pub method except [restart, seek] {
-    if @is_trusted(old self) { (old self).settled().is_prefix_of(@settled()) }
-  }
-  claim every pub method except [queue, restart, seek] { @timeline.has_told_as_much(old @timeline) }
-  // No total goes down.
-  claim every pub method except [restart, seek] { @timeline.lowers_no_total(old @timeline) }
-  // The silence that any other call finds is idle just if the stream was finished.
-  claim every pub method except [finish, restart, seek] { @timeline.counts_on_from(old @timeline) }
-  // Only these four add or remove an end.
-  claim every pub method except [finish, take_back, restart, seek] {
-    @timeline.ends() == (old @timeline).ends()
-  }
-  // A call that comes when `poll` said finds no underrun, no repeats and no lost lap.
-  claim every pub method except [restart, seek] { @is_spared(old self) }
-  // Only a call that has outlasted `call_time` is failed as too slow.
-  claim every pub method except [restart] { @is_fairly_timed(old self) }
-  // Only these four start or stop a card that has no fault.
-  claim every pub method except [play, pause, restart, seek] {
-    if @is_trusted(old self) { @device.truth.motion == old @device.truth.motion }
-  }
-  // The claims go on being about the card and the Timing that it was opened with.
+  // The claims stay about one card and one Timing, and know of each reset but the one at a drop.
   claim every method {
     @timing == old @timing and @tracker.specs == old @tracker.specs
   }
   claim every method { Device.new never called }
-  // The proofs know of each reset, but for the one when it's dropped.
   claim every pub method { Card.reset.calls.size == Device.reset.calls.size }
-  // A fault is reported at once, is remembered, and stays until a restart or a seek.
+
+  // 2. What holds until the driver starts over.
+  // The past is never rewritten, and a call that comes when `poll` said finds no trouble.
+  claim every pub method except [restart, seek] {
+    @keeps_history(old self) and @is_spared(old self)
+  }
+  // A fault is reported at once, and is remembered.
   claim every pub method except [restart, seek] {
     (if fails fault { @fault == fault } else { @fault is none })
       and (if old @fault is some(fault) { fails fault })
   }
-  // It stops the card, which would otherwise loop its old audio, and nothing starts it again.
-  claim every pub method except [restart] {
-    if fails {
-      Card.start never called and (old @fault is not none or Card.stop called)
-    }
+
+  // 3. What only certain calls may do, which are the ones that each claim leaves out.
+  // No other call changes what will be heard.
+  claim every pub method except [queue, take_back, restart, seek] { @keeps_audio(old self) }
+  // No other call reports the end of an underrun.
+  claim every pub method except [queue, restart, seek] { @timeline.has_told_as_much(old @timeline) }
+  // No other call adds or removes an end.
+  claim every pub method except [finish, take_back, restart, seek] {
+    @timeline.ends() == (old @timeline).ends()
+  }
+  // The silence that any other call finds is idle just if the stream was finished.
+  claim every pub method except [finish, restart, seek] { @timeline.keeps_idle_rule(old @timeline) }
+  // No other call starts or stops a card that has no fault.
+  claim every pub method except [play, pause, restart, seek] {
+    if @is_trusted(old self) { @device.truth.motion == old @device.truth.motion }
   }
 
 // Resets and silences the card. It stays paused until `play`, so that audio can be queued first.
@@ -337,7 +328,7 @@ pub fn Driver.finish(edit self) fails Fault uses card.Card {
   }
 
   claim if @is_trusted(old self) and card.fetched > old @timeline.end {
-    @timeline.counts_on_from(old @timeline)
+    @timeline.keeps_idle_rule(old @timeline)
   }
 
   // The silence that it finds is idle if the stream was finished or hasn't run dry, and otherwise
@@ -346,7 +337,7 @@ pub fn Driver.finish(edit self) fails Fault uses card.Card {
     if not (old @timeline).ends_in_gap() and @tracker.may_have_fetched() <= old @timeline.end {
       @timeline.silence == old @timeline.silence
     } else {
-      @timeline.counts_on_from(old @timeline)
+      @timeline.keeps_idle_rule(old @timeline)
     }
   }
 
@@ -703,7 +694,7 @@ fn Driver.refresh(edit self) fails Fault {
   claim @is_spared(old self) and @is_fairly_timed(old self)
 
   // It may count a new gap, but changes nothing that's been queued, settled or reported.
-  claim @timeline.counts_on_from(old @timeline) and @timeline.keeps_frames(old @timeline)
+  claim @timeline.keeps_idle_rule(old @timeline) and @timeline.keeps_frames(old @timeline)
   claim @timeline.has_told_as_much(old @timeline) and @timeline.queued == old @timeline.queued
   claim if @is_trusted(old self) {
     @audio() == (old self).audio() and (old self).settled().is_prefix_of(@settled())
@@ -795,7 +786,7 @@ fn Driver.catch_up(edit self) fails Fault {
   }
 
   claim @is_fairly_timed(old self)
-  claim @timeline.counts_on_from(old @timeline) and @timeline.keeps_frames(old @timeline)
+  claim @timeline.keeps_idle_rule(old @timeline) and @timeline.keeps_frames(old @timeline)
   claim @timeline.ends() == (old @timeline).ends()
   claim @timeline.end - @timeline.locked <= old @timeline.end - old @timeline.locked
   claim @tracker.may_fetch_by(call_end) <= @timeline.locked

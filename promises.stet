@@ -57,6 +57,21 @@ spec fn Driver.first_number(self) -> Int { @timeline.queued - @audio().size }
 
 spec fn Driver.settled(self) -> [Slot] { plan.settled(@timeline, @ring.plan) }
 
+// Whether a call has left the queued frames just as they were.
+spec fn Driver.keeps_audio(self, before: Driver) -> Bool {
+  @timeline.queued == before.timeline.queued
+    and (@audio() == before.audio() or not @is_trusted(before))
+}
+
+// Whether no total has gone down, each frame that's still queued has kept its slot and its number,
+// and nothing has changed that was given up to the card.
+spec fn Driver.keeps_history(self, before: Driver) -> Bool {
+  @timeline.lowers_no_total(before.timeline)
+    and @timeline.keeps_frames(before.timeline)
+    and (not @is_trusted(before)
+      or (@first_number() == before.first_number() and before.settled().is_prefix_of(@settled())))
+}
+
 // Whether these are the totals of all the gaps that the card plays before this slot.
 spec fn Driver.has_gaps(self, slot: Int, silence: Int, repeated: Int, idle: Int) -> Bool {
   tape = @device.truth.tape

@@ -97,7 +97,7 @@ pub spec fn Timeline.has_end(self, frame: Int) -> Bool { @ends().has(frame) }
 pub spec fn Timeline.ends(self) -> [Int] { @stream_ends.items() }
 
 // Whether no total has gone down, and any new silence is idle just if the stream was finished.
-pub spec fn Timeline.counts_on_from(self, before: Timeline) -> Bool {
+pub spec fn Timeline.keeps_idle_rule(self, before: Timeline) -> Bool {
   @lowers_no_total(before)
     and if before.is_finished() { @silence == before.silence } else { @idle == before.idle }
 }
@@ -196,7 +196,7 @@ pub fn Timeline.take_back(edit self, count: Size) {
 pub fn Timeline.lock(edit self, slot: Int, repeated: Int) {
   require 0 <= repeated <= max(slot - @end, 0)
   claim @is_locked(old self, slot, repeated)
-  claim @counts_on_from(old self)
+  claim @keeps_idle_rule(old self)
 
   if slot > @end {
     quiet = slot - @end - repeated
