@@ -30,6 +30,8 @@ pub type Underrun = timeline.Underrun
 // The number of a frame that `seek` can be asked for. Numbering itself goes on past this limit.
 pub type SeekTarget = Int where 0 <= it <= 1_000_000_000_000_000
 
+const no_limit = MonotonicTime.distant_future()
+
 // What the application promises about its own speed, as the card's clock measures it.
 pub data Timing {
   // The longest that one call of the driver takes. The driver writes this far ahead of the card.
@@ -545,62 +547,85 @@ fn Driver.wake(self) -> Wake? {
 
   if @tracker.motion != :running { return none }
 
-  var must_poll = @tracker.laps_known_until()
-  spec laps_known = must_poll
-  oldest = @ring.first_sound(@ready - @ring.size, @timeline.end)
-
-  // Audio is erased once a live card would have fetched it, but only the counter can show that the
-  // card didn't die first.
-  if oldest is not none or @tracker.shown_played() < @timeline.audio_end() {
-    // The notice allows for a call's writes, but this limit is only on when it reads the card.
-    must_read = @tracker.within_lap_until()
-    must_poll = min(must_poll, must_read + @timing.call_time)
-  }
-
-  if oldest is some(start) {
-    comes_round = @tracker.unfetched_until(start + @ring.size)
-    must_poll = min(must_poll, comes_round)
-    proof tracker.may_fetch_more(@tracker, must_poll, comes_round)
-  }
-
-  proof {
-    tracker.knows_laps_earlier(@tracker, must_poll - @timing.call_time, laps_known)
-    finds_no_sound(self, oldest, @tracker.may_fetch_by(must_poll))
-    tracker.may_fetch_more(@tracker, must_poll - @timing.call_time, @tracker.within_lap_until())
-  }
-
-  prove if @is_in_step() { (@ready - @ring.size) % @ring.burst == 0 }
-  to_poll = max(must_poll - @timing.notice(), @tracker.at)
-  Wake { to_refill: @to_refill(to_poll), to_poll }
+  to_poll = @to_poll()
+  to_refill = if @timeline.is_finished() { @to_drain(to_poll) } else { @to_feed(to_poll) }
+  Wake { to_refill, to_poll }
 }
 
-fn Driver.to_refill(self, to_poll: MonotonicTime) -> MonotonicTime {
+// Three things limit a sleep. The application has to wake in time for whichever comes first.
+fn Driver.to_poll(self) -> MonotonicTime {
+  proved require @tracker.motion == :running
+  claim result >= @tracker.at
+  claim if @is_in_step() and result > @tracker.at { @is_safe_until(result + @timing.refill_time) }
+  claim if @tracker.shown_played() < @timeline.audio_end() and result > @tracker.at {
+    @is_within_lap_until(result + @timing.refill_time, @tracker.count())
+  }
+
+  oldest_sound = @ring.first_sound(@ready - @ring.size, @timeline.end)
+  loses_laps = @tracker.laps_known_until()
+  hides_death = @dead_card_shows_until(has_sound: oldest_sound is not none)
+  repeats_sound = @unrepeated_until(oldest_sound)
+  limit = min(loses_laps, min(hides_death, repeats_sound))
+
+  // What's safe until each limit is safe until the first of them.
+  proof {
+    tracker.knows_laps_earlier(@tracker, limit - @timing.call_time, loses_laps)
+    tracker.may_fetch_more(@tracker, limit - @timing.call_time, @tracker.within_lap_until())
+    tracker.may_fetch_more(@tracker, limit, repeats_sound)
+    finds_no_sound(self, oldest_sound, @tracker.may_fetch_by(limit))
+    prove if @is_in_step() { (@ready - @ring.size) % @ring.burst == 0 }
+  }
+
+  max(limit - @timing.notice(), @tracker.at)
+}
+
+// If a call ends by this time, a card that has died can't pass for one that has played a lap.
+fn Driver.dead_card_shows_until(self, has_sound: Bool) -> MonotonicTime {
+  // Audio is erased once a live card would have fetched it, but only the counter can show that the
+  // card didn't die first.
+  if not has_sound and @tracker.shown_played() >= @timeline.audio_end() { return no_limit }
+
+  // It's only the call's reading that has to come within the lap, and not its writes.
+  @tracker.within_lap_until() + @timing.call_time
+}
+
+// Until this time, the card can't have come round again to the oldest sound in the buffer.
+fn Driver.unrepeated_until(self, oldest_sound: Int?) -> MonotonicTime {
+  start = oldest_sound else return no_limit
+  @tracker.unfetched_until(start + @ring.size)
+}
+
+// When to wake and queue more of an unfinished stream, if that's sooner than `to_poll`.
+fn Driver.to_feed(self, to_poll: MonotonicTime) -> MonotonicTime {
   proved require @tracker.motion == :running and to_poll >= @tracker.at
   claim @tracker.at <= result <= to_poll
-  claim result == @tracker.at
-    or @timeline.is_finished()
-    or @is_fed_until(result + @timing.refill_time)
-  claim if @is_in_step() and @timeline.is_finished() { @wakes_to_drain(result, to_poll) }
-
-  if @is_drained() { return to_poll }
-  if @timeline.is_finished() {
-    last_slot = @timeline.slot_of(@timeline.queued - 1)
-    proof knows_frames_from(self, @tracker.surely_played())
-    prove every count: Int {
-      if @is_in_step() {
-        (@frame_in(count) >= @timeline.queued) == (count > last_slot)
-      }
-    } by {
-      passes_frame(self, @timeline.queued - 1, last_slot, count)
-    }
-
-    return min(@tracker.surely_played_at(last_slot + 1), to_poll)
-  }
+  claim result == @tracker.at or @is_fed_until(result + @timing.refill_time)
 
   runs_dry = @tracker.unfetched_until(@timeline.end)
   time = min(max(runs_dry - @timing.notice(), @tracker.at), to_poll)
   proof tracker.may_fetch_more(@tracker, time + @timing.refill_time + @timing.call_time, runs_dry)
   time
+}
+
+// When a finished stream is first sure to be drained, if that's to come and sooner than `to_poll`.
+fn Driver.to_drain(self, to_poll: MonotonicTime) -> MonotonicTime {
+  proved require @tracker.motion == :running and to_poll >= @tracker.at and @timeline.is_finished()
+  claim @tracker.at <= result <= to_poll
+  claim if @is_in_step() { @wakes_to_drain(result, to_poll) }
+
+  if @is_drained() { return to_poll }
+
+  last_slot = @timeline.slot_of(@timeline.queued - 1)
+  proof knows_frames_from(self, @tracker.surely_played())
+  prove every count: Int {
+    if @is_in_step() {
+      (@frame_in(count) >= @timeline.queued) == (count > last_slot)
+    }
+  } by {
+    passes_frame(self, @timeline.queued - 1, last_slot, count)
+  }
+
+  min(@tracker.surely_played_at(last_slot + 1), to_poll)
 }
 
 // Says when a queued frame will begin to be heard. The times hold until a pause, a restart, a

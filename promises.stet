@@ -448,8 +448,12 @@ spec fn Driver.can_sleep(self, wake: Wake) -> Bool {
 // Whether `to_poll` leaves `refill_time` before the card could be a lap past this count, unless it
 // has already come.
 spec fn Driver.wakes_within_lap(self, wake: Wake, count: Int) -> Bool {
-  wake.to_poll == @tracker.at
-    or @tracker.may_fetch_by(wake.to_poll + @timing.refill_time) < count + @tracker.specs.buffer
+  wake.to_poll == @tracker.at or @is_within_lap_until(wake.to_poll + @timing.refill_time, count)
+}
+
+// Whether the card can't be a lap past this count by this time.
+spec fn Driver.is_within_lap_until(self, time: MonotonicTime, count: Int) -> Bool {
+  @tracker.may_fetch_by(time) < count + @tracker.specs.buffer
 }
 
 pub proof fn waking_earlier_does_no_harm(
