@@ -625,7 +625,7 @@ fn Driver.to_drain(self, to_poll: MonotonicTime) -> MonotonicTime {
     passes_frame(self, @timeline.queued - 1, last_slot, count)
   }
 
-  min(@tracker.surely_played_at(last_slot + 1), to_poll)
+  min(@tracker.latest_time_of(last_slot + 1), to_poll)
 }
 
 // Says when a queued frame will begin to be heard. The times hold until a pause, a restart, a
@@ -673,8 +673,8 @@ pub fn Driver.when_heard(edit self, frame: Int) -> Heard fails Fault uses card.C
   proof passes_frame(self, frame, slot, @tracker.may_have_played() + 1)
   if slot <= @tracker.most_played() { return :may_have_begun }
 
-  earliest = @tracker.may_have_played_at(slot)
-  latest = @tracker.surely_played_at(slot)
+  earliest = @tracker.earliest_time_of(slot)
+  latest = @tracker.latest_time_of(slot)
   proof passes_frame(self, frame, slot, card.played() + 1)
   proof times_frame(self, frame, slot, Onset { earliest, latest }, card)
   :between(Onset { earliest, latest })

@@ -9,6 +9,10 @@
 // or a stop adds doubt that lasts.
 //
 // Positions here count all the frames since the card's reset, and don't wrap.
+//
+// Everything in this file runs. A bound on the card's position says `least` or `most` in its name.
+// One that says `surely` or `may` is a spec function, which only checks the code. Those are in
+// tracker_terms.stet, which has a key to the pairs.
 
 part tracker_terms
 
@@ -90,7 +94,7 @@ pub fn Tracker.stop(edit self) {
   require @motion == :running
   proved require @fits_counter()
   claim @motion == :stopped and @is_within(old self)
-  claim @is_past(old self) and @lowest() >= (old self).lowest()
+  claim @is_past(old self) and @surely_advanced() >= (old self).surely_advanced()
   claim every truth: Truth {
     if (old self).has_just_read(truth) { @follows(truth.stopped()) }
   }
@@ -141,7 +145,7 @@ pub fn Tracker.observe(edit self, reading: Reading) fails Doubt {
   // The true count is among those that `unwrap` chooses from.
   prove every truth: Truth {
     if (old self).follows(truth) and truth.clock == reading.at {
-      @least_played() - @counter_lag() <= truth.count() <= @most_played() + @specs.fifo
+      @surely_played() - @counter_lag() <= truth.count() <= @may_have_played() + @specs.fifo
     }
   }
 
@@ -207,10 +211,16 @@ fn Tracker.most_since_tick(self) -> Phase {
 }
 
 // The card had got at least this far by the last reading.
-fn Tracker.least_phase(self) -> Phase { max(@low, @started_from) }
+fn Tracker.least_phase(self) -> Phase {
+  claim result == @surely_advanced()
+
+  max(@low, @started_from)
+}
 
 // It gets no further than this for as long as the clock reads that time.
 fn Tracker.most_phase(self, time: MonotonicTime) -> Phase {
+  claim result == @may_advance_by(time)
+
   @high + @fastest * @running_micros(time) + @most_since_tick()
 }
 
@@ -232,7 +242,7 @@ fn Tracker.unwrap(self, counter: Offset) -> Int fails Doubt {
     every count: Int {
       if count % @specs.buffer == counter
           and count >= @counter
-          and @least_played() - @counter_lag() <= count <= @most_played() + @specs.fifo {
+          and @surely_played() - @counter_lag() <= count <= @may_have_played() + @specs.fifo {
         result == count
       }
     }
@@ -253,8 +263,19 @@ fn Tracker.narrow(edit self, low: Phase, high: Phase) fails Doubt {
   @high = min(@high, high)
 }
 
-pub fn Tracker.least_played(self) -> Int { whole_frames(@least_phase()) }
-pub fn Tracker.most_played(self) -> Int { whole_frames(@most_phase(@at)) }
+// The card had finished at least this many frames at the last reading.
+pub fn Tracker.least_played(self) -> Int {
+  claim result == @surely_played()
+
+  whole_frames(@least_phase())
+}
+
+// It had finished at most this many.
+pub fn Tracker.most_played(self) -> Int {
+  claim result == @may_have_played()
+
+  whole_frames(@most_phase(@at))
+}
 
 // How many frames the last counter shows to have been played, even if the card has died.
 pub fn Tracker.shown_played(self) -> Int { max(@counter - @specs.fifo, 0) }
@@ -313,7 +334,7 @@ pub fn Tracker.unfetched_until(self, frame: Int) -> MonotonicTime {
 }
 
 // The first time at which a running card may have played this many frames.
-pub fn Tracker.may_have_played_at(self, count: Int) -> MonotonicTime {
+pub fn Tracker.earliest_time_of(self, count: Int) -> MonotonicTime {
   require count > @most_played()
   claim if @motion == :running { @may_reach_at(count, result) }
 
@@ -321,7 +342,7 @@ pub fn Tracker.may_have_played_at(self, count: Int) -> MonotonicTime {
 }
 
 // The first time at which a running card has certainly played this many frames.
-pub fn Tracker.surely_played_at(self, count: Int) -> MonotonicTime {
+pub fn Tracker.latest_time_of(self, count: Int) -> MonotonicTime {
   require count > @least_played()
   claim result >= @at
   claim if @motion == :running { @surely_reaches_at(count, result) }

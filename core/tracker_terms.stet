@@ -1,4 +1,20 @@
 // What a tracker says about the real card, for the claims. None of this is built.
+//
+// Each bound that runs has a claim that checks it against a term here. The two are written apart on
+// purpose, so that one slip can't change both. Don't have either call the other.
+//
+//     Runs, in tracker.stet      Checks it
+//     least_phase                surely_advanced
+//     most_phase                 may_advance_by
+//     least_played               surely_played
+//     most_played                may_have_played
+//     least_fetched              surely_fetched
+//     most_fetched               may_fetch_by
+//     most_fetched_at_reading    may_have_fetched
+//     earliest_time_of           may_reach_at
+//     latest_time_of             surely_reaches_at
+//     unfetched_until            may_fetch_by
+//     laps_known_until           knows_laps_until
 
 part of tracker
 
@@ -54,17 +70,17 @@ pub spec fn Tracker.has_fetched_before(self, frame: Int) -> Bool {
   }
 }
 
-// The ends of the range, from the last reading until the clock has passed that time.
-spec fn Tracker.lowest(self) -> Int { max(@low, @started_from) }
+// The ends of the range, as phases, from the last reading until the clock has passed that time.
+spec fn Tracker.surely_advanced(self) -> Int { max(@low, @started_from) }
 
-spec fn Tracker.highest_by(self, time: MonotonicTime) -> Int {
+spec fn Tracker.may_advance_by(self, time: MonotonicTime) -> Int {
   if @motion == :running { @high + @fastest * (time - @at).micros() + @fastest } else { @high }
 }
 
-// How many frames the card has played and fetched, at the least.
-pub spec fn Tracker.surely_played(self) -> Int { @lowest() / one_frame }
+// How many frames the card had played at the last reading, at the least and at the most.
+pub spec fn Tracker.surely_played(self) -> Int { @surely_advanced() / one_frame }
 
-pub spec fn Tracker.may_have_played(self) -> Int { @highest_by(@at) / one_frame }
+pub spec fn Tracker.may_have_played(self) -> Int { @may_advance_by(@at) / one_frame }
 
 // How many it will have played once the clock reads that time, if it's left to itself.
 pub spec fn Tracker.surely_plays_by(self, time: MonotonicTime) -> Int {
@@ -79,7 +95,7 @@ pub spec fn Tracker.surely_plays_by(self, time: MonotonicTime) -> Int {
 // How many it may have played while the clock still reads that time.
 pub spec fn Tracker.may_play_by(self, time: MonotonicTime) -> Int {
   opaque
-  @highest_by(time) / one_frame
+  @may_advance_by(time) / one_frame
 }
 
 // Whether `first` is the first time at which it may have played this many. A time that's too late
@@ -107,6 +123,7 @@ pub proof fn plays_between(tracker: Tracker, truth: Truth) {
   }
 }
 
+// How many frames it had fetched at the last reading, at the least.
 pub spec fn Tracker.surely_fetched(self) -> Int {
   opaque
 
@@ -123,7 +140,7 @@ pub spec fn Tracker.may_fetch_by(self, time: MonotonicTime) -> Int {
   claim result % @specs.burst == 0
 
   if @motion == :unstarted { return 0 }
-  (@highest_by(time) / one_frame + @specs.fifo) / @specs.burst * @specs.burst
+  (@may_advance_by(time) / one_frame + @specs.fifo) / @specs.burst * @specs.burst
 }
 
 // How many it may have fetched at the last reading, by both the range and the counter.
@@ -153,7 +170,7 @@ pub proof fn may_fetch_more(tracker: Tracker, time: MonotonicTime, later: Monoto
 pub spec fn Tracker.is_within(self, earlier: Tracker) -> Bool {
   @specs == earlier.specs
     and @at >= earlier.at
-    and @highest_by(@at) <= earlier.highest_by(@at)
+    and @may_advance_by(@at) <= earlier.may_advance_by(@at)
     and (@motion == earlier.motion or (@motion == :stopped and earlier.motion == :running))
 }
 
@@ -170,7 +187,7 @@ pub proof fn reaches_no_further(tracker: Tracker, earlier: Tracker, time: Monoto
 // Whether the range stays too narrow, until then, for a counter to fit two laps.
 pub spec fn Tracker.knows_laps_until(self, time: MonotonicTime) -> Bool {
   micros = if @motion == :running { (time - @at).micros() } else { 0 }
-  width = @highest_by(@at) - @low + (@fastest - @slowest) * micros
+  width = @may_advance_by(@at) - @low + (@fastest - @slowest) * micros
   width <= (@specs.buffer - @specs.counter_step - @specs.fetch_delay) * one_frame
 }
 
@@ -189,7 +206,7 @@ pub spec fn Tracker.is_past(self, earlier: Tracker) -> Bool {
 
 proof fn stays_past(tracker: Tracker, earlier: Tracker) {
   claim if tracker.specs == earlier.specs
-      and tracker.lowest() >= earlier.lowest()
+      and tracker.surely_advanced() >= earlier.surely_advanced()
       and tracker.counter >= earlier.counter
       and (tracker.motion != :unstarted or earlier.motion == :unstarted) {
     tracker.is_past(earlier)
