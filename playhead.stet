@@ -6,7 +6,7 @@
 
 pub module
 
-part promises
+part promises, proofs/steps
 
 import ./card { Card, Delay, Frame, Reading, Specs }
 import ./core/device { Device, Life }
