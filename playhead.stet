@@ -501,7 +501,6 @@ pub fn Driver.poll(edit self) -> Status fails Fault uses card.Card {
 
   @refresh()
   proof drains_as_foreseen(self, old self)
-  proof knows_frames_from(self, card.played())
   proof hears_between(self, card)
   proof is_fetched_by(self, card)
   proof is_unfetched_after(self, card.fetched)

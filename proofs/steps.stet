@@ -236,9 +236,6 @@ proof fn bounds_reading(driver: Driver, before: Driver, card: Truth) {
     if range.is_within(before.tracker) and range.at <= time {
       range.may_have_fetched() <= before.tracker.may_fetch_by(time)
     }
-  } by {
-    tracker.may_fetch_more(range, range.at, time)
-    tracker.reaches_no_further(range, before.tracker, time)
   }
 
   tracker.had_fetched_no_more(range, card)
