@@ -209,7 +209,11 @@ fn open_for(timing: Timing, life: Life) -> Driver fails BufferTooSmall {
 }
 
 // Resets and silences the card, and returns the parts of a driver that has queued nothing on it.
-fn start_afresh(edit device: Device, specs: Specs, first_frame: Int) -> (Tracker, Timeline, Ring) {
+inline fn start_afresh(
+  edit device: Device,
+  specs: Specs,
+  first_frame: Int,
+) -> (Tracker, Timeline, Ring) {
   device.reset(specs)
   tracker = Tracker(specs, device.now())
   timeline = Timeline(first_frame)
@@ -533,7 +537,8 @@ fn Driver.is_drained(self) -> Bool {
   @timeline.is_finished() and @timeline.frame_at(@tracker.least_played()) == @timeline.queued
 }
 
-fn Driver.wake(self) -> Wake? {
+// This and `unrepeated_until` are inline because every poll is measurably slower otherwise.
+inline fn Driver.wake(self) -> Wake? {
   claim (result is none) == (@tracker.motion != :running)
   claim if @is_in_step() and result is some(wake) { @can_sleep(wake) }
   claim if @is_in_step() and @timeline.is_finished() and result is some(wake) {
@@ -589,7 +594,7 @@ fn Driver.dead_card_shows_until(self, has_sound: Bool) -> MonotonicTime {
 }
 
 // Until this time, the card can't have come round again to the oldest sound in the buffer.
-fn Driver.unrepeated_until(self, oldest_sound: Int?) -> MonotonicTime {
+inline fn Driver.unrepeated_until(self, oldest_sound: Int?) -> MonotonicTime {
   start = oldest_sound else return no_limit
   @tracker.unfetched_until(start + @ring.size)
 }
