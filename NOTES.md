@@ -25,7 +25,7 @@ Underruns and ends:
 
 Frame numbers:
 - `seek` doesn't read the card. So it goes by `position` as of the call before it, however far the card has played since. Numbering may go on past 10^15.
-- `when_heard` reads the card as `poll` does, and a fault comes before any of its reasons. A card that hasn't been started counts as paused. After `restart` or `seek`, the numbers from `position` on belong to the new frames, and it treats all earlier ones as already played, even those that a seek skipped.
+- `when_heard` reads the card as `poll` does, and a fault comes before any of its reasons. A card that hasn't been started counts as paused. After `restart` or `seek`, the numbers from `position` on belong to the new frames, and any earlier one may have begun, even if a seek skipped it.
 
 Margins:
 - `open` asks for room for both the FIFO and a counter step, and 2 µs for the clock's rounding, so it refuses a few `Timing`s that could keep up. On the default card, that's about the last 4 ms of 325.
